@@ -1,0 +1,124 @@
+// Pressing a shape into the slab, which pushes the paste beneath it out into a rim.
+import shading { Vec2, smoothstep, vec2 }
+import ./grid { Cell, cell_count }
+import ./outlines { Outline }
+import ./slab { Height, Pressure, Slab, moved_only_where_beaten, paste }
+
+// Where little of a rim can yield, this stops all the paste from going into one spike.
+const tallest_rim: F32 = 9000
+
+// `facing` has a length of 1, and `depth` is how many micrometers the foot sinks into fresh paste.
+pub data Foot {
+  outline: Outline,
+  at: Vec2,
+  facing: Vec2 = vec2(1, 0),
+  scale: F32 = 1,
+  rim_width: F32 = 4.5,
+  depth: F32,
+  pressure: Pressure,
+}
+
+// The paste that one cell has to lose or to gain.
+data Portion { cell: Cell, amount: Height }
+
+pub fn Foot.press(self, edit slab: Slab) {
+  // A footprint displaces exactly as much paste as appears around it.
+  claim lost(old slab.heights, slab.heights) == lost(slab.heights, old slab.heights)
+  claim every cell in 0..cell_count {
+    (slab.heights[cell] >= (old slab.heights)[cell] or @covers(cell))
+      and (slab.heights[cell] <= (old slab.heights)[cell] or @borders(cell))
+  }
+
+  claim moved_only_where_beaten(old slab, slab, @pressure)
+
+  cells = @nearby_cells()
+  sole = @sole(slab, cells)
+  rim = @rim(slab, cells, F32(sole.sum(dent => Int(dent.amount))))
+  displace(edit slab, sole, rim, @pressure)
+  proof losses_balance(old slab.heights, slab.heights)
+}
+
+pub fn Foot.nearby_cells(self) -> List<Cell> {
+  grid.cells_near(@at, @outline.reach * @scale + @rim_width)
+}
+
+pub fn Foot.covers(self, cell: Cell) -> Bool { @distance(cell) < 0 }
+
+fn Foot.borders(self, cell: Cell) -> Bool { 0 <= @distance(cell) < @rim_width }
+
+// The outline is widened a little, so that a cell that it only partly covers still sinks.
+fn Foot.distance(self, cell: Cell) -> F32 { @outline.distance(@place_of(cell)) * @scale - 0.4 }
+
+// Where a cell is in the outline's own coordinates.
+fn Foot.place_of(self, cell: Cell) -> Vec2 {
+  offset = (grid.center(cell) - @at) / @scale
+  vec2(offset.dot(@facing), @facing.cross(offset))
+}
+
+fn Foot.sole(self, slab: Slab, cells: [Cell]) -> List<Portion> {
+  claim every dent in result { @covers(dent.cell) }
+
+  cells.filter(cell => @covers(cell)).map(cell => Portion { cell, amount: @sinking(slab, cell) })
+}
+
+// A foot sinks less near its edge, in stiff paste, and where it's already down among the gravel.
+fn Foot.sinking(self, slab: Slab, cell: Cell) -> Height {
+  shape = smoothstep(0.2, -1.9, @distance(cell)) * @outline.relief(@place_of(cell))
+  room = smoothstep(-26_000, -6000, F32(slab.excess(cell)))
+  paste(@depth * shape * room * slab.give(cell, @pressure))
+}
+
+// Shares the displaced paste among the cells around the foot.
+fn Foot.rim(self, slab: Slab, cells: [Cell], displaced: F32) -> List<Portion> {
+  claim every mound in result { @borders(mound.cell) }
+
+  around = cells.filter(cell => @borders(cell))
+  var total: F32 = 0.001
+  for cell in around { total += @swelling(slab, cell) }
+  crest = min(displaced / total, tallest_rim)
+  around.map(cell => Portion { cell, amount: paste((crest * @swelling(slab, cell)).ceil()) })
+}
+
+// A rim rises steeply beside the foot, and falls away gently.
+fn Foot.swelling(self, slab: Slab, cell: Cell) -> F32 {
+  outward = @distance(cell) / @rim_width
+  smoothstep(-0.1, 0.3, outward) * smoothstep(1, 0.25, outward) * slab.give(cell, @pressure)
+}
+
+// Empties the sole's cells in order, and fills each of the rim's before going on to the next.
+fn displace(edit slab: Slab, sole: [Portion], rim: [Portion], pressure: Pressure) {
+  claim only_from_sole_to_rim(old slab, slab, sole, rim)
+  claim moved_only_where_beaten(old slab, slab, pressure)
+
+  var dent: Size = 0, mound: Size = 0, dug: i32 = 0, heaped: i32 = 0
+  while dent < sole.size and mound < rim.size {
+    amount = min(sole[dent].amount - dug, rim[mound].amount - heaped)
+    slab.shift(sole[dent].cell, rim[mound].cell, amount, pressure)
+    dug += amount
+    heaped += amount
+    if dug == sole[dent].amount { (dent, dug) = (dent + 1, 0) }
+    if heaped == rim[mound].amount { (mound, heaped) = (mound + 1, 0) }
+  }
+}
+
+spec fn only_from_sole_to_rim(before: Slab, after: Slab, sole: [Portion], rim: [Portion]) -> Bool {
+  every cell in 0..cell_count {
+    (after.heights[cell] >= before.heights[cell] or any dent in sole { dent.cell == cell })
+      and (after.heights[cell] <= before.heights[cell] or any mound in rim { mound.cell == cell })
+  }
+}
+
+// All the paste that's missing from the cells that are lower afterward. With its arguments swapped,
+// it's all that has appeared in the cells that are higher.
+spec fn lost(before: [Height], after: [Height]) -> Int {
+  if before.is_empty() or after.is_empty() { return 0 }
+  max(before[0] - after[0], 0) + lost(before[1..], after[1..])
+}
+
+proof fn losses_balance(before: [Height], after: [Height]) {
+  require before.size == after.size
+  claim lost(before, after) - lost(after, before)
+    == before.sum(height => Int(height)) - after.sum(height => Int(height))
+
+  if not before.is_empty() { losses_balance(before[1..], after[1..]) }
+}
