@@ -19,7 +19,7 @@ pub data Foot {
 }
 
 // The paste that one cell has to lose or to gain.
-data Portion { cell: Cell, amount: Height }
+pub data Portion { cell: Cell, amount: Height }
 
 pub fn Foot.press(self, edit slab: Slab) {
   // A footprint displaces exactly as much paste as appears around it.
@@ -86,7 +86,7 @@ fn Foot.swelling(self, slab: Slab, cell: Cell) -> F32 {
 }
 
 // Empties the sole's cells in order, and fills each of the rim's before going on to the next.
-fn displace(edit slab: Slab, sole: [Portion], rim: [Portion], pressure: Pressure) {
+pub fn displace(edit slab: Slab, sole: [Portion], rim: [Portion], pressure: Pressure) {
   claim only_from_sole_to_rim(old slab, slab, sole, rim)
   claim moved_only_where_beaten(old slab, slab, pressure)
 

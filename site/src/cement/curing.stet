@@ -1,0 +1,23 @@
+// The paste stiffens as the day goes by: quickly in the sun, and slowly in shade or under water.
+import shading { mix }
+import ../sky { Sky }
+import ./finish { Finish, share }
+import ./grid { columns, rows }
+import ./slab { Slab, fully_set }
+
+// How many seconds dry paste takes to set, and a full film of water to dry.
+const sets_in_sun: F32 = 135
+const sets_in_shade: F32 = 215
+const dries_in_sun: F32 = 22
+const dries_in_shade: F32 = 45
+
+pub fn cure_row(edit slab: Slab, edit finish: Finish, row: Int, sky: Sky, seconds: F32) {
+  require 0 <= row < rows
+
+  for cell in row * columns..(row + 1) * columns {
+    shade = sky.shade(grid.center(cell))
+    setting = seconds / mix(sets_in_sun, sets_in_shade, shade) * (1 - 0.5 * finish.wetness(cell))
+    slab.stiffen(cell, i32((setting * F32(fully_set)).to_int_clamped(0, fully_set)))
+    finish.dry(cell, share(seconds / mix(dries_in_sun, dries_in_shade, shade)))
+  }
+}

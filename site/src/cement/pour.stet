@@ -1,0 +1,55 @@
+// The paste as it comes off the truck, and how it slumps under its own weight.
+import shading { Vec2, noise, random, vec2 }
+import ./footprint { Portion }
+import ./grid { Cell, cell_count, columns, rows }
+import ./slab { Slab, fully_set, paste }
+
+// The pressure that each micrometer of a step between two cells puts on them.
+const weight = 3
+
+// A lumpy slab, whose heaps would just fill its hollows.
+pub fn pour(seed: Int) -> Slab {
+  origin = vec2(random(seed), random(seed +% 1)) * 5000
+  lumps = List.filled_by(cell_count, cell => lump_at(grid.center(cell) + origin))
+  var mean: F32 = 0
+  for lump in lumps { mean += lump / F32(cell_count) }
+
+  var hollows = List<Portion>(), heaps = List<Portion>()
+  for cell, lump in lumps {
+    portion = Portion { cell, amount: paste((lump - mean).abs()) }
+    if lump < mean { hollows.push(portion) } else { heaps.push(portion) }
+  }
+
+  var slab = Slab()
+  footprint.displace(edit slab, hollows, heaps, fully_set)
+  slab
+}
+
+// Each size of lump is turned a different way, which hides the noise's grid.
+fn lump_at(point: Vec2) -> F32 {
+  noise(point.rotate(vec2(0.8, 0.6)) / 42) * 19_000
+    + noise(point.rotate(vec2(0.6, -0.8)) / 15) * 6000
+    + noise(point.rotate(vec2(0.96, 0.28)) / 5) * 1300
+}
+
+// Lets each cell of a row slump against the ones to its right and below it.
+pub fn slump_row(edit slab: Slab, row: Int) {
+  require 0 <= row < rows
+
+  for column in 0..columns {
+    cell = row * columns + column
+    if column + 1 < columns { slump(edit slab, cell, cell + 1) }
+    if row + 1 < rows { slump(edit slab, cell, cell + columns) }
+  }
+}
+
+// Weight is a pressure like any other, so a stiffer paste holds a steeper wall.
+fn slump(edit slab: Slab, one: Cell, other: Cell) {
+  step = slab.heights[one] - slab.heights[other]
+  pressure = min(max(step, -step) * weight, fully_set)
+  if step > 0 {
+    slab.shift(one, other, step / 40, pressure)
+  } else {
+    slab.shift(other, one, -step / 40, pressure)
+  }
+}
