@@ -43,4 +43,28 @@ pub fn cells_near(point: Vec2, radius: F32) -> List<Cell> {
   cells
 }
 
+// The cells whose centers are in a rectangle, which reaches `half.x` each way along `heading` and
+// `half.y` each way across it.
+pub fn cells_in_rectangle(middle: Vec2, heading: Vec2, half: Vec2) -> List<Cell> {
+  reach = heading.y.abs() * half.x + heading.x.abs() * half.y
+  var cells = List<Cell>()
+  for row in nearest_line(middle.y - reach, rows)..nearest_line(middle.y + reach, rows) {
+    down = F32(row) + 0.5 - middle.y
+    along = crossing(heading, half.x, down)
+    across = crossing(heading.perpendicular(), half.y, down)
+    first = nearest_line(middle.x + max(along.0, across.0), columns)
+    end = nearest_line(middle.x + min(along.1, across.1), columns)
+    for column in first..end { cells.push(row * columns + column) }
+  }
+
+  cells
+}
+
+// Where the row at `y` enters and leaves a band through the origin.
+fn crossing(normal: Vec2, half_width: F32, y: F32) -> (F32, F32) {
+  slant = if normal.x.abs() < 1e-6 { 1e-6 } else { normal.x }
+  (one, other) = ((-half_width - y * normal.y) / slant, (half_width - y * normal.y) / slant)
+  (min(one, other), max(one, other))
+}
+
 fn nearest_line(place: F32, last: Size) -> Int { (place + 0.5).floor().to_int_clamped(0, last) }

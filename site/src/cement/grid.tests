@@ -7,3 +7,14 @@ test "a circle at a corner has just the cells that are on the path" {
   expect cells_near(vec2(0, 0), 2) == [0, 1, 480]
   expect cells_near(vec2(-30, 90), 10).is_empty()
 }
+
+test "a rectangle has the cells inside it and no others, whichever way it's turned" {
+  heading = shading.direction(F32(each(0..16)) * 0.39269908)
+  middle = vec2(each(5.2, 200.2), 170.2)
+  cells = Set.of(cells_in_rectangle(middle, heading, vec2(3, 30)))
+  for cell in cells_near(middle, 40) {
+    offset = center(cell) - middle
+    outside = max(offset.dot(heading).abs() - 3, offset.cross(heading).abs() - 30)
+    expect outside.abs() < 0.001 or cells.has(cell) == (outside < 0)
+  }
+}

@@ -47,9 +47,5 @@ pub fn slump_row(edit slab: Slab, row: Int) {
 fn slump(edit slab: Slab, one: Cell, other: Cell) {
   step = slab.heights[one] - slab.heights[other]
   pressure = min(max(step, -step) * weight, fully_set)
-  if step > 0 {
-    slab.shift(one, other, step / 40, pressure)
-  } else {
-    slab.shift(other, one, -step / 40, pressure)
-  }
+  slab.trade(one, other, step / 40, pressure)
 }

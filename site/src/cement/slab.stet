@@ -76,6 +76,15 @@ pub fn Slab.shift(edit self, from: Cell, to: Cell, amount: Height, pressure: Pre
   @heights[to] += moved
 }
 
+// A shift that goes the other way if `amount` is negative.
+pub fn Slab.trade(edit self, from: Cell, to: Cell, amount: i32, pressure: Pressure) {
+  require -highest <= amount <= highest
+  claim moved_only_where_beaten(old self, self, pressure)
+
+  if amount > 0 { @shift(from, to, amount, pressure) }
+  if amount < 0 { @shift(to, from, -amount, pressure) }
+}
+
 pub fn Slab.stiffen(edit self, cell: Cell, amount: Stiffness) {
   claim @stiffness[cell] == min(old @stiffness[cell] + amount, fully_set)
   claim @heights == old @heights

@@ -1,0 +1,58 @@
+import ./pour
+import ./slab { fully_set }
+
+fn sweep(edit slab: Slab, from: Vec2, to: Vec2) {
+  var finish = Finish()
+  heading = (to - from).normalize_or_zero()
+  for count in 0..=((to - from).length() / stride).to_int_clamped() {
+    drag(edit slab, edit finish, from + heading * (F32(count) * stride), heading)
+  }
+}
+
+fn excess_at(slab: Slab, point: Vec2) -> i32 {
+  slab.excess(grid.cell_under(point) else panic("off the path"))
+}
+
+// Digs a trench 10 mm deep, and heaps its paste in a ridge. Both are as long as the board, since
+// the roll spreads a smaller heap sideways.
+fn dug(hollow: Vec2, heap: Vec2) -> Slab {
+  var slab = Slab()
+  (heading, half) = ((heap - hollow).normalize_or_zero(), vec2(6, half_length))
+  from = grid.cells_in_rectangle(hollow, heading, half)
+  to = grid.cells_in_rectangle(heap, heading, half)
+  for index in 0..from.size { slab.shift(from[index], to[index], 10_000, fully_set) }
+  slab
+}
+
+test "the board carries a heap into a hollow, in any direction" {
+  (heap, way) = (vec2(200, 90), each(vec2(20, 0), vec2(0, -20), vec2(-16, 12)))
+  var slab = dug(heap + way, heap)
+  sweep(edit slab, heap - way, heap + way * 3)
+  expect 0 <= excess_at(slab, heap) < 10
+  expect -10 < excess_at(slab, heap + way) < 10
+}
+
+test "a board with nothing to carry leaves a hollow, and its load stays where it's lifted" {
+  var slab = dug(vec2(150, 90), vec2(200, 90))
+  sweep(edit slab, vec2(100, 90), vec2(240, 90))
+  expect excess_at(slab, vec2(150, 90)) == -10_000
+  expect excess_at(slab, vec2(246, 90)) > 3000
+}
+
+test "the board rides over paste that's too stiff for it" {
+  var slab = pour.pour(1)
+  for cell in 0..grid.cell_count { slab.stiffen(cell, 64_000) }
+  sweep(edit slab, vec2(0, 90), vec2(100, 90))
+  expect slab.heights == pour.pour(1).heights
+}
+
+test "a few passes level most of a fresh pour" {
+  var slab = pour.pour(1)
+  expect slab.heights.count(height => 38_000 < height < 42_000) < 35_000
+  for lane in [44, 136, 90] {
+    sweep(edit slab, vec2(-10, F32(lane)), vec2(470, F32(lane)))
+    sweep(edit slab, vec2(490, F32(lane)), vec2(10, F32(lane)))
+  }
+
+  expect slab.heights.count(height => 38_000 < height < 42_000) > 70_000
+}
