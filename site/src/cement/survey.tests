@@ -1,0 +1,13 @@
+test "each figure counts its own part of the path" {
+  var slab = Slab(), finish = Finish()
+  expect Survey.of(slab, finish) == Survey { level: 100, smooth: 0, set: 0 }
+
+  // The top half is worked, the top tenth is then roughed up, and the top quarter sets.
+  for cell in 0..cell_count / 2 { finish.work(slab, cell, 7000, fully_set) }
+  for cell in 0..cell_count / 10 by 2 { slab.shift(cell, cell + 1, 1501, fully_set) }
+  for cell in 0..cell_count / 4 { slab.stiffen(cell, fully_set) }
+  expect Survey.of(slab, finish) == Survey { level: 90, smooth: 40, set: 25 }
+}
+
+expect Survey { level: 90, smooth: 40 }.verdict() == "A path to be proud of"
+expect Survey { level: 30, smooth: 0 }.verdict() == "The dogs have won"
