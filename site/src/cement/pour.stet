@@ -28,8 +28,8 @@ pub fn pour(seed: Int) -> Slab {
 // Each size of lump is turned a different way, which hides the noise's grid.
 fn lump_at(point: Vec2) -> F32 {
   noise(point.rotate(vec2(0.8, 0.6)) / 42) * 19_000
-    + noise(point.rotate(vec2(0.6, -0.8)) / 15) * 6000
-    + noise(point.rotate(vec2(0.96, 0.28)) / 5) * 1300
+    + noise(point.rotate(vec2(0.6, -0.8)) / 14) * 8500
+    + noise(point.rotate(vec2(0.96, 0.28)) / 5) * 2000
 }
 
 // Lets each cell of a row slump against the ones to its right and below it.

@@ -1,0 +1,48 @@
+import test_tabs { BrowserTab, TestColor, css, open_blank_tab, open_tab, wait }
+
+with test_tabs
+
+// In a window of this size a pixel is a cell, and the path's top left corner is at (28, 110).
+fn open_path() -> BrowserTab {
+  tab = open_blank_tab()
+  tab.add_gpu()
+  tab.resize(536, 400)
+  tab.set_frame_rate(10)
+  tab.visit("/")
+  tab.set_gpu_drawing(false)
+  wait(200ms)
+  tab
+}
+
+// Drawing in software is slow, so it's only done for the frames that a test looks at.
+fn draw(tab: BrowserTab) {
+  tab.set_gpu_drawing(true)
+  wait(100ms)
+  tab.set_gpu_drawing(false)
+}
+
+// The color at a point of the world.
+fn color(tab: BrowserTab, x: Int, y: Int) -> TestColor {
+  tab.color_at(css("canvas"), F64(x + 28), F64(y + 110))
+}
+
+// Averages a few pixels, so that one stone or fleck of sun doesn't decide it.
+fn brightness(tab: BrowserTab, x: Int, y: Int) -> Int {
+  samples = [(0, 0), (-2, -1), (2, 1), (1, -2), (-1, 2)].map(
+    ((right, down)) => color(tab, x + right, y + down)
+  )
+  samples.sum(sample => sample.r + sample.g + sample.b) / 15
+}
+
+test "a browser with no GPU is told so" {
+  expect open_tab("/").is_visible("This page needs WebGPU.")
+}
+
+test "the path is warm in the sun, and cool and darker under the tree" {
+  set_time_limit(2m)
+  tab = open_path()
+  draw(tab)
+  expect color(tab, 60, 30).r > color(tab, 60, 30).b
+  expect color(tab, 330, 55).r < color(tab, 330, 55).b
+  expect brightness(tab, 60, 30) > brightness(tab, 330, 55) + 25
+}

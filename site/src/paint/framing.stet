@@ -1,0 +1,25 @@
+// Fits the path to the window. In a tall window x and y are swapped, so that the path runs down it.
+import shading { Camera2d, Vec2, vec2 }
+import ../cement/grid
+
+// The least that's shown around the path.
+const margins: Vec2 = vec2(56, 130)
+
+pub data Framing { camera: Camera2d, is_upright: Bool }
+
+pub fn Framing.new(width: F32, height: F32) -> Framing {
+  window = vec2(max(width, height), min(width, height)).max(vec2(1, 1))
+  size = window * ((grid.size + margins) / window).max_abs_component()
+  Framing {
+    camera: Camera2d { top_left: (grid.size - size) / 2, size },
+    is_upright: height > width,
+  }
+}
+
+// Converts a place in the window to one in the scene's picture. Both run from (0, 0) to (1, 1).
+pub fn Framing.turn(self, uv: Vec2) -> Vec2 {
+  if @is_upright { vec2(uv.y, uv.x) } else { uv }
+}
+
+// The point of the world that's shown at a place in the window.
+pub fn Framing.point_at(self, uv: Vec2) -> Vec2 { @camera.top_left + @turn(uv) * @camera.size }

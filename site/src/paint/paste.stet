@@ -1,0 +1,67 @@
+// What the slab looks like: dark and glistening while it's wet, and pale once it has set.
+import shading { Rgb, Vec2, mix, noise, rgb, saturate, smoothstep, vec2 }
+import ../cement/grid
+import ./light { Light, tilted }
+import ./patterns { mottle, stone_at }
+import ./relief { Relief }
+
+const fresh: Rgb = rgb(0.115, 0.118, 0.114)
+const stiff: Rgb = rgb(0.25, 0.245, 0.23)
+const cured: Rgb = rgb(0.41, 0.395, 0.36)
+
+// A color, and the slope of the surface that has it.
+data Skin { color: Rgb, slope: Vec2 }
+
+pub fn color_at(relief: Relief, point: Vec2, light: Light, sunlit: F32) -> Rgb {
+  (state, shape) = (relief.state.sample(point / grid.size), relief.shape.sample(point / grid.size))
+  (stiffness, gravel, water) = (state.g, state.b, smoothstep(0.08, 0.9, state.a))
+  paste = Skin {
+    color: paste_color(point, stiffness) * (1 - 0.35 * water),
+    slope: shape.rg() + sand(point) * mix(0.03, 0.12, gravel) + streaks(relief, point),
+  }
+
+  skin = paste
+    .with_stones(point.rotate(vec2(0.8, 0.6)) / 4.3, gravel)
+    .with_stones(point.rotate(vec2(0.96, -0.28)) / 2.3, gravel)
+  normal = tilted(skin.slope)
+  sun = sunlit * smoothstep(0.05, -0.05, shape.b - light.sky.rise)
+  openness = 1 - 0.45 * saturate(shape.a / 8)
+  gloss = (1 - stiffness) * 0.045 + water * 0.05
+  skin.color * light.on(normal, sun) * openness
+    + light.glint(normal, 40) * (gloss * (sun + 0.08))
+    + sheen(point, skin.slope, light, sun) * water
+}
+
+// The paste pales slowly as it stiffens, and then all at once, in blotches, as it sets.
+fn paste_color(point: Vec2, stiffness: F32) -> Rgb {
+  blotches = mottle(point / 13)
+  dried = smoothstep(0.93 + 0.06 * blotches, 1, stiffness)
+  fresh.mix(stiff, stiffness).mix(cured, dried) * (0.93 + 0.14 * blotches)
+}
+
+fn sand(point: Vec2) -> Vec2 {
+  vec2(noise(point.rotate(vec2(1.2, 0.9))), noise(point.rotate(vec2(0.5, -1.1)))) * 2 - 1
+}
+
+fn streaks(relief: Relief, point: Vec2) -> Vec2 {
+  here = relief.marks.sample(point / grid.size).r
+  right = relief.marks.sample((point + vec2(1, 0)) / grid.size).r
+  below = relief.marks.sample((point + vec2(0, 1)) / grid.size).r
+  vec2(right - here, below - here) * 0.15
+}
+
+// As the gravel sinks, less and less of each stone stands out of the paste.
+fn Skin.with_stones(self, place: Vec2, gravel: F32) -> Skin {
+  stone = stone_at(place)
+  showing = saturate(gravel * 2.2 - stone.lot.y * 4.5 - 0.3)
+  inside = smoothstep(0, 0.25, showing - stone.offset.length_squared())
+  tint = rgb(0.72, 0.74, 0.8).mix(rgb(1.35, 1.2, 1.0), stone.lot.x)
+  Skin { color: @color.mix(@color * tint, inside), slope: @slope - stone.offset * (inside * 0.5) }
+}
+
+// A film of water mirrors the sky, most of all where it leans toward the sun.
+fn sheen(point: Vec2, slope: Vec2, light: Light, sun: F32) -> Rgb {
+  leaning = smoothstep(0.16, -0.16, slope.dot(light.sky.toward_sun))
+  clouds = mottle(point / 60 + slope * 3)
+  (light.ambient * 0.2 + light.sun * (0.016 * sun)) * (leaning * (0.5 + clouds))
+}
