@@ -46,3 +46,13 @@ test "the path is warm in the sun, and cool and darker under the tree" {
   expect color(tab, 330, 55).r < color(tab, 330, 55).b
   expect brightness(tab, 60, 30) > brightness(tab, 330, 55) + 25
 }
+
+test "the path lies between wooden forms, in a lawn" {
+  set_time_limit(2m)
+  tab = open_path()
+  draw(tab)
+  for y in [-4, 183] { expect color(tab, 100, y).r > color(tab, 100, y).b + 40 }
+  for y in [-60, 240] {
+    expect color(tab, 100, y).g > max(color(tab, 100, y).r, color(tab, 100, y).b + 20)
+  }
+}

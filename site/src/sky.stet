@@ -46,8 +46,8 @@ fn phase_at(seconds: F32) -> Phase {
 // How deep a point is in the tree's shade, from 0 to 1. The shade creeps along as the sun sinks.
 pub fn Sky.shade(self, point: Vec2) -> F32 {
   at = point - vec2(56, 22) * @lateness
-  crown = min((at - vec2(372, 14)).length() - 104, (at - vec2(416, 116)).length() - 84)
-  bough = (at - vec2(268, -2)).length() - 54
+  crown = min((at - vec2(370, -30)).length() - 140, (at - vec2(416, 116)).length() - 84)
+  bough = (at - vec2(250, 4)).length() - 54
   smoothstep(22, -22, min(crown, bough))
 }
 

@@ -1,15 +1,17 @@
 // Draws the world: first its shadows, then everything from the ground up, and last the print that
 // goes on the screen.
 import browser
-import gpu
 import graphics { Frame, RenderPass, Texture }
-import shading { Quad, Vec2, black, rgb, vec2, white }
+import shading { Rgb, Vec2, black }
 import ../cement/grid
 import ../world { World }
 import ./framing { Framing }
+import ./ground
+import ./lawn
 import ./light { Light, develop }
 import ./paste
 import ./relief { Relief }
+import ./shadows { Shadows }
 
 pub fn draw(world: World, canvas: HTMLCanvasElement) {
   var frame = Frame(canvas)
@@ -17,10 +19,12 @@ pub fn draw(world: World, canvas: HTMLCanvasElement) {
   (width, height) = (max(frame.width, frame.height), min(frame.width, frame.height))
   light = Light(world.sky(), world.time, framing.camera.size.x / F32(width))
   relief = Relief.of(edit frame, world.slab, world.finish, light.sky.toward_sun)
+  shadows = Shadows.of(edit frame, framing.camera, light, (edit _) => {})
 
   scene = frame.render_to_texture(width, height, black.opaque(), (edit pass) => {
     pass.camera = framing.camera
-    draw_slab(edit pass, relief, light)
+    pass.fill(pixel => surface_at(pixel.position_2d(), relief, light, shadows))
+    lawn.draw(edit pass, light, shadows)
   })
 
   frame.render_to_screen(black, (edit pass) => {
@@ -31,14 +35,13 @@ pub fn draw(world: World, canvas: HTMLCanvasElement) {
   })
 }
 
-fn draw_slab(edit pass: RenderPass, relief: Relief, light: Light) {
-  pass.draw_quads(
-    gpu.Buffer.of([Quad.rectangle(grid.size / 2, grid.size, 0)]),
-    :replace,
-    quad => quad,
-    (pixel, _) => {
-      point = pixel.position_2d()
-      paste.color_at(relief, point, light, light.through_tree(point)).opaque()
-    },
-  )
+fn surface_at(point: Vec2, relief: Relief, light: Light, shadows: Shadows) -> Rgb {
+  sunlit = shadows.on_ground(point)
+  color = if 0 <= point.x <= grid.size.x and 0 <= point.y <= grid.size.y {
+    paste.color_at(relief, point, light, sunlit)
+  } else {
+    ground.color_at(point, light, sunlit)
+  }
+
+  color * shadows.open_sky(point)
 }
