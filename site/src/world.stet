@@ -1,4 +1,5 @@
 // One afternoon's work. Nothing here needs a GPU, so the path outlasts losing one.
+import shading { Vec2 }
 import ./cement/curing
 import ./cement/finish { Finish }
 import ./cement/grid
@@ -6,6 +7,7 @@ import ./cement/pour
 import ./cement/puddles { Puddles }
 import ./cement/slab { Slab }
 import ./sky { Sky }
+import ./worker { Tool, Worker }
 
 pub const step_seconds = 1.0 / 60.0
 
@@ -20,6 +22,7 @@ const hurried_pace: F32 = 30
 pub type World {
   pub readonly slab: Slab,
   pub readonly finish: Finish,
+  pub readonly worker: Worker = Worker(),
   pub readonly puddles: Puddles? = none,
   pub readonly time: F32 = 0,
   pub readonly is_hurried: Bool = false,
@@ -31,6 +34,12 @@ pub fn World.new(seed: Int) -> World { World { slab: pour.pour(seed), finish: Fi
 
 pub fn World.sky(self) -> Sky { Sky.at(@day) }
 
+pub fn World.take_up(edit self, tool: Tool) { @worker.tool = tool }
+
+pub fn World.point(edit self, at: Vec2, is_pressed: Bool) {
+  @worker.follow(at, is_pressed, edit @slab, edit @finish)
+}
+
 pub fn World.call_it_a_day(edit self) { @is_hurried = true }
 
 pub fn World.step(edit self) {
@@ -38,6 +47,7 @@ pub fn World.step(edit self) {
   @steps += 1
   @time += step_seconds
   @day += step_seconds * pace
+  @worker.step()
   if @sky().phase == :afternoon {
     @settle(step_seconds * pace)
   } else if @puddles is none {

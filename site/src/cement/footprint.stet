@@ -1,5 +1,6 @@
 // Pressing a shape into the slab, which pushes the paste beneath it out into a rim.
 import shading { Vec2, smoothstep, vec2 }
+import ./finish { Finish }
 import ./grid { Cell, cell_count }
 import ./outlines { Outline }
 import ./slab { Height, Pressure, Slab, moved_only_where_beaten, paste }
@@ -38,11 +39,19 @@ pub fn Foot.press(self, edit slab: Slab) {
   proof losses_balance(old slab.heights, slab.heights)
 }
 
-pub fn Foot.nearby_cells(self) -> List<Cell> {
+// Presses the paste, and spoils its finish too.
+pub fn Foot.tread(self, edit slab: Slab, edit finish: Finish) {
+  @press(edit slab)
+  for cell in @nearby_cells() {
+    if @covers(cell) { finish.scuff(slab, cell, @pressure) }
+  }
+}
+
+fn Foot.nearby_cells(self) -> List<Cell> {
   grid.cells_near(@at, @outline.reach * @scale + @rim_width)
 }
 
-pub fn Foot.covers(self, cell: Cell) -> Bool { @distance(cell) < 0 }
+fn Foot.covers(self, cell: Cell) -> Bool { @distance(cell) < 0 }
 
 fn Foot.borders(self, cell: Cell) -> Bool { 0 <= @distance(cell) < @rim_width }
 

@@ -1,0 +1,93 @@
+// The player's tools, and how the pointer moves them.
+import shading { Vec2, direction, vec2 }
+import ./cement/board
+import ./cement/finish { Finish }
+import ./cement/footprint { Foot }
+import ./cement/grid
+import ./cement/slab { Pressure, Slab }
+import ./cement/trowel
+
+// A tool acts once for each `stride` that it's dragged.
+pub table Tool | label: Str | pressure: Pressure | stride: F32 {
+  board        | "Board"    | board.pressure     | board.stride
+  trowel       | "Trowel"   | trowel.pressure    | trowel.stride
+  stick        | "Stick"    | 94_000             | 1
+  hand         | "Hand"     | 86_000             | 1
+}
+
+// A tool trails the pointer by this much, so that a shaky hand doesn't swing it about.
+const slack: F32 = 3
+
+pub const hand_scale: F32 = 1.3
+
+// `lift` eases from 0, on the paste, to 1, in the air.
+pub type Worker {
+  pub tool: Tool = :board,
+  pub readonly at: Vec2 = vec2(36, 120),
+  pub readonly heading: Vec2 = direction(-0.2),
+  pub readonly is_pressing: Bool = false,
+  pub readonly lift: F32 = 1,
+}
+
+pub fn Worker.new() -> Worker { Worker {} }
+
+// However far the pointer has jumped, the tool goes over all the paste in between.
+pub fn Worker.follow(
+  edit self,
+  pointer: Vec2,
+  is_pressed: Bool,
+  edit slab: Slab,
+  edit finish: Finish,
+) {
+  while (pointer - @at).length() >= @tool.stride + slack {
+    way = (pointer - @at).normalize_or_zero()
+    @at += way * @tool.stride
+    @turn_toward(way)
+    if @is_pressing and @tool != :hand { @apply(edit slab, edit finish) }
+  }
+
+  if is_pressed and not @is_pressing {
+    @at = pointer
+    @apply(edit slab, edit finish)
+  }
+
+  @is_pressing = is_pressed
+}
+
+// Both edges of a tool work alike, so one that's pulled back doesn't have to swing around.
+fn Worker.turn_toward(edit self, way: Vec2) {
+  leading_edge = if @heading.dot(way) < 0 { @heading * -1 } else { @heading }
+  @heading = leading_edge.mix(way, 0.16).normalize_or_zero()
+}
+
+fn Worker.apply(self, edit slab: Slab, edit finish: Finish) {
+  (at, pressure) = (@at, @tool.pressure)
+  match @tool {
+    :board => board.drag(edit slab, edit finish, at, @heading)
+    :trowel => trowel.rub(edit slab, edit finish, at, @heading)
+    :stick => Foot { outline: :dot, at, scale: 2.4, rim_width: 3.5, depth: 3600, pressure }.tread(
+      edit slab,
+      edit finish,
+    )
+    :hand => Foot {
+      outline: :hand,
+      at,
+      facing: @reach(),
+      scale: hand_scale,
+      depth: 6500,
+      pressure,
+    }.tread(edit slab, edit finish)
+  }
+}
+
+// The way that the arm points, from someone who kneels at the near side of the path.
+pub fn Worker.reach(self) -> Vec2 { direction(-1.57 + (@at.x / grid.size.x - 0.5) * 0.9) }
+
+pub fn Worker.step(edit self) {
+  @lift += ((if @is_pressing { 0 } else { 1 }) - @lift) * 0.3
+}
+
+// Whether the tool is being pressed on paste that it can't move.
+pub fn Worker.is_beaten(self, slab: Slab) -> Bool {
+  @is_pressing and grid.cell_under(@at) is some(cell) and not slab.yields(cell, @tool.pressure)
+}
