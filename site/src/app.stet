@@ -1,54 +1,31 @@
-// The page: it steps the world 60 times a second, and draws it on each frame.
+// The page: the picture of the path, with the controls over it.
 import browser
-import gpu
-import graphics
-import ./paint/scene
-import ./world { World, step_seconds }
-
-var screen: HTMLCanvasElement? = none
-var has_gpu: Bool? = none
-
-// A browser may take its GPU away, as after a long sleep, and then have none for a while.
-task find_gpu {
-  loop {
-    @has_gpu = await gpu.start()
-    if @has_gpu == true {
-      await gpu.lost()
-      @has_gpu = none
-    }
-
-    await sleep(2s)
-  }
-}
-
-task play {
-  var world = World(1)
-  var last_frame = await Window.next_frame(), unspent = step_seconds / 4.0
-  loop {
-    now = await Window.next_frame()
-
-    // Steps are all the same length. A hidden tab gets no frames, so the gap is limited.
-    unspent = min(unspent + (now - last_frame) / 1000.0, 6.25 * step_seconds)
-    last_frame = now
-    if @has_gpu == true and @screen is some(canvas) {
-      while unspent >= step_seconds {
-        world.step()
-        unspent -= step_seconds
-      }
-
-      graphics.resize_to_display(canvas, most_pixels: 2_600_000)
-      scene.draw(world, canvas)
-    }
-  }
-}
+import widgets/shortcuts
+import widgets/tooltips
+import ./game
+import ./toolbar { Toolbar }
 
 view Page() {
-  <main>
+  var listener = shortcuts.Listener()
+
+  <main
+    class="dark"
+    on.keydown={if @listener.press(event, toolbar.commands) is some(tool) { game.take_up(tool) }}
+  >
     <canvas
       role="img"
-      aria-label="A freshly poured path in low sunlight."
-      on.mount={@screen = element}
+      aria-label="A freshly poured path in low sunlight. Drag a tool over it to level and smooth it."
+      on.mount={game.show_on(element)}
+      on.pointerdown={game.press(event)}
+      on.pointermove={game.move(event)}
+      on.pointerup={game.release(event)}
+      on.pointercancel={game.cancel(event)}
     ></canvas>
-    if @has_gpu == false { <p>"This page needs WebGPU."</p> }
+    if game.has_gpu == false {
+      <p class="panel sorry">"This page needs WebGPU."</p>
+    } else {
+      <footer><Toolbar/></footer>
+    }
+    <tooltips.Tooltips/>
   </main>
 }

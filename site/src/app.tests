@@ -34,6 +34,21 @@ fn brightness(tab: BrowserTab, x: Int, y: Int) -> Int {
   samples.sum(sample => sample.r + sample.g + sample.b) / 15
 }
 
+fn point(tab: BrowserTab, x: Int, y: Int) { tab.point_at(css("canvas"), F64(x + 28), F64(y + 110)) }
+
+// Drags the tool through some points, and then takes it off the path.
+fn drag(tab: BrowserTab, points: [(Int, Int)]) {
+  for index, (x, y) in points {
+    point(tab, x, y)
+    if index == 0 { tab.pointer_down() }
+  }
+
+  tab.pointer_up()
+  point(tab, 500, 220)
+}
+
+fn is_red(seen: TestColor) -> Bool { seen.r > seen.g + 70 and seen.r > seen.b + 70 }
+
 test "a browser with no GPU is told so" {
   expect open_tab("/").is_visible("This page needs WebGPU.")
 }
@@ -55,4 +70,27 @@ test "the path lies between wooden forms, in a lawn" {
   for y in [-60, 240] {
     expect color(tab, 100, y).g > max(color(tab, 100, y).r, color(tab, 100, y).b + 20)
   }
+}
+
+test "a key or a button chooses a tool, which is drawn at the pointer" {
+  set_time_limit(2m)
+  tab = open_path()
+  tab.click("Hand")
+  expect tab.texts(css("[aria-pressed=true]")) == ["Hand"]
+  tab.press("2")
+  expect tab.texts(css("[aria-pressed=true]")) == ["Trowel"]
+  point(tab, 60, 30)
+  tab.pointer_down()
+  wait(300ms)
+  draw(tab)
+  expect is_red(color(tab, 60, 28))
+}
+
+test "the stick cuts a groove, whose wall on the sun's side is in shadow" {
+  set_time_limit(2m)
+  tab = open_path()
+  tab.click("Stick")
+  drag(tab, [(20, 20), (100, 20)])
+  draw(tab)
+  for x in [30, 60, 90] { expect color(tab, x, 18).r + 80 < color(tab, x, 22).r }
 }

@@ -38,6 +38,11 @@ pub fn Light.glint(self, normal: Vec3, sharpness: F32) -> Rgb {
   @sun * exp((normal.dot(halfway) - 1) * sharpness)
 }
 
+// Where a point's shadow falls. It's shortened, since a true one would run out of the picture.
+pub fn Light.shadow_of(self, point: Vec3) -> Vec2 {
+  point.xy() - @sky.toward_sun * (point.z * 0.36 / @sky.rise)
+}
+
 // How much of a pixel is inside an outline that's this far away.
 pub fn Light.coverage(self, distance: F32) -> F32 { saturate(0.5 - distance / @pixel) }
 

@@ -1,9 +1,11 @@
 // Draws the world: first its shadows, then everything from the ground up, and last the print that
 // goes on the screen.
 import browser
+import gpu
 import graphics { Frame, RenderPass, Texture }
 import shading { Rgb, Vec2, black }
 import ../cement/grid
+import ../figures/tools
 import ../world { World }
 import ./framing { Framing }
 import ./ground
@@ -11,6 +13,7 @@ import ./lawn
 import ./light { Light, develop }
 import ./paste
 import ./relief { Relief }
+import ./rods
 import ./shadows { Shadows }
 
 pub fn draw(world: World, canvas: HTMLCanvasElement) {
@@ -19,12 +22,16 @@ pub fn draw(world: World, canvas: HTMLCanvasElement) {
   (width, height) = (max(frame.width, frame.height), min(frame.width, frame.height))
   light = Light(world.sky(), world.time, framing.camera.size.x / F32(width))
   relief = Relief.of(edit frame, world.slab, world.finish, light.sky.toward_sun)
-  shadows = Shadows.of(edit frame, framing.camera, light, (edit _) => {})
+  figures = gpu.Buffer.of(tools.rods(world.worker))
+  shadows = Shadows.of(edit frame, framing.camera, light, (edit pass) => {
+    rods.cast_shadows(edit pass, figures, light)
+  })
 
   scene = frame.render_to_texture(width, height, black.opaque(), (edit pass) => {
     pass.camera = framing.camera
     pass.fill(pixel => surface_at(pixel.position_2d(), relief, light, shadows))
     lawn.draw(edit pass, light, shadows)
+    rods.draw(edit pass, figures, light, shadows)
   })
 
   frame.render_to_screen(black, (edit pass) => {

@@ -1,0 +1,84 @@
+// The tool in the player's hand.
+import shading { rgb, vec2, vec3 }
+import ../cement/board
+import ../cement/trowel
+import ../worker { Worker, hand_scale }
+import ./figure { Figure, Paint, Rod, glossy, matte }
+
+const smear = rgb(0.15, 0.148, 0.14)
+
+const timber = Paint {
+  material: :plank,
+  color: rgb(0.46, 0.26, 0.1),
+  patch: smear,
+  patches: 0.2,
+  patch_size: 6,
+}
+
+const steel = Paint {
+  material: :plate,
+  color: rgb(0.26, 0.32, 0.4),
+  patch: smear,
+  patches: 0.15,
+  patch_size: 6,
+}
+
+const red = glossy(rgb(0.48, 0.04, 0.02))
+
+const bark = Paint {
+  material: :matte,
+  color: rgb(0.17, 0.085, 0.04),
+  patch: rgb(0.36, 0.25, 0.13),
+  patches: 0.3,
+  patch_size: 3,
+}
+
+const rubber = glossy(rgb(0.68, 0.36, 0.02))
+
+pub fn rods(worker: Worker) -> List<Rod> {
+  facing = if worker.tool is :board | :trowel { worker.heading } else { worker.reach() }
+  var figure = Figure { at: worker.at, facing, lift: worker.lift * 7 }
+  match worker.tool {
+    :board => add_board(edit figure)
+    :trowel => add_trowel(edit figure)
+    :stick => add_stick(edit figure)
+    :hand => add_glove(edit figure)
+  }
+
+  figure.rods
+}
+
+fn add_board(edit figure: Figure) {
+  end = board.half_length - 4
+  figure.rod(vec3(-1, -end, 2), vec3(-1, end, 2), 4, timber)
+  for side in [vec3(1, 1, 1), vec3(1, -1, 1)] {
+    figure.rod(vec3(-1, 18, 5) * side, vec3(-1, 30, 5) * side, 1.9, red)
+  }
+}
+
+fn add_trowel(edit figure: Figure) {
+  end = trowel.radius - 9
+  figure.rod(vec3(0, -end, 0.7), vec3(0, end, 0.7), 9, steel)
+  figure.rod(vec3(0, -end, 1), vec3(0, end, 1), 1.2, glossy(rgb(0.05, 0.055, 0.06)))
+  figure.rod(vec3(0, -8, 6), vec3(0, 8, 6), 2.9, red)
+}
+
+fn add_stick(edit figure: Figure) {
+  bend = vec3(-26, 12, 16)
+  figure.taper(vec3(0, 0, 0), bend, 1.1, 1.7, bark)
+  figure.taper(bend, vec3(-23, 20, 20), 1.2, 0.7, bark)
+  figure.taper(bend, vec3(-54, 19, 34), 1.7, 2.2, bark)
+}
+
+// The fingers match those of the print that the hand leaves.
+fn add_glove(edit figure: Figure) {
+  figure.scale = hand_scale
+  for tip in [vec2(13, -7), vec2(15.5, -1), vec2(13.8, 4.8), vec2(8.8, 9.8)] {
+    figure.taper(vec3(0, tip.y * 0.5, 2), vec3(tip.x, tip.y, 1), 2.1, 1.7, rubber)
+  }
+
+  figure.taper(vec3(-7, -4, 2), vec3(0, -12.5, 1), 2.8, 1.8, rubber)
+  figure.taper(vec3(-2.5, 0.3, 2), vec3(-12, 0, 4), 6.8, 4.8, rubber)
+  figure.taper(vec3(-14, 0, 4), vec3(-24, 0, 10), 4.9, 6, rubber)
+  figure.rod(vec3(-28, -4.6, 11), vec3(-28, 4.6, 11), 2.6, matte(rgb(0.04, 0.1, 0.22)))
+}

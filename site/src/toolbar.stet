@@ -1,0 +1,40 @@
+// The buttons and keys that choose a tool.
+import icons { Icon }
+import widgets/shortcuts
+import ./game
+import ./worker { Tool }
+
+pub const commands: List<shortcuts.Command<Tool>> =
+  Tool.all.map(tool => shortcuts.Command { id: tool, label: tool.label, keys: "{Int(tool) + 1}" })
+
+pub table purpose(tool: Tool) -> Str {
+  :board  => "Drag the board to carry the heaps into the hollows."
+  :trowel => "Rub with the trowel to smooth out prints and sink the gravel."
+  :stick  => "Write something that will last."
+  :hand   => "Press to leave a handprint. Everybody does."
+}
+
+pub view Toolbar() {
+  <div class="panel tools" role="group" aria-label="Tools">
+    for command in commands key command.id {
+      <button
+        class="ghost"
+        aria-pressed={game.tool == command.id}
+        data-tip={purpose(command.id)}
+        data-tip-keys={command.keys}
+        on.click={game.take_up(command.id)}
+      >
+        <ToolIcon tool={command.id}/>{command.label}
+      </button>
+    }
+  </div>
+}
+
+view ToolIcon(tool: Tool) {
+  match tool {
+    :board => <Icon name={icons.ruler}/>
+    :trowel => <Icon name={icons.shovel}/>
+    :stick => <Icon name={icons.signature}/>
+    :hand => <Icon name={icons.hand}/>
+  }
+}
