@@ -12,7 +12,7 @@ pub const pressure: Pressure = 72_000
 pub const stride: F32 = 2
 
 // How far in front of the board the roll of paste lies.
-const roll: [F32] = [4, 6, 9, 12]
+const roll: [F32] = [4, 5, 6, 7, 9, 10]
 
 data Offset { right: i32, down: i32 }
 
@@ -27,7 +27,12 @@ pub fn drag(edit slab: Slab, edit finish: Finish, at: Vec2, heading: Vec2) {
     finish.scratch(slab, cell, grain * 2 - 1, pressure)
   }
 
-  sideways = [Offset(heading.perpendicular() * 3), Offset(vec2(1, 0)), Offset(vec2(0, 1))]
+  sideways = [
+    Offset(heading.perpendicular() * 3),
+    Offset(vec2(1, 0)),
+    Offset(vec2(0, 1)),
+    Offset(heading * 2),
+  ]
   for cell in grid.cells_in_rectangle(at + heading * 9, heading, vec2(7, half_length)) {
     for offset in sideways { tumble(edit slab, cell, offset, at, heading) }
   }

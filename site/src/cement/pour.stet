@@ -28,8 +28,14 @@ pub fn pour(seed: Int) -> Slab {
 // Each size of lump is turned a different way, which hides the noise's grid.
 fn lump_at(point: Vec2) -> F32 {
   noise(point.rotate(vec2(0.8, 0.6)) / 42) * 19_000
-    + noise(point.rotate(vec2(0.6, -0.8)) / 14) * 8500
+    + dollops(point.rotate(vec2(0.6, -0.8)) / 21) * 11_000
     + noise(point.rotate(vec2(0.96, 0.28)) / 5) * 2000
+}
+
+// Rounded mounds, with creases where they've slumped against each other.
+fn dollops(point: Vec2) -> F32 {
+  swell = noise(point) * 0.65 + noise(point.rotate(vec2(1.5, 0.9))) * 0.35 - 0.5
+  (swell.abs() * 2 + 0.03).sqrt()
 }
 
 // Lets each cell of a row slump against the ones to its right and below it.

@@ -21,7 +21,7 @@ pub fn rub(edit slab: Slab, edit finish: Finish, at: Vec2, heading: Vec2) {
     blend(edit slab, cell, grid.neighbor(cell, 0, 1), effort * 0.2)
     blend(edit slab, cell, grid.neighbor(cell, -5, 0), effort * 0.1)
     blend(edit slab, cell, grid.neighbor(cell, 0, -5), effort * 0.1)
-    finish.work(slab, cell, share(effort * 0.1), pressure)
+    finish.work(slab, cell, share(effort * 0.08), pressure)
 
     // The same part of the blade always leaves the same line, so a curved stroke leaves arcs.
     finish.scratch(

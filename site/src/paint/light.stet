@@ -7,7 +7,7 @@ import ./patterns { mottle }
 pub data Light { sky: Sky, to_sun: Vec3, sun: Rgb, ambient: Rgb, time: F32, pixel: F32 }
 
 pub fn Light.new(sky: Sky, time: F32, pixel: F32) -> Light {
-  sun = rgb(6.6, 5.1, 3.2).mix(rgb(10.5, 5.6, 2.3), sky.lateness * sky.lateness)
+  sun = rgb(7, 5.2, 3).mix(rgb(10.5, 5.6, 2.3), sky.lateness * sky.lateness)
   ambient = rgb(0.55, 0.66, 0.86).mix(rgb(0.5, 0.52, 0.76), sky.lateness)
   Light {
     sky,

@@ -5,7 +5,7 @@ import ./light { Light, tilted }
 import ./patterns { mottle, stone_at }
 import ./relief { Relief }
 
-const fresh: Rgb = rgb(0.115, 0.118, 0.114)
+const fresh: Rgb = rgb(0.1, 0.102, 0.096)
 const stiff: Rgb = rgb(0.25, 0.245, 0.23)
 const cured: Rgb = rgb(0.41, 0.395, 0.36)
 
@@ -14,10 +14,15 @@ data Skin { color: Rgb, slope: Vec2 }
 
 pub fn color_at(relief: Relief, point: Vec2, light: Light, sunlit: F32) -> Rgb {
   (state, shape) = (relief.state.sample(point / grid.size), relief.shape.sample(point / grid.size))
-  (stiffness, gravel, water) = (state.g, state.b, smoothstep(0.08, 0.9, state.a))
+  (stiffness, gravel, water) = (state.g, state.b, smoothstep(0.05, 0.7, state.a))
+
+  // Hollows stay damp, which helps the player to see where the slab is low.
+  damp = smoothstep(0, -8, state.r)
   paste = Skin {
-    color: paste_color(point, stiffness) * (1 - 0.35 * water),
-    slope: shape.rg() + sand(point) * mix(0.03, 0.12, gravel) + streaks(relief, point),
+    color: paste_color(point, stiffness) * (1 - 0.55 * water) * (1 - 0.3 * damp),
+    slope: shape.rg()
+      + sand(point) * mix(0.03 - 0.025 * water, 0.11, gravel)
+      + streaks(relief, point),
   }
 
   skin = paste
@@ -26,7 +31,7 @@ pub fn color_at(relief: Relief, point: Vec2, light: Light, sunlit: F32) -> Rgb {
   normal = tilted(skin.slope)
   sun = sunlit * smoothstep(0.05, -0.05, shape.b - light.sky.rise)
   openness = 1 - 0.45 * saturate(shape.a / 8)
-  gloss = (1 - stiffness) * 0.045 + water * 0.05
+  gloss = (1 - stiffness) * 0.1 + water * 0.1
   skin.color * light.on(normal, sun) * openness
     + light.glint(normal, 40) * (gloss * (sun + 0.08))
     + sheen(point, skin.slope, light, sun) * water
@@ -47,7 +52,7 @@ fn streaks(relief: Relief, point: Vec2) -> Vec2 {
   here = relief.marks.sample(point / grid.size).r
   right = relief.marks.sample((point + vec2(1, 0)) / grid.size).r
   below = relief.marks.sample((point + vec2(0, 1)) / grid.size).r
-  vec2(right - here, below - here) * 0.15
+  vec2(right - here, below - here) * 0.22
 }
 
 // As the gravel sinks, less and less of each stone stands out of the paste.
@@ -62,6 +67,6 @@ fn Skin.with_stones(self, place: Vec2, gravel: F32) -> Skin {
 // A film of water mirrors the sky, most of all where it leans toward the sun.
 fn sheen(point: Vec2, slope: Vec2, light: Light, sun: F32) -> Rgb {
   leaning = smoothstep(0.16, -0.16, slope.dot(light.sky.toward_sun))
-  clouds = mottle(point / 60 + slope * 3)
-  (light.ambient * 0.2 + light.sun * (0.016 * sun)) * (leaning * (0.5 + clouds))
+  clouds = smoothstep(0.3, 0.75, mottle(point / 45 + slope * 5))
+  (light.ambient * rgb(0.3, 0.34, 0.38) + light.sun * (0.012 * sun)) * (leaning * (0.4 + clouds))
 }
