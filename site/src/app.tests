@@ -34,6 +34,12 @@ fn brightness(tab: BrowserTab, x: Int, y: Int) -> Int {
   samples.sum(sample => sample.r + sample.g + sample.b) / 15
 }
 
+// The range from darkest to lightest along a short line across the path, which prints widen.
+fn contrast(tab: BrowserTab, x: Int, y: Int) -> Int {
+  greens = List.filled_by(16, step => color(tab, x + step, y + step).g).sorted()
+  greens[15] - greens[0]
+}
+
 fn point(tab: BrowserTab, x: Int, y: Int) { tab.point_at(css("canvas"), F64(x + 28), F64(y + 110)) }
 
 // Drags the tool through some points, and then takes it off the path.
@@ -47,6 +53,7 @@ fn drag(tab: BrowserTab, points: [(Int, Int)]) {
   point(tab, 500, 220)
 }
 
+fn is_golden(seen: TestColor) -> Bool { seen.r > seen.b + 80 and seen.g > seen.b + 40 }
 fn is_red(seen: TestColor) -> Bool { seen.r > seen.g + 70 and seen.r > seen.b + 70 }
 
 test "a browser with no GPU is told so" {
@@ -54,7 +61,7 @@ test "a browser with no GPU is told so" {
 }
 
 test "the path is warm in the sun, and cool and darker under the tree" {
-  set_time_limit(2m)
+  set_time_limit(3m)
   tab = open_path()
   draw(tab)
   expect color(tab, 60, 30).r > color(tab, 60, 30).b
@@ -63,7 +70,7 @@ test "the path is warm in the sun, and cool and darker under the tree" {
 }
 
 test "the path lies between wooden forms, in a lawn" {
-  set_time_limit(2m)
+  set_time_limit(3m)
   tab = open_path()
   draw(tab)
   for y in [-4, 183] { expect color(tab, 100, y).r > color(tab, 100, y).b + 40 }
@@ -73,7 +80,7 @@ test "the path lies between wooden forms, in a lawn" {
 }
 
 test "a key or a button chooses a tool, which is drawn at the pointer" {
-  set_time_limit(2m)
+  set_time_limit(3m)
   tab = open_path()
   tab.click("Hand")
   expect tab.texts(css("[aria-pressed=true]")) == ["Hand"]
@@ -87,10 +94,23 @@ test "a key or a button chooses a tool, which is drawn at the pointer" {
 }
 
 test "the stick cuts a groove, whose wall on the sun's side is in shadow" {
-  set_time_limit(2m)
+  set_time_limit(3m)
   tab = open_path()
   tab.click("Stick")
   drag(tab, [(20, 20), (100, 20)])
   draw(tab)
   for x in [30, 60, 90] { expect color(tab, x, 18).r + 80 < color(tab, x, 22).r }
+}
+
+test "a retriever crosses the first picture with its shadow, and leaves its prints behind" {
+  set_time_limit(3m)
+  tab = open_path()
+  draw(tab)
+  expect is_golden(color(tab, 165, 82))
+  (shadowed, untrodden) = (brightness(tab, 190, 147), contrast(tab, 262, 80))
+  wait(12s)
+  draw(tab)
+  expect not is_golden(color(tab, 165, 82))
+  expect brightness(tab, 190, 147) > shadowed + 40
+  expect contrast(tab, 262, 80) > untrodden + 30
 }

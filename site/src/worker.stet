@@ -23,7 +23,7 @@ pub const hand_scale: F32 = 1.3
 // `lift` eases from 0, on the paste, to 1, in the air.
 pub type Worker {
   pub tool: Tool = :board,
-  pub readonly at: Vec2 = vec2(36, 120),
+  pub readonly at: Vec2 = vec2(24, 52),
   pub readonly heading: Vec2 = direction(-0.2),
   pub readonly is_pressing: Bool = false,
   pub readonly lift: F32 = 1,

@@ -20,7 +20,7 @@ test "a hand leaves one print, however far it's dragged" {
 }
 
 test "a board that's pulled back leads with its other edge at once" {
-  var slab = Slab(), finish = Finish(), worker = Worker()
+  var slab = Slab(), finish = Finish(), worker = Worker { at: vec2(36, 120) }
   worker.follow(vec2(200, 120), true, edit slab, edit finish)
   worker.follow(vec2(194, 120), true, edit slab, edit finish)
   expect worker.heading.x < -0.99

@@ -7,6 +7,7 @@ import ./cement/pour
 import ./cement/puddles { Puddles }
 import ./cement/slab { Slab }
 import ./sky { Sky }
+import ./visitors/street { Street }
 import ./worker { Tool, Worker }
 
 pub const step_seconds = 1.0 / 60.0
@@ -22,6 +23,7 @@ const hurried_pace: F32 = 30
 pub type World {
   pub readonly slab: Slab,
   pub readonly finish: Finish,
+  pub readonly street: Street,
   pub readonly worker: Worker = Worker(),
   pub readonly puddles: Puddles? = none,
   pub readonly time: F32 = 0,
@@ -30,7 +32,12 @@ pub type World {
   steps: Size = 0,
 }
 
-pub fn World.new(seed: Int) -> World { World { slab: pour.pour(seed), finish: Finish() } }
+// A few seconds have already passed, so that the first picture has a dog and its prints.
+pub fn World.new(seed: Int) -> World {
+  var world = World { slab: pour.pour(seed), finish: Finish(), street: Street(seed) }
+  for _ in 0..180 { world.step() }
+  world
+}
 
 pub fn World.sky(self) -> Sky { Sky.at(@day) }
 
@@ -48,7 +55,9 @@ pub fn World.step(edit self) {
   @time += step_seconds
   @day += step_seconds * pace
   @worker.step()
+  for foot in @street.step(step_seconds) { foot.tread(edit @slab, edit @finish) }
   if @sky().phase == :afternoon {
+    if not @is_hurried { @street.admit_visitors(step_seconds, @worker) }
     @settle(step_seconds * pace)
   } else if @puddles is none {
     @slab.set_for_good()

@@ -5,8 +5,9 @@ fn World.wait(edit self, seconds: Int) {
 }
 
 test "the sunny end sets first, the rest by the shower, and then the puddles are found" {
+  set_time_limit(3m)
   var world = World(1)
-  world.wait(150)
+  world.wait(147)
   expect 40 < Survey.of(world.slab, world.finish).set < 70
   expect world.puddles is none
   world.wait(51)

@@ -91,7 +91,7 @@ fn Foot.rim(self, slab: Slab, cells: [Cell], displaced: F32) -> List<Portion> {
 // A rim rises steeply beside the foot, and falls away gently.
 fn Foot.swelling(self, slab: Slab, cell: Cell) -> F32 {
   outward = @distance(cell) / @rim_width
-  smoothstep(-0.1, 0.3, outward) * smoothstep(1, 0.25, outward) * slab.give(cell, @pressure)
+  smoothstep(-0.06, 0.32, outward) * smoothstep(1, 0.25, outward) * slab.give(cell, @pressure)
 }
 
 // Empties the sole's cells in order, and fills each of the rim's before going on to the next.

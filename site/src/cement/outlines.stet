@@ -49,9 +49,9 @@ fn stroke(point: Vec2, from: Vec2, to: Vec2, from_radius: F32, to_radius: F32) -
 
 fn paw(point: Vec2) -> F32 {
   at = mirrored(point)
-  heel = stroke(at, vec2(-2.4, 0), vec2(-5.6, 2.6), 2.9, 2.8)
-  inner_toe = stroke(at, vec2(4.4, 2.7), vec2(7.2, 2.9), 2.2, 1.7)
-  outer_toe = stroke(at, vec2(-0.2, 6.6), vec2(2, 7.5), 2.1, 1.6)
+  heel = stroke(at, vec2(-2.4, 0), vec2(-5.4, 2.7), 3.5, 3.1)
+  inner_toe = stroke(at, vec2(5.2, 2.9), vec2(8, 3.1), 2.2, 1.7)
+  outer_toe = stroke(at, vec2(0.6, 7), vec2(2.8, 8), 2.1, 1.6)
   min(heel, min(inner_toe, outer_toe))
 }
 

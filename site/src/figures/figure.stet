@@ -1,6 +1,6 @@
 // Everything that stands on the ground is a figure made of rods. A rod's ends have heights, so the
 // same few rods give both the view from above and the long shadow from the side.
-import shading { Rgb, Vec2, Vec3, black }
+import shading { Rgb, Vec2, Vec3, black, vec3 }
 
 // A plank has square ends. It and a plate are flat, and the others are round.
 pub type Material = fur | matte | glossy | plank | plate
@@ -42,9 +42,12 @@ pub fn Figure.rod(edit self, from: Vec3, to: Vec3, radius: F32, paint: Paint) {
 
 pub fn Figure.ball(edit self, at: Vec3, radius: F32, paint: Paint) { @rod(at, at, radius, paint) }
 
-fn Figure.place(self, point: Vec3) -> Vec3 {
+pub fn Figure.place(self, point: Vec3) -> Vec3 {
   Vec3.of(@at + point.xy().rotate(@facing) * @scale, point.z * @scale + @lift)
 }
+
+// Multiplying a point by each of these gives it and its mirror image.
+pub const sides: [Vec3] = [vec3(1, -1, 1), vec3(1, 1, 1)]
 
 pub fn matte(color: Rgb) -> Paint { Paint { material: :matte, color } }
 pub fn glossy(color: Rgb) -> Paint { Paint { material: :glossy, color } }

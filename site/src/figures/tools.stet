@@ -3,7 +3,7 @@ import shading { rgb, vec2, vec3 }
 import ../cement/board
 import ../cement/trowel
 import ../worker { Worker, hand_scale }
-import ./figure { Figure, Paint, Rod, glossy, matte }
+import ./figure { Figure, Paint, Rod, glossy, matte, sides }
 
 const smear = rgb(0.15, 0.148, 0.14)
 
@@ -51,7 +51,7 @@ pub fn rods(worker: Worker) -> List<Rod> {
 fn add_board(edit figure: Figure) {
   end = board.half_length - 4
   figure.rod(vec3(-1, -end, 2), vec3(-1, end, 2), 4, timber)
-  for side in [vec3(1, 1, 1), vec3(1, -1, 1)] {
+  for side in sides {
     figure.rod(vec3(-1, 18, 5) * side, vec3(-1, 30, 5) * side, 1.9, red)
   }
 }

@@ -22,14 +22,14 @@ pub fn Light.new(sky: Sky, time: F32, pixel: F32) -> Light {
 // The light on a surface, of which `sunlit` is in the sun. The sky is brightest on the sun's side,
 // which is what shows the shape of things in the shade.
 pub fn Light.on(self, normal: Vec3, sunlit: F32) -> Rgb {
-  glow = max(0.3 + 0.7 * normal.z + 1.4 * normal.xy().dot(@sky.toward_sun), 0.25)
+  glow = max(0.3 + 0.7 * normal.z + 1.4 * normal.xy().dot(@sky.toward_sun), 0.5)
   @sun * (max(normal.dot(@to_sun), 0) * sunlit) + @ambient * glow
 }
 
 // The same for fur, cloth and leaves, which scatter the light and so have less contrast.
 pub fn Light.on_soft(self, normal: Vec3, sunlit: F32) -> Rgb {
-  facing = smoothstep(-0.45, 1, normal.dot(@to_sun))
-  @sun * (facing * 0.46 * sunlit) + @ambient * (0.3 + 0.45 * normal.z + 0.6 * facing)
+  facing = smoothstep(-0.25, 1, normal.dot(@to_sun))
+  @sun * (facing * 0.4 * sunlit) + @ambient * (0.3 + 0.45 * normal.z + 0.6 * facing)
 }
 
 // The sun's reflection in a wet or polished surface.

@@ -29,8 +29,8 @@ pub fn color_at(relief: Relief, point: Vec2, light: Light, sunlit: F32) -> Rgb {
     .with_stones(point.rotate(vec2(0.8, 0.6)) / 4.3, gravel)
     .with_stones(point.rotate(vec2(0.96, -0.28)) / 2.3, gravel)
   normal = tilted(skin.slope)
-  sun = sunlit * smoothstep(0.05, -0.05, shape.b - light.sky.rise)
-  openness = 1 - 0.45 * saturate(shape.a / 8)
+  sun = sunlit * smoothstep(0.06, -0.06, shape.b - light.sky.rise)
+  openness = 1 - 0.45 * saturate(shape.a / 4.5)
   gloss = (1 - stiffness) * 0.1 + water * 0.1
   skin.color * light.on(normal, sun) * openness
     + light.glint(normal, 40) * (gloss * (sun + 0.08))

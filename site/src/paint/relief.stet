@@ -73,7 +73,7 @@ fn horizon(state: Texture, point: Vec2, toward_sun: Vec2) -> F32 {
 fn hollowness(state: Texture, point: Vec2) -> F32 {
   var around: F32 = 0
   for turn in 0..8 {
-    around += height_at(state, point + direction(F32(turn) * 0.7854) * 3.5)
+    around += height_at(state, point + direction(F32(turn) * 0.7854) * 5)
   }
 
   around / 8 - height_at(state, point)

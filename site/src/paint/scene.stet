@@ -5,7 +5,7 @@ import gpu
 import graphics { Frame, RenderPass, Texture }
 import shading { Rgb, Vec2, black }
 import ../cement/grid
-import ../figures/tools
+import ../figures/cast
 import ../world { World }
 import ./framing { Framing }
 import ./ground
@@ -22,7 +22,7 @@ pub fn draw(world: World, canvas: HTMLCanvasElement) {
   (width, height) = (max(frame.width, frame.height), min(frame.width, frame.height))
   light = Light(world.sky(), world.time, framing.camera.size.x / F32(width))
   relief = Relief.of(edit frame, world.slab, world.finish, light.sky.toward_sun)
-  figures = gpu.Buffer.of(tools.rods(world.worker))
+  figures = gpu.Buffer.of(cast.rods(world))
   shadows = Shadows.of(edit frame, framing.camera, light, (edit pass) => {
     rods.cast_shadows(edit pass, figures, light)
   })

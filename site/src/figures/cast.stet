@@ -1,0 +1,11 @@
+// All the figures that are in the world, from the lowest to the tallest.
+import ../world { World }
+import ./dogs
+import ./figure { Rod }
+import ./tools
+
+pub fn rods(world: World) -> List<Rod> {
+  var all = tools.rods(world.worker)
+  for dog in world.street.dogs { all += dogs.rods(dog, world.time) }
+  all
+}
