@@ -40,6 +40,11 @@ fn contrast(tab: BrowserTab, x: Int, y: Int) -> Int {
   greens[15] - greens[0]
 }
 
+// Whether a color shows anywhere on a line across the path.
+fn is_across(tab: BrowserTab, x: Int, matches: fn(TestColor) -> Bool) -> Bool {
+  List.filled_by(20, step => step * 10 - 20).any(y => matches(color(tab, x, y)))
+}
+
 fn point(tab: BrowserTab, x: Int, y: Int) { tab.point_at(css("canvas"), F64(x + 28), F64(y + 110)) }
 
 // Drags the tool through some points, and then takes it off the path.
@@ -54,6 +59,7 @@ fn drag(tab: BrowserTab, points: [(Int, Int)]) {
 }
 
 fn is_golden(seen: TestColor) -> Bool { seen.r > seen.b + 80 and seen.g > seen.b + 40 }
+fn is_teal(seen: TestColor) -> Bool { seen.g > seen.r + 60 and seen.b > seen.r + 60 }
 fn is_red(seen: TestColor) -> Bool { seen.r > seen.g + 70 and seen.r > seen.b + 70 }
 
 test "a browser with no GPU is told so" {
@@ -113,4 +119,15 @@ test "a retriever crosses the first picture with its shadow, and leaves its prin
   expect not is_golden(color(tab, 165, 82))
   expect brightness(tab, 190, 147) > shadowed + 40
   expect contrast(tab, 262, 80) > untrodden + 30
+}
+
+test "a cyclist in a teal jacket rides down the path from left to right" {
+  set_time_limit(3m)
+  tab = open_path()
+  wait(28.6s)
+  draw(tab)
+  expect is_across(tab, 95, is_teal) and not is_across(tab, 245, is_teal)
+  wait(900ms)
+  draw(tab)
+  expect is_across(tab, 245, is_teal) and not is_across(tab, 95, is_teal)
 }

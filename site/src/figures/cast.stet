@@ -1,5 +1,6 @@
 // All the figures that are in the world, from the lowest to the tallest.
 import ../world { World }
+import ./bicycles
 import ./dogs
 import ./figure { Rod }
 import ./tools
@@ -7,5 +8,6 @@ import ./tools
 pub fn rods(world: World) -> List<Rod> {
   var all = tools.rods(world.worker)
   for dog in world.street.dogs { all += dogs.rods(dog, world.time) }
+  for bicycle in world.street.bicycles { all += bicycles.rods(bicycle) }
   all
 }

@@ -4,15 +4,19 @@ import shading { Vec2, vec2 }
 import ../cement/footprint { Foot }
 import ../cement/grid
 import ../worker { Worker }
+import ./bicycle { Bicycle }
 import ./dog { Breed, Dog }
 import ./places { between }
 
 // Each `until` is the seconds before the next visitor of its kind.
 pub type Street {
   pub readonly dogs: List<Dog>,
+  pub readonly bicycles: List<Bicycle> = [],
+  pub readonly riders_so_far: Size = 0,
   rng: Rng,
   dogs_so_far: Size = 1,
   until_dog: F32 = 18,
+  until_bicycle: F32 = 28,
 }
 
 // Every afternoon begins with the same retriever, who is just stepping onto the path.
@@ -27,11 +31,14 @@ pub fn Street.step(edit self, seconds: F32) -> List<Foot> {
   var footfalls = List<Foot>()
   for edit dog in @dogs { dog.step(seconds, edit footfalls) }
   @dogs.retain(dog => not dog.has_left())
+  for edit bicycle in @bicycles { bicycle.step(seconds, edit footfalls) }
+  @bicycles.retain(bicycle => not bicycle.has_left())
   footfalls
 }
 
 pub fn Street.admit_visitors(edit self, seconds: F32, worker: Worker) {
   if is_due(edit @until_dog, seconds, edit @rng, 20) { @admit_dog(worker.at) }
+  if is_due(edit @until_bicycle, seconds, edit @rng, 48) { @admit_bicycle() }
 }
 
 // Counts down, and starts again from about `usual_wait`.
@@ -56,4 +63,9 @@ fn Street.next_breed(edit self) -> Breed {
   breed = Breed.all[@dogs_so_far % Breed.all.size]
   @dogs_so_far += 1
   breed
+}
+
+fn Street.admit_bicycle(edit self) {
+  @bicycles.push(Bicycle(@riders_so_far, between(edit @rng, 40, 140)))
+  @riders_so_far += 1
 }
