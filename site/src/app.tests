@@ -60,6 +60,7 @@ fn drag(tab: BrowserTab, points: [(Int, Int)]) {
 
 fn is_golden(seen: TestColor) -> Bool { seen.r > seen.b + 80 and seen.g > seen.b + 40 }
 fn is_teal(seen: TestColor) -> Bool { seen.g > seen.r + 60 and seen.b > seen.r + 60 }
+fn is_autumnal(seen: TestColor) -> Bool { seen.r > seen.g and seen.r > seen.b + 70 }
 fn is_red(seen: TestColor) -> Bool { seen.r > seen.g + 70 and seen.r > seen.b + 70 }
 
 test "a browser with no GPU is told so" {
@@ -130,4 +131,15 @@ test "a cyclist in a teal jacket rides down the path from left to right" {
   wait(900ms)
   draw(tab)
   expect is_across(tab, 245, is_teal) and not is_across(tab, 95, is_teal)
+}
+
+test "the tree hangs over the lawn, and a leaf lies on the path until the breeze takes it" {
+  set_time_limit(3m)
+  tab = open_path()
+  draw(tab)
+  expect [350, 370, 390, 410, 430].count(x => is_autumnal(color(tab, x, -90))) >= 3
+  expect is_autumnal(color(tab, 110, 44))
+  wait(6s)
+  draw(tab)
+  expect not is_autumnal(color(tab, 110, 44))
 }

@@ -10,11 +10,13 @@ import ../world { World }
 import ./framing { Framing }
 import ./ground
 import ./lawn
+import ./leaves
 import ./light { Light, develop }
 import ./paste
 import ./relief { Relief }
 import ./rods
 import ./shadows { Shadows }
+import ./tree
 
 pub fn draw(world: World, canvas: HTMLCanvasElement) {
   var frame = Frame(canvas)
@@ -23,15 +25,22 @@ pub fn draw(world: World, canvas: HTMLCanvasElement) {
   light = Light(world.sky(), world.time, framing.camera.size.x / F32(width))
   relief = Relief.of(edit frame, world.slab, world.finish, light.sky.toward_sun)
   figures = gpu.Buffer.of(cast.rods(world))
+  fallen = gpu.Buffer.of(world.street.leaves.filter(leaf => leaf.altitude == 0))
+  flying = gpu.Buffer.of(world.street.leaves.filter(leaf => leaf.altitude > 0))
   shadows = Shadows.of(edit frame, framing.camera, light, (edit pass) => {
     rods.cast_shadows(edit pass, figures, light)
+    leaves.cast_shadows(edit pass, fallen, light)
+    leaves.cast_shadows(edit pass, flying, light)
   })
 
   scene = frame.render_to_texture(width, height, black.opaque(), (edit pass) => {
     pass.camera = framing.camera
     pass.fill(pixel => surface_at(pixel.position_2d(), relief, light, shadows))
     lawn.draw(edit pass, light, shadows)
+    leaves.draw(edit pass, fallen, light, shadows)
     rods.draw(edit pass, figures, light, shadows)
+    leaves.draw(edit pass, flying, light, shadows)
+    tree.draw(edit pass, light)
   })
 
   frame.render_to_screen(black, (edit pass) => {

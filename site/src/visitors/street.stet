@@ -6,24 +6,45 @@ import ../cement/grid
 import ../worker { Worker }
 import ./bicycle { Bicycle }
 import ./dog { Breed, Dog }
+import ./leaf { Leaf }
 import ./places { between }
 
 // Each `until` is the seconds before the next visitor of its kind.
 pub type Street {
   pub readonly dogs: List<Dog>,
   pub readonly bicycles: List<Bicycle> = [],
+  pub readonly leaves: List<Leaf>,
   pub readonly riders_so_far: Size = 0,
   rng: Rng,
   dogs_so_far: Size = 1,
   until_dog: F32 = 18,
   until_bicycle: F32 = 28,
+  until_leaf: F32 = 0,
 }
 
 // Every afternoon begins with the same retriever, who is just stepping onto the path.
 pub fn Street.new(seed: Int) -> Street {
   first =
     Dog(:retriever, vec2(-50, 150), [vec2(150, 118), vec2(250, 70), vec2(400, 110), vec2(440, 440)])
-  Street { dogs: [first], rng: random.new(seed) }
+  var rng = random.new(seed)
+  leaves = first_leaves(edit rng)
+  Street { dogs: [first], leaves, rng }
+}
+
+// Some leaves lie on the lawns already, and a few are on their way down.
+fn first_leaves(edit rng: Rng) -> List<Leaf> {
+  var leaves = List.filled_by(22, number => {
+    outward = between(edit rng, 20, 110)
+    y = if number % 2 == 0 { -outward } else { grid.size.y + outward }
+    at = vec2(between(edit rng, 120, 540), y)
+    Leaf.lying(edit rng, at)
+  })
+
+  for number, target in [vec2(110, 44), vec2(300, 140), vec2(370, 40), vec2(210, 150)] {
+    leaves.push(Leaf.falling(edit rng, target, seconds: F32(number) * 2 + 0.1))
+  }
+
+  leaves
 }
 
 // Returns the feet that came down.
@@ -33,12 +54,20 @@ pub fn Street.step(edit self, seconds: F32) -> List<Foot> {
   @dogs.retain(dog => not dog.has_left())
   for edit bicycle in @bicycles { bicycle.step(seconds, edit footfalls) }
   @bicycles.retain(bicycle => not bicycle.has_left())
+  for edit leaf in @leaves { leaf.step(seconds, edit footfalls) }
   footfalls
+}
+
+pub fn Street.notice(edit self, worker: Worker) {
+  for edit leaf in @leaves {
+    if worker.is_pressing and (leaf.at - worker.at).length() < 44 { leaf.brush_off() }
+  }
 }
 
 pub fn Street.admit_visitors(edit self, seconds: F32, worker: Worker) {
   if is_due(edit @until_dog, seconds, edit @rng, 20) { @admit_dog(worker.at) }
   if is_due(edit @until_bicycle, seconds, edit @rng, 48) { @admit_bicycle() }
+  if is_due(edit @until_leaf, seconds, edit @rng, 3.5) { @drop_leaf() }
 }
 
 // Counts down, and starts again from about `usual_wait`.
@@ -68,4 +97,9 @@ fn Street.next_breed(edit self) -> Breed {
 fn Street.admit_bicycle(edit self) {
   @bicycles.push(Bicycle(@riders_so_far, between(edit @rng, 40, 140)))
   @riders_so_far += 1
+}
+
+fn Street.drop_leaf(edit self) {
+  target = places.on_path(edit @rng)
+  @leaves.push(Leaf.falling(edit @rng, target))
 }
