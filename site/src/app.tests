@@ -61,6 +61,7 @@ fn drag(tab: BrowserTab, points: [(Int, Int)]) {
 fn is_golden(seen: TestColor) -> Bool { seen.r > seen.b + 80 and seen.g > seen.b + 40 }
 fn is_teal(seen: TestColor) -> Bool { seen.g > seen.r + 60 and seen.b > seen.r + 60 }
 fn is_autumnal(seen: TestColor) -> Bool { seen.r > seen.g and seen.r > seen.b + 70 }
+fn is_sky_blue(seen: TestColor) -> Bool { seen.b > 140 and seen.b > seen.r + 30 }
 fn is_red(seen: TestColor) -> Bool { seen.r > seen.g + 70 and seen.r > seen.b + 70 }
 
 test "a browser with no GPU is told so" {
@@ -142,4 +143,21 @@ test "the tree hangs over the lawn, and a leaf lies on the path until the breeze
   wait(6s)
   draw(tab)
   expect not is_autumnal(color(tab, 110, 44))
+}
+
+test "the shower darkens the set path, and fills a handprint with sky" {
+  set_time_limit(3m)
+  tab = open_path()
+  tab.click("Hand")
+  drag(tab, [(60, 40)])
+  draw(tab)
+  wet = brightness(tab, 140, 25)
+  tab.click("Call it a day")
+  wait(5s)
+  draw(tab)
+  dry = brightness(tab, 140, 25)
+  expect dry > wet + 30 and not is_sky_blue(color(tab, 62, 46))
+  wait(25s)
+  draw(tab)
+  expect brightness(tab, 140, 25) < dry - 30 and is_sky_blue(color(tab, 62, 46))
 }

@@ -9,7 +9,7 @@ import ./worker { Tool }
 import ./world { World, step_seconds }
 
 // Orders wait in a queue, so that a click that's over within one frame still counts.
-type Order = point(at: Vec2, is_pressed: Bool) | lift | take_up(Tool)
+type Order = point(at: Vec2, is_pressed: Bool) | lift | take_up(Tool) | call_it_a_day
 
 pub var has_gpu: Bool? = none
 pub var tool = Tool.board
@@ -25,6 +25,8 @@ pub fn take_up(chosen: Tool) {
   @tool = chosen
   @orders.push(:take_up(chosen))
 }
+
+pub fn call_it_a_day() { @orders.push(:call_it_a_day) }
 
 pub fn press(event: PointerEvent) {
   if @presser is none and event.button == 0 { @presser = event.id }
@@ -55,6 +57,7 @@ fn obey(edit world: World, order: Order) {
     :point(at, is_pressed) => world.point(at, is_pressed)
     :lift => world.point(world.worker.at, false)
     :take_up(chosen) => world.take_up(chosen)
+    :call_it_a_day => world.call_it_a_day()
   }
 }
 

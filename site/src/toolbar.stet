@@ -27,6 +27,13 @@ pub view Toolbar() {
         <ToolIcon tool={command.id}/>{command.label}
       </button>
     }
+    <button
+      class="ghost"
+      data-tip="Let it set as it is, and see the puddles."
+      on.click={game.call_it_a_day()}
+    >
+      <Icon name={icons.cloud_rain}/>"Call it a day"
+    </button>
   </div>
 }
 

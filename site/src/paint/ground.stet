@@ -13,7 +13,7 @@ pub fn color_at(point: Vec2, light: Light, sunlit: F32) -> Rgb {
   distance = distance_from_path(point)
   bare = if distance < 0 { old_path(point, light, sunlit) } else { earth(point, light, sunlit) }
   timber = wood(point, light, sunlit)
-  bare.mix(timber, light.coverage(forms(point))) * (1 - 0.35 * light.sky.soaked)
+  bare.mix(timber, light.coverage(forms(point)))
 }
 
 // The outline of the two long planks, and of the stakes that hold them.

@@ -5,19 +5,31 @@ import shading { Rgba, Vec2, direction, rgba, transparent, vec2 }
 import ../cement/finish { Finish, whole }
 import ../cement/grid { cell_millimeters, columns, rows }
 import ../cement/slab { Slab, fully_set, level }
+import ../world { World }
 
 // The light treats a cell as narrower than it is, which makes slopes steeper and easier to read.
 const cell_width: F32 = F32(cell_millimeters) * 0.6
 
 // `state` has the height above the forms in millimeters, and the stiffness, gravel and water from 0
 // to 1. `shape` has the slope along x and y, the tangent of the horizon toward the sun, and how
-// many millimeters the cell lies below those around it. `marks` has the tools' streaks.
+// many millimeters the cell lies below those around it. `marks` has the tools' streaks, and
+// the depth of a full puddle in millimeters.
 pub data Relief { state: Texture, shape: Texture, marks: Texture }
 
-pub fn Relief.of(edit frame: Frame, slab: Slab, finish: Finish, toward_sun: Vec2) -> Relief {
+pub fn Relief.of(edit frame: Frame, world: World) -> Relief {
+  state = state_of(edit frame, world.slab, world.finish)
+  toward_sun = world.sky().toward_sun
+  shape = frame.render_to_texture(columns, rows, transparent, (edit pass) => {
+    pass.fill_with_alpha(:replace, pixel => shape_at(state, pixel.position_2d(), toward_sun))
+  })
+
+  Relief { state, shape, marks: marks_of(edit frame, world) }
+}
+
+fn state_of(edit frame: Frame, slab: Slab, finish: Finish) -> Texture {
   (heights, stiffness) = (gpu.Buffer.of(slab.heights), gpu.Buffer.of(slab.stiffness))
   (gravel, water) = (gpu.Buffer.of(finish.gravel), gpu.Buffer.of(finish.water))
-  state = frame.render_to_texture(columns, rows, transparent, (edit pass) => {
+  frame.render_to_texture(columns, rows, transparent, (edit pass) => {
     pass.fill_with_alpha(:replace, pixel => {
       cell = cell_of(pixel)
       rgba(
@@ -28,17 +40,17 @@ pub fn Relief.of(edit frame: Frame, slab: Slab, finish: Finish, toward_sun: Vec2
       )
     })
   })
+}
 
-  streaks = gpu.Buffer.of(finish.streaks)
-  marks = frame.render_to_texture(columns, rows, transparent, (edit pass) => {
-    pass.fill_with_alpha(:replace, pixel => rgba(streaks.items()[cell_of(pixel)], 0, 0, 0))
+fn marks_of(edit frame: Frame, world: World) -> Texture {
+  frame.render_to_texture(columns, rows, transparent, (edit pass) => {
+    streaks = gpu.Buffer.of(world.finish.streaks)
+    pass.fill_with_alpha(:sum, pixel => rgba(streaks.items()[cell_of(pixel)], 0, 0, 0))
+    if world.puddles is some(puddles) {
+      depths = gpu.Buffer.of(puddles.depths)
+      pass.fill_with_alpha(:sum, pixel => rgba(0, F32(depths.items()[cell_of(pixel)]) / 1000, 0, 0))
+    }
   })
-
-  shape = frame.render_to_texture(columns, rows, transparent, (edit pass) => {
-    pass.fill_with_alpha(:replace, pixel => shape_at(state, pixel.position_2d(), toward_sun))
-  })
-
-  Relief { state, shape, marks }
 }
 
 fn cell_of(pixel: Fragment) -> Int {
