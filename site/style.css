@@ -10,12 +10,33 @@ canvas { position: fixed; inset: 0; width: 100%; height: 100%; touch-action: non
 
 /* The bars span the window, so the pointer has to pass through all but their buttons. */
 header, footer { position: fixed; inset-inline: 12px; display: flex; gap: 6px; pointer-events: none; user-select: none; }
+header { top: 12px; }
 footer { bottom: 12px; flex-direction: column; align-items: center; }
 button { pointer-events: auto; }
+
+h1, h2, p, ul { margin: 0; }
+h1, h2 { font: italic 400 1.35rem/1.2 var(--font-heading); color: #fbe9c8; }
+
+.progress { display: grid; grid-template-columns: auto auto; gap: 6px 18px; align-items: baseline; padding: 10px 16px 13px; }
+.progress ul { grid-column: span 2; display: grid; grid-template-columns: repeat(3, 1fr); gap: 12px; padding: 0; list-style: none; font-size: 0.8rem; }
+.progress li { margin: 0; }
+.clock { text-align: end; font-variant-numeric: tabular-nums; }
+.gauge { height: 4px; margin-top: 3px; border-radius: 2px; overflow: hidden; background: rgb(255 255 255 / 0.18); }
+.gauge div { height: 100%; background: #f0b354; transition: width 0.4s linear; }
+
+.advice { padding: 4px 14px; text-align: center; }
+.verdict { display: flex; flex-wrap: wrap; gap: 10px 28px; align-items: center; justify-content: center; padding: 14px 20px; }
 
 .tools { display: flex; gap: 2px; padding: 5px; }
 .tools [aria-pressed="true"] { color: #241803; background: #f0b354; }
 
 @media (max-width: 640px) {
   .tools button { flex-direction: column; gap: 2px; height: auto; padding: 5px 9px; font-size: 0.75rem; }
+}
+
+/* On a phone that's held sideways, each bar is one row, so that it stays off the path. */
+@media (max-height: 500px) and (min-width: 641px) {
+  .progress { display: flex; padding-block: 5px 8px; }
+  .progress ul { width: 280px; }
+  footer { flex-direction: row; justify-content: center; font-size: 0.8rem; }
 }

@@ -3,6 +3,7 @@ import browser
 import widgets/shortcuts
 import widgets/tooltips
 import ./game
+import ./panels { Progress, Verdict }
 import ./toolbar { Toolbar }
 
 view Page() {
@@ -24,7 +25,15 @@ view Page() {
     if game.has_gpu == false {
       <p class="panel sorry">"This page needs WebGPU."</p>
     } else {
-      <footer><Toolbar/></footer>
+      <header><Progress report={game.latest}/></header>
+      <footer>
+        if game.latest.phase == :evening {
+          <Verdict report={game.latest} on.again={game.pour_another()}/>
+        } else {
+          <p class="panel advice" role="status">{game.latest.advice}</p>
+          <Toolbar/>
+        }
+      </footer>
     }
     <tooltips.Tooltips/>
   </main>

@@ -1,4 +1,4 @@
-import test_tabs { BrowserTab, TestColor, css, open_blank_tab, open_tab, wait }
+import test_tabs { BrowserTab, TestColor, css, open_blank_tab, open_tab, role, wait }
 
 with test_tabs
 
@@ -63,6 +63,12 @@ fn is_teal(seen: TestColor) -> Bool { seen.g > seen.r + 60 and seen.b > seen.r +
 fn is_autumnal(seen: TestColor) -> Bool { seen.r > seen.g and seen.r > seen.b + 70 }
 fn is_sky_blue(seen: TestColor) -> Bool { seen.b > 140 and seen.b > seen.r + 30 }
 fn is_red(seen: TestColor) -> Bool { seen.r > seen.g + 70 and seen.r > seen.b + 70 }
+
+// The number on the gauge with this label.
+fn gauge(tab: BrowserTab, label: Str) -> Int {
+  text = tab.texts(css("li", showing: label))[0]
+  text.strip_prefix("{label} ")?.strip_suffix("%")?.to_int() else panic("not a percentage")
+}
 
 test "a browser with no GPU is told so" {
   expect open_tab("/").is_visible("This page needs WebGPU.")
@@ -160,4 +166,44 @@ test "the shower darkens the set path, and fills a handprint with sky" {
   wait(25s)
   draw(tab)
   expect brightness(tab, 140, 25) < dry - 30 and is_sky_blue(color(tab, 62, 46))
+}
+
+test "the board raises the level gauge, and the trowel the smooth one" {
+  set_time_limit(3m)
+  tab = open_path()
+  level = gauge(tab, "Level")
+  expect tab.is_visible("Drag the board to carry the heaps into the hollows.")
+  drag(tab, [(-10, 45), (470, 45), (10, 45)])
+  wait(500ms)
+  expect gauge(tab, "Level") > level + 20 and gauge(tab, "Smooth") == 0
+  tab.click("Trowel")
+  drag(tab, [(0, 30), (480, 30), (0, 30)])
+  wait(500ms)
+  expect 15 < gauge(tab, "Smooth") < 28 and gauge(tab, "Set") == 0
+}
+
+test "the day ends with a verdict, and another path can be poured" {
+  set_time_limit(3m)
+  tab = open_path()
+  tab.click("Stick")
+  tab.click("Call it a day")
+  wait(30s)
+  expect tab.is_visible("7:00 pm") and gauge(tab, "Set") == 100
+  expect tab.is_visible("The dogs have won")
+  expect tab.has_text(role(:status), "puddles, holding")
+  tab.click("Pour another")
+  wait(300ms)
+  expect tab.is_visible("3:00 pm") and gauge(tab, "Set") == 0
+  expect tab.texts(css("[aria-pressed=true]")) == ["Board"]
+}
+
+test "the work is still there after the GPU has been lost" {
+  set_time_limit(3m)
+  tab = open_path()
+  tab.click("Stick")
+  drag(tab, [(20, 20), (100, 20)])
+  tab.lose_gpu(missing_for: 1s)
+  wait(3s)
+  draw(tab)
+  expect color(tab, 60, 18).r + 80 < color(tab, 60, 22).r
 }

@@ -5,16 +5,23 @@ import graphics
 import shading { Vec2, vec2 }
 import ./paint/framing { Framing }
 import ./paint/scene
+import ./report { Report }
 import ./worker { Tool }
 import ./world { World, step_seconds }
+
+const report_milliseconds = 400.0
 
 // Orders wait in a queue, so that a click that's over within one frame still counts.
 type Order = point(at: Vec2, is_pressed: Bool) | lift | take_up(Tool) | call_it_a_day
 
 pub var has_gpu: Bool? = none
 pub var tool = Tool.board
+pub var latest = Report {}
 var screen: HTMLCanvasElement? = none
 var orders: List<Order> = []
+
+// The first afternoon is always the same one.
+var seed = 1
 
 // The pointer that's pressing the tool. Any other finger is ignored until that one lifts.
 var presser: Int? = none
@@ -27,6 +34,11 @@ pub fn take_up(chosen: Tool) {
 }
 
 pub fn call_it_a_day() { @orders.push(:call_it_a_day) }
+
+pub fn pour_another() {
+  @seed += 1 + Random.below(1000)
+  take_up(:board)
+}
 
 pub fn press(event: PointerEvent) {
   if @presser is none and event.button == 0 { @presser = event.id }
@@ -74,24 +86,32 @@ task find_gpu {
   }
 }
 
+// The afternoon waits while there's no GPU, and goes on from where it was.
 task play {
-  var world = World(1)
-  var last_frame = await Window.next_frame(), unspent = step_seconds / 4.0
+  restart on @seed
+
+  var world = World(@seed)
+  var last_frame = await Window.next_frame(), unspent = step_seconds / 4.0, next_report = 0.0
   loop {
     now = await Window.next_frame()
 
     // Steps are all the same length. A hidden tab gets no frames, so the gap is limited.
     unspent = min(unspent + (now - last_frame) / 1000.0, 6.25 * step_seconds)
     last_frame = now
-    if @has_gpu == true and @screen is some(canvas) {
-      for order in replace(edit @orders, []) { obey(edit world, order) }
-      while unspent >= step_seconds {
-        world.step()
-        unspent -= step_seconds
-      }
+    for order in replace(edit @orders, []) { obey(edit world, order) }
+    canvas = @screen else continue
+    if @has_gpu != true { continue }
 
-      graphics.resize_to_display(canvas, most_pixels: 2_600_000)
-      scene.draw(world, canvas)
+    while unspent >= step_seconds {
+      world.step()
+      unspent -= step_seconds
     }
+
+    if now >= next_report {
+      (@latest, next_report) = (Report.on(world), now + report_milliseconds)
+    }
+
+    graphics.resize_to_display(canvas, most_pixels: 2_600_000)
+    scene.draw(world, canvas)
   }
 }

@@ -2,17 +2,11 @@
 import icons { Icon }
 import widgets/shortcuts
 import ./game
+import ./report { purpose }
 import ./worker { Tool }
 
 pub const commands: List<shortcuts.Command<Tool>> =
   Tool.all.map(tool => shortcuts.Command { id: tool, label: tool.label, keys: "{Int(tool) + 1}" })
-
-pub table purpose(tool: Tool) -> Str {
-  :board  => "Drag the board to carry the heaps into the hollows."
-  :trowel => "Rub with the trowel to smooth out prints and sink the gravel."
-  :stick  => "Write something that will last."
-  :hand   => "Press to leave a handprint. Everybody does."
-}
 
 pub view Toolbar() {
   <div class="panel tools" role="group" aria-label="Tools">

@@ -27,7 +27,7 @@ pub type World {
   pub readonly worker: Worker = Worker(),
   pub readonly puddles: Puddles? = none,
   pub readonly time: F32 = 0,
-  pub readonly is_hurried: Bool = false,
+  is_hurried: Bool = false,
   day: F32 = 0,
   steps: Size = 0,
 }

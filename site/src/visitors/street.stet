@@ -14,7 +14,7 @@ pub type Street {
   pub readonly dogs: List<Dog>,
   pub readonly bicycles: List<Bicycle> = [],
   pub readonly leaves: List<Leaf>,
-  pub readonly riders_so_far: Size = 0,
+  riders_so_far: Size = 0,
   rng: Rng,
   dogs_so_far: Size = 1,
   until_dog: F32 = 18,

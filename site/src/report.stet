@@ -1,0 +1,57 @@
+// What the page says about the world.
+import ./cement/survey { Survey }
+import ./sky { Phase }
+import ./worker { Tool }
+import ./world { World }
+
+pub data Report {
+  phase: Phase = :afternoon,
+  clock: Text = "",
+  survey: Survey = Survey {},
+  advice: Text = "",
+  puddles: Text = "",
+}
+
+pub fn Report.on(world: World) -> Report {
+  survey = Survey.of(world.slab, world.finish)
+  Report {
+    phase: world.sky().phase,
+    clock: world.sky().clock(),
+    survey,
+    advice: advice(world, survey),
+    puddles: world.puddles.map(found => describe_puddles(found.count, found.liters)) else "",
+  }
+}
+
+fn advice(world: World, survey: Survey) -> Text {
+  tool = world.worker.tool
+  if world.sky().phase != :afternoon {
+    return "It's set for good. Now to see where the rain stands."
+  }
+
+  if world.worker.is_beaten(world.slab) { return refusal(tool) }
+  if world.sky().lateness > 0.85 { return "Rain is on the way. Last touches!" }
+  if not world.street.bicycles.is_empty() { return "Ring, ring! Here comes a bicycle." }
+  if world.sky().lateness > 0.45 and survey.set == 0 {
+    return "The sunny end is setting. Finish that first."
+  }
+
+  purpose(tool)
+}
+
+pub table purpose(tool: Tool) -> Str {
+  :board  => "Drag the board to carry the heaps into the hollows."
+  :trowel => "Rub with the trowel to smooth out prints and sink the gravel."
+  :stick  => "Write something that will last."
+  :hand   => "Press to leave a handprint. Everybody does."
+}
+
+table refusal(tool: Tool) -> Str {
+  :board => "It's too stiff here for the board. Try the trowel."
+  else   => "It's too hard here to move."
+}
+
+fn describe_puddles(count: Int, liters: F64) -> Text {
+  if count == 0 { return "Not a single puddle." }
+  "{count.with_noun("puddle", "puddles")}, holding {liters.to_fixed(1)} liters of rain."
+}
