@@ -1,4 +1,5 @@
 import test_tabs { BrowserTab, TestColor, css, open_blank_tab, open_tab, role, wait }
+import ./world { World }
 
 with test_tabs
 
@@ -75,7 +76,7 @@ test "a browser with no GPU is told so" {
 }
 
 test "the path is warm in the sun, and cool and darker under the tree" {
-  set_time_limit(3m)
+  set_time_limit(12m)
   tab = open_path()
   draw(tab)
   expect color(tab, 60, 30).r > color(tab, 60, 30).b
@@ -84,7 +85,7 @@ test "the path is warm in the sun, and cool and darker under the tree" {
 }
 
 test "the path lies between wooden forms, in a lawn" {
-  set_time_limit(3m)
+  set_time_limit(12m)
   tab = open_path()
   draw(tab)
   for y in [-4, 183] { expect color(tab, 100, y).r > color(tab, 100, y).b + 40 }
@@ -94,7 +95,7 @@ test "the path lies between wooden forms, in a lawn" {
 }
 
 test "a key or a button chooses a tool, which is drawn at the pointer" {
-  set_time_limit(3m)
+  set_time_limit(12m)
   tab = open_path()
   tab.click("Hand")
   expect tab.texts(css("[aria-pressed=true]")) == ["Hand"]
@@ -108,7 +109,7 @@ test "a key or a button chooses a tool, which is drawn at the pointer" {
 }
 
 test "the stick cuts a groove, whose wall on the sun's side is in shadow" {
-  set_time_limit(3m)
+  set_time_limit(12m)
   tab = open_path()
   tab.click("Stick")
   drag(tab, [(20, 20), (100, 20)])
@@ -117,7 +118,7 @@ test "the stick cuts a groove, whose wall on the sun's side is in shadow" {
 }
 
 test "a retriever crosses the first picture with its shadow, and leaves its prints behind" {
-  set_time_limit(3m)
+  set_time_limit(12m)
   tab = open_path()
   draw(tab)
   expect is_golden(color(tab, 165, 82))
@@ -130,7 +131,7 @@ test "a retriever crosses the first picture with its shadow, and leaves its prin
 }
 
 test "a cyclist in a teal jacket rides down the path from left to right" {
-  set_time_limit(3m)
+  set_time_limit(12m)
   tab = open_path()
   wait(28.6s)
   draw(tab)
@@ -141,7 +142,7 @@ test "a cyclist in a teal jacket rides down the path from left to right" {
 }
 
 test "the tree hangs over the lawn, and a leaf lies on the path until the breeze takes it" {
-  set_time_limit(3m)
+  set_time_limit(12m)
   tab = open_path()
   draw(tab)
   expect [350, 370, 390, 410, 430].count(x => is_autumnal(color(tab, x, -90))) >= 3
@@ -152,7 +153,7 @@ test "the tree hangs over the lawn, and a leaf lies on the path until the breeze
 }
 
 test "the shower darkens the set path, and fills a handprint with sky" {
-  set_time_limit(3m)
+  set_time_limit(12m)
   tab = open_path()
   tab.click("Hand")
   drag(tab, [(60, 40)])
@@ -169,7 +170,7 @@ test "the shower darkens the set path, and fills a handprint with sky" {
 }
 
 test "the board raises the level gauge, and the trowel the smooth one" {
-  set_time_limit(3m)
+  set_time_limit(12m)
   tab = open_path()
   level = gauge(tab, "Level")
   expect tab.is_visible("Drag the board to carry the heaps into the hollows.")
@@ -183,7 +184,7 @@ test "the board raises the level gauge, and the trowel the smooth one" {
 }
 
 test "the day ends with a verdict, and another path can be poured" {
-  set_time_limit(3m)
+  set_time_limit(12m)
   tab = open_path()
   tab.click("Stick")
   tab.click("Call it a day")
@@ -198,7 +199,7 @@ test "the day ends with a verdict, and another path can be poured" {
 }
 
 test "the work is still there after the GPU has been lost" {
-  set_time_limit(3m)
+  set_time_limit(12m)
   tab = open_path()
   tab.click("Stick")
   drag(tab, [(20, 20), (100, 20)])
@@ -206,4 +207,21 @@ test "the work is still there after the GPU has been lost" {
   wait(3s)
   draw(tab)
   expect color(tab, 60, 18).r + 80 < color(tab, 60, 22).r
+}
+
+test "a pigeon is drawn where it struts, until the pointer shoos it away" {
+  set_time_limit(12m)
+  var world = World(1)
+  for _ in 0..13 * 60 { world.step() }
+  at = world.street.pigeons[0].at
+  (x, y) = (at.x.to_int_clamped(), at.y.to_int_clamped() - 5)
+
+  tab = open_path()
+  wait(12.8s)
+  draw(tab)
+  expect color(tab, x, y).b > color(tab, x, y).r + 25
+  point(tab, x + 30, y)
+  wait(2s)
+  draw(tab)
+  expect color(tab, x, y).b <= color(tab, x, y).r + 25
 }

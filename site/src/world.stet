@@ -55,7 +55,7 @@ pub fn World.step(edit self) {
   @time += step_seconds
   @day += step_seconds * pace
   @worker.step()
-  @street.notice(@worker)
+  @street.make_way(@worker)
   for foot in @street.step(step_seconds) { foot.tread(edit @slab, edit @finish) }
   if @sky().phase == :afternoon {
     if not @is_hurried { @street.admit_visitors(step_seconds, @worker) }

@@ -1,24 +1,27 @@
 // Who comes by, and when.
 import random { Rng }
-import shading { Vec2, vec2 }
+import shading { Vec2, direction, vec2 }
 import ../cement/footprint { Foot }
 import ../cement/grid
 import ../worker { Worker }
 import ./bicycle { Bicycle }
 import ./dog { Breed, Dog }
 import ./leaf { Leaf }
+import ./pigeon { Pigeon }
 import ./places { between }
 
 // Each `until` is the seconds before the next visitor of its kind.
 pub type Street {
   pub readonly dogs: List<Dog>,
   pub readonly bicycles: List<Bicycle> = [],
+  pub readonly pigeons: List<Pigeon> = [],
   pub readonly leaves: List<Leaf>,
   riders_so_far: Size = 0,
   rng: Rng,
   dogs_so_far: Size = 1,
   until_dog: F32 = 18,
   until_bicycle: F32 = 28,
+  until_pigeon: F32 = 9,
   until_leaf: F32 = 0,
 }
 
@@ -54,11 +57,20 @@ pub fn Street.step(edit self, seconds: F32) -> List<Foot> {
   @dogs.retain(dog => not dog.has_left())
   for edit bicycle in @bicycles { bicycle.step(seconds, edit footfalls) }
   @bicycles.retain(bicycle => not bicycle.has_left())
+  for edit pigeon in @pigeons { pigeon.step(seconds, edit footfalls) }
+  @pigeons.retain(pigeon => not pigeon.has_left())
   for edit leaf in @leaves { leaf.step(seconds, edit footfalls) }
   footfalls
 }
 
-pub fn Street.notice(edit self, worker: Worker) {
+// Pigeons keep clear of everyone, and a tool sweeps leaves out of its way.
+pub fn Street.make_way(edit self, worker: Worker) {
+  for edit pigeon in @pigeons {
+    pigeon.beware(worker.at)
+    for dog in @dogs { pigeon.beware(dog.at + dog.heading * 30) }
+    for bicycle in @bicycles { pigeon.beware(bicycle.front.at) }
+  }
+
   for edit leaf in @leaves {
     if worker.is_pressing and (leaf.at - worker.at).length() < 44 { leaf.brush_off() }
   }
@@ -67,6 +79,7 @@ pub fn Street.notice(edit self, worker: Worker) {
 pub fn Street.admit_visitors(edit self, seconds: F32, worker: Worker) {
   if is_due(edit @until_dog, seconds, edit @rng, 20) { @admit_dog(worker.at) }
   if is_due(edit @until_bicycle, seconds, edit @rng, 48) { @admit_bicycle() }
+  if is_due(edit @until_pigeon, seconds, edit @rng, 27) { @admit_pigeon() }
   if is_due(edit @until_leaf, seconds, edit @rng, 3.5) { @drop_leaf() }
 }
 
@@ -97,6 +110,12 @@ fn Street.next_breed(edit self) -> Breed {
 fn Street.admit_bicycle(edit self) {
   @bicycles.push(Bicycle(@riders_so_far, between(edit @rng, 40, 140)))
   @riders_so_far += 1
+}
+
+fn Street.admit_pigeon(edit self) {
+  spot = places.on_path(edit @rng)
+  inward: F32 = if spot.x < grid.size.x / 2 { 1 } else { -1 }
+  @pigeons.push(Pigeon(spot, direction(between(edit @rng, -0.5, 0.5)) * inward))
 }
 
 fn Street.drop_leaf(edit self) {
