@@ -63,6 +63,7 @@ fn is_golden(seen: TestColor) -> Bool { seen.r > seen.b + 80 and seen.g > seen.b
 fn is_teal(seen: TestColor) -> Bool { seen.g > seen.r + 60 and seen.b > seen.r + 60 }
 fn is_autumnal(seen: TestColor) -> Bool { seen.r > seen.g and seen.r > seen.b + 70 }
 fn is_sky_blue(seen: TestColor) -> Bool { seen.b > 140 and seen.b > seen.r + 30 }
+fn is_lime(seen: TestColor) -> Bool { seen.g > seen.r and seen.g > seen.b + 70 }
 fn is_red(seen: TestColor) -> Bool { seen.r > seen.g + 70 and seen.r > seen.b + 70 }
 
 // The number on the gauge with this label.
@@ -224,4 +225,18 @@ test "a pigeon is drawn where it struts, until the pointer shoos it away" {
   wait(2s)
   draw(tab)
   expect color(tab, x, y).b <= color(tab, x, y).r + 25
+}
+
+test "a tossed ball lies where it stops, until a dog takes it" {
+  set_time_limit(12m)
+  tab = open_path()
+  tab.click("Ball")
+  point(tab, 200, 20)
+  drag(tab, [(60, 20)])
+  wait(2s)
+  draw(tab)
+  expect is_lime(color(tab, 33, 18))
+  wait(8s)
+  draw(tab)
+  expect not is_lime(color(tab, 33, 18))
 }

@@ -44,6 +44,7 @@ pub table purpose(tool: Tool) -> Str {
   :trowel => "Rub with the trowel to smooth out prints and sink the gravel."
   :stick  => "Write something that will last."
   :hand   => "Press to leave a handprint. Everybody does."
+  :ball   => "Toss the ball on the lawn to lure a dog away."
 }
 
 table refusal(tool: Tool) -> Str {

@@ -37,5 +37,6 @@ view ToolIcon(tool: Tool) {
     :trowel => <Icon name={icons.shovel}/>
     :stick => <Icon name={icons.signature}/>
     :hand => <Icon name={icons.hand}/>
+    :ball => <Icon name={icons.volleyball}/>
   }
 }

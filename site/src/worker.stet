@@ -6,6 +6,7 @@ import ./cement/footprint { Foot }
 import ./cement/grid
 import ./cement/slab { Pressure, Slab }
 import ./cement/trowel
+import ./visitors/ball
 
 // A tool acts once for each `stride` that it's dragged.
 pub table Tool | label: Str | pressure: Pressure | stride: F32 {
@@ -13,6 +14,7 @@ pub table Tool | label: Str | pressure: Pressure | stride: F32 {
   trowel       | "Trowel"   | trowel.pressure    | trowel.stride
   stick        | "Stick"    | 94_000             | 1
   hand         | "Hand"     | 86_000             | 1
+  ball         | "Ball"     | ball.pressure      | 1
 }
 
 // A tool trails the pointer by this much, so that a shaky hand doesn't swing it about.
@@ -61,22 +63,27 @@ fn Worker.turn_toward(edit self, way: Vec2) {
 }
 
 fn Worker.apply(self, edit slab: Slab, edit finish: Finish) {
-  (at, pressure) = (@at, @tool.pressure)
   match @tool {
-    :board => board.drag(edit slab, edit finish, at, @heading)
-    :trowel => trowel.rub(edit slab, edit finish, at, @heading)
-    :stick => Foot { outline: :dot, at, scale: 2.4, rim_width: 3.5, depth: 3600, pressure }.tread(
-      edit slab,
-      edit finish,
-    )
-    :hand => Foot {
-      outline: :hand,
-      at,
-      facing: @reach(),
-      scale: hand_scale,
-      depth: 6500,
-      pressure,
-    }.tread(edit slab, edit finish)
+    :board => board.drag(edit slab, edit finish, @at, @heading)
+    :trowel => trowel.rub(edit slab, edit finish, @at, @heading)
+    :stick => @stick_tip().tread(edit slab, edit finish)
+    :hand => @palm().tread(edit slab, edit finish)
+    :ball => {}  // It leaves the hand, and the street takes it from there.
+  }
+}
+
+fn Worker.stick_tip(self) -> Foot {
+  Foot { outline: :dot, at: @at, scale: 2.4, rim_width: 3.5, depth: 3600, pressure: @tool.pressure }
+}
+
+fn Worker.palm(self) -> Foot {
+  Foot {
+    outline: :hand,
+    at: @at,
+    facing: @reach(),
+    scale: hand_scale,
+    depth: 6500,
+    pressure: @tool.pressure,
   }
 }
 

@@ -44,7 +44,9 @@ pub fn World.sky(self) -> Sky { Sky.at(@day) }
 pub fn World.take_up(edit self, tool: Tool) { @worker.tool = tool }
 
 pub fn World.point(edit self, at: Vec2, is_pressed: Bool) {
+  is_tossing = @worker.tool == :ball and is_pressed and not @worker.is_pressing
   @worker.follow(at, is_pressed, edit @slab, edit @finish)
+  if is_tossing { @street.toss_ball(at, @worker.heading) }
 }
 
 pub fn World.call_it_a_day(edit self) { @is_hurried = true }

@@ -2,6 +2,7 @@
 import shading { Vec2, Vec3, direction, rgb, sin, vec2, vec3 }
 import ../visitors/dog { Breed, Dog, Paw }
 import ./figure { Figure, Paint, Rod, glossy, matte, sides }
+import ./tools
 
 // `height` is that of its spine, and `trim` colors its muzzle, its legs and the tip of its tail.
 data Looks { height: F32, girth: F32, tail: F32, coat: Paint, ears: Paint, trim: Paint }
@@ -79,6 +80,7 @@ fn head(dog: Dog, nape: Vec3, time: F32, looks: Looks) -> List<Rod> {
     2.2,
     matte(rgb(0.6, 0.12, 0.14)),
   )
+  if dog.has_ball { tools.add_ball(edit figure, nose + vec3(3, 0, -6)) }
   figure.taper(vec3(0, 0, 0), vec3(4, 0, 0), 9.8, 9, looks.coat)
   figure.taper(vec3(12, 0, -2), nose, 5.2, 4.1, looks.trim)
   figure.ball(nose + vec3(3, 0, 1), 2.4, glossy(coal.color))

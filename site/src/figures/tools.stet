@@ -1,7 +1,8 @@
 // The tool in the player's hand.
-import shading { rgb, vec2, vec3 }
+import shading { Vec3, rgb, vec2, vec3 }
 import ../cement/board
 import ../cement/trowel
+import ../visitors/ball
 import ../worker { Worker, hand_scale }
 import ./figure { Figure, Paint, Rod, glossy, matte, sides }
 
@@ -42,6 +43,7 @@ pub fn rods(worker: Worker) -> List<Rod> {
     :board => add_board(edit figure)
     :trowel => add_trowel(edit figure)
     :stick => add_stick(edit figure)
+    :ball => add_ball(edit figure, vec3(0, 0, ball.radius))
     :hand => add_glove(edit figure)
   }
 
@@ -81,4 +83,8 @@ fn add_glove(edit figure: Figure) {
   figure.taper(vec3(-2.5, 0.3, 2), vec3(-12, 0, 4), 6.8, 4.8, rubber)
   figure.taper(vec3(-14, 0, 4), vec3(-24, 0, 10), 4.9, 6, rubber)
   figure.rod(vec3(-28, -4.6, 11), vec3(-28, 4.6, 11), 2.6, matte(rgb(0.04, 0.1, 0.22)))
+}
+
+pub fn add_ball(edit figure: Figure, at: Vec3) {
+  figure.ball(at, ball.radius / figure.scale, matte(rgb(0.55, 0.75, 0.03)))
 }

@@ -2,6 +2,7 @@
 import shading { Vec2, fract, mix, saturate, sin, smoothstep, vec2 }
 import ../cement/footprint { Foot }
 import ../cement/slab { Pressure }
+import ./ball { Ball }
 import ./places
 
 // `back` is the distance from shoulders to hips, and `stride` how far it goes in one cycle of its
@@ -29,6 +30,7 @@ pub type Dog {
   pub readonly paws: List<Paw>,
   pub readonly cycles: F32 = 0,
   pub readonly stoop: F32 = 0,
+  pub readonly has_ball: Bool = false,
   route: List<Vec2>,
   speed: F32 = 0,
   sniffing: F32 = 0,
@@ -46,6 +48,15 @@ pub fn Dog.new(breed: Breed, at: Vec2, take route: List<Vec2>) -> Dog {
 }
 
 pub fn Dog.has_left(self) -> Bool { @route.is_empty() }
+
+// Drops whatever it was doing to run for a ball. Returns whether it has caught it.
+pub fn Dog.chase(edit self, ball: Ball) -> Bool {
+  @sniffing = 0
+  @has_ball = (ball.at - @at).length() < 62 and ball.altitude < 15
+  @route = [places.away_from_path(ball.at)]
+  if not @has_ball { @route.insert(0, ball.at) }
+  @has_ball
+}
 
 pub fn Dog.step(edit self, seconds: F32, edit footfalls: List<Foot>) {
   goal = @route.first() else return

@@ -4,6 +4,7 @@ import shading { Vec2, direction, vec2 }
 import ../cement/footprint { Foot }
 import ../cement/grid
 import ../worker { Worker }
+import ./ball { Ball }
 import ./bicycle { Bicycle }
 import ./dog { Breed, Dog }
 import ./leaf { Leaf }
@@ -16,6 +17,7 @@ pub type Street {
   pub readonly bicycles: List<Bicycle> = [],
   pub readonly pigeons: List<Pigeon> = [],
   pub readonly leaves: List<Leaf>,
+  pub readonly ball: Ball? = none,
   riders_so_far: Size = 0,
   rng: Rng,
   dogs_so_far: Size = 1,
@@ -60,7 +62,28 @@ pub fn Street.step(edit self, seconds: F32) -> List<Foot> {
   for edit pigeon in @pigeons { pigeon.step(seconds, edit footfalls) }
   @pigeons.retain(pigeon => not pigeon.has_left())
   for edit leaf in @leaves { leaf.step(seconds, edit footfalls) }
+  if edit @ball is some(ball) { ball.step(seconds, edit footfalls) }
+  @play_fetch()
   footfalls
+}
+
+pub fn Street.toss_ball(edit self, at: Vec2, heading: Vec2) {
+  @ball = Ball { at, velocity: heading * 22 }
+}
+
+// Every dog with an empty mouth runs for the ball. If there's no such dog, one turns up.
+fn Street.play_fetch(edit self) {
+  ball = @ball else return
+  if @dogs.all(dog => dog.has_ball) {
+    @dogs.push(Dog(@next_breed(), places.away_from_path(ball.at), [ball.at]))
+  }
+
+  for edit dog in @dogs {
+    if not dog.has_ball and dog.chase(ball) {
+      @ball = none
+      return
+    }
+  }
 }
 
 // Pigeons keep clear of everyone, and a tool sweeps leaves out of its way.

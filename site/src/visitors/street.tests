@@ -1,0 +1,34 @@
+// Returns the feet that came down in that time.
+fn Street.wait(edit self, seconds: Int) -> List<Foot> {
+  var footfalls = List<Foot>()
+  for _ in 0..seconds * 60 { footfalls += @step(1.0 / 60.0) }
+  footfalls
+}
+
+fn paws_on_path(footfalls: [Foot]) -> Int {
+  footfalls.count(foot => foot.outline == :paw and grid.cell_under(foot.at) is not none)
+}
+
+test "a ball on the lawn lures a dog away from the path" {
+  var lured = Street(1), left_alone = Street(1)
+  lured.toss_ball(vec2(20, 260), vec2(0, 1))
+  expect paws_on_path(left_alone.wait(25)) > 20
+  expect paws_on_path(lured.wait(25)) < 3
+  expect lured.ball is none and lured.dogs.is_empty()
+}
+
+test "some dog fetches a ball, wherever it's tossed" (x: u8, y: u8, seconds: u8) {
+  var street = Street(1)
+  street.dogs_so_far = Int(x)
+  _ = street.wait(Int(seconds) % 20)
+  street.toss_ball(vec2(F32(x) * 2, F32(y) - 40), vec2(1, 0))
+  _ = street.wait(40)
+  expect street.ball is none and street.dogs.is_empty()
+}
+
+test "a ball that no dog is near enough to catch dents the path at each bounce" {
+  var street = Street(1)
+  street.toss_ball(vec2(400, 90), vec2(1, 0))
+  dents = street.wait(3).filter(foot => foot.outline == :dot)
+  expect dents.size >= 3 and dents[0].depth > dents[1].depth > dents[2].depth
+}
