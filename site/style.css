@@ -18,7 +18,7 @@ h1, h2, p, ul { margin: 0; }
 h1, h2 { font: italic 400 1.35rem/1.2 var(--font-heading); color: #fbe9c8; }
 
 .progress { display: grid; grid-template-columns: auto auto; gap: 6px 18px; align-items: baseline; padding: 10px 16px 13px; }
-.progress ul { grid-column: span 2; display: grid; grid-template-columns: repeat(3, 1fr); gap: 12px; padding: 0; list-style: none; font-size: 0.8rem; }
+.progress ul { grid-column: span 2; display: grid; grid-template-columns: repeat(3, 5.4rem); gap: 12px; padding: 0; list-style: none; font-size: 0.8rem; }
 .progress li { margin: 0; }
 .clock { text-align: end; font-variant-numeric: tabular-nums; }
 .gauge { height: 4px; margin-top: 3px; border-radius: 2px; overflow: hidden; background: rgb(255 255 255 / 0.18); }
@@ -37,6 +37,5 @@ h1, h2 { font: italic 400 1.35rem/1.2 var(--font-heading); color: #fbe9c8; }
 /* On a phone that's held sideways, each bar is one row, so that it stays off the path. */
 @media (max-height: 500px) and (min-width: 641px) {
   .progress { display: flex; padding-block: 5px 8px; }
-  .progress ul { width: 280px; }
   footer { flex-direction: row; justify-content: center; font-size: 0.8rem; }
 }

@@ -240,3 +240,13 @@ test "a tossed ball lies where it stops, until a dog takes it" {
   draw(tab)
   expect not is_lime(color(tab, 33, 18))
 }
+
+test "hard troweling brings up a film of water, which mirrors the sky" {
+  set_time_limit(12m)
+  tab = open_path()
+  tab.click("Trowel")
+  drag(tab, [(10, 25), (130, 25), (10, 25), (130, 25), (10, 25)])
+  draw(tab)
+  warmth = List.filled_by(9, step => color(tab, 30 + step * 10, 25)).map(seen => seen.r - seen.b)
+  expect warmth.any(amount => amount < 5)
+}

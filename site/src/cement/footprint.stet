@@ -8,6 +8,9 @@ import ./slab { Height, Pressure, Slab, moved_only_where_beaten, paste }
 // Where little of a rim can yield, this stops all the paste from going into one spike.
 const tallest_rim: F32 = 9000
 
+// Anything that sinks less than this, such as a leaf, doesn't bare the gravel.
+const skin_depth: F32 = 5000
+
 // `facing` has a length of 1, and `depth` is how many micrometers the foot sinks into fresh paste.
 pub data Foot {
   outline: Outline,
@@ -42,6 +45,7 @@ pub fn Foot.press(self, edit slab: Slab) {
 // Presses the paste, and spoils its finish too.
 pub fn Foot.tread(self, edit slab: Slab, edit finish: Finish) {
   @press(edit slab)
+  if @depth < skin_depth { return }
   for cell in @nearby_cells() {
     if @covers(cell) { finish.scuff(slab, cell, @pressure) }
   }

@@ -35,11 +35,11 @@ fn wood(point: Vec2, light: Light, sunlit: F32) -> Rgb {
 
 fn old_path(point: Vec2, light: Light, sunlit: F32) -> Rgb {
   from_joint = modulo(abs(point.x - grid.size.x / 2) - grid.size.x / 2 + 79, 160) - 80
-  crack = abs(mottle(point / 45 + 3) - 0.52) + noise(point / 2) * 0.006
+  crack = abs(point.y - 20 - noise(vec2(point.x / 70, 0.5)) * 120 - mottle(point / 7) * 12)
   stone = stone_at(point / 2.6)
   speckle = smoothstep(1, 0.6, stone.offset.length()) * (stone.lot.y - 0.55) * 0.6
   concrete = rgb(0.26, 0.24, 0.2) * (0.8 + 0.35 * mottle(point / 18) + speckle)
-  gap = max(smoothstep(1.4, 0.7, abs(from_joint)), smoothstep(0.007, 0.002, crack) * 0.55)
+  gap = max(smoothstep(1.4, 0.7, abs(from_joint)), smoothstep(0.7, 0.15, crack) * 0.55)
   slope = vec2(noise(point * 0.9), noise(point * 1.1 + 9)) * 0.16 - 0.08
   concrete.mix(rgb(0.03, 0.03, 0.02), gap) * light.on(tilted(slope), sunlit)
 }

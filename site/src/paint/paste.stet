@@ -6,20 +6,21 @@ import ./patterns { mottle, stone_at }
 import ./relief { Relief }
 
 const fresh: Rgb = rgb(0.1, 0.102, 0.096)
-const stiff: Rgb = rgb(0.25, 0.245, 0.23)
-const cured: Rgb = rgb(0.41, 0.395, 0.36)
+const stiff: Rgb = rgb(0.21, 0.212, 0.2)
+const cured: Rgb = rgb(0.35, 0.35, 0.325)
 
 // A color, and the slope of the surface that has it.
 data Skin { color: Rgb, slope: Vec2 }
 
 pub fn color_at(relief: Relief, point: Vec2, light: Light, sunlit: F32) -> Rgb {
   (state, shape) = (relief.state.sample(point / grid.size), relief.shape.sample(point / grid.size))
-  (stiffness, gravel, water) = (state.g, state.b, smoothstep(0.05, 0.7, state.a))
+  (stiffness, gravel, water) = (state.g, state.b, smoothstep(0.04, 0.55, state.a))
 
   // Hollows stay damp, which helps the player to see where the slab is low.
   damp = smoothstep(0, -8, state.r)
   paste = Skin {
-    color: paste_color(point, stiffness) * (1 - 0.55 * water) * (1 - 0.3 * damp),
+    color: paste_color(point, max(stiffness, light.sky.cloud)) * (1 - 0.55 * water)
+      * (1 - 0.3 * damp),
     slope: shape.rg()
       + sand(point) * mix(0.03 - 0.025 * water, 0.11, gravel)
       + streaks(relief, point),
@@ -37,7 +38,8 @@ pub fn color_at(relief: Relief, point: Vec2, light: Light, sunlit: F32) -> Rgb {
     + sheen(point, skin.slope, light, sun) * water
 }
 
-// The paste pales slowly as it stiffens, and then all at once, in blotches, as it sets.
+// The paste pales slowly as it stiffens, and then all at once, in blotches, as it sets. The
+// last of it pales as the clouds close in, so that its color doesn't jump when the day ends.
 fn paste_color(point: Vec2, stiffness: F32) -> Rgb {
   blotches = mottle(point / 13)
   dried = smoothstep(0.93 + 0.06 * blotches, 1, stiffness)

@@ -9,7 +9,7 @@ import ./light { Light }
 import ./patterns { scatter }
 
 const clumps = 44
-const layers = 30
+const layers = 24
 const depth: F32 = 120
 
 pub fn draw(edit pass: RenderPass, light: Light) {
@@ -25,15 +25,18 @@ pub fn draw(edit pass: RenderPass, light: Light) {
 fn leaf_at(number: F32, time: F32) -> Leaf {
   layer = ((number + 0.5) / F32(clumps)).floor()
   (clump, height) = (number - layer * F32(clumps), layer / F32(layers))
-  middle = vec2(400, -122) + direction(clump * 2.4) * vec2(175, 82) * (clump / F32(clumps)).sqrt()
+  middle = vec2(400, -128) + direction(clump * 2.4) * vec2(175, 82) * (clump / F32(clumps)).sqrt()
   (outward, looks) = (layer * 2.4 + clump, scatter(vec2(number, 40)))
   sway = vec2(sin(time * 0.9 + clump), sin(time * 1.3 + clump * 2)) * 1.8
   Leaf {
     is_maple: true,
-    tint: noise(middle / 30) * 0.75 + looks.x * 0.25 + 0.25 - height * 0.4,
+    tint: noise(middle / 30) * 0.75 + looks.x * 0.4 + 0.15 - height * 0.4,
     scale: 0.7 + looks.y * 0.35,
-    at: middle + sway + direction(outward) * (27 * (1 - height).sqrt()) - vec2(4, 7) * height,
-    angle: outward + sin(time * 1.7 + number) * 0.12,
+    at: middle
+      + sway
+      + direction(outward) * ((20 + looks.x * 18) * (1.1 - height).sqrt())
+      - vec2(4, 7) * height,
+    angle: outward + looks.y * 40 + sin(time * 1.7 + number) * 0.12,
     altitude: height * depth,
     flutter: looks.x - 0.5 + sin(time * 2.1 + number) * 0.2,
   }

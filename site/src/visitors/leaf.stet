@@ -67,7 +67,7 @@ fn Leaf.footfall(self) -> Foot {
     at: @at,
     facing: direction(@angle),
     scale: @scale,
-    depth: 2600,
+    depth: 3200,
     pressure: 58_000,
   }
 }
