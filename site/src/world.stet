@@ -5,7 +5,7 @@ import ./cement/finish { Finish }
 import ./cement/grid
 import ./cement/pour
 import ./cement/puddles { Puddles }
-import ./cement/slab { Slab }
+import ./cement/slab { Slab, fully_set, keeps_what_has_set, never_softens }
 import ./sky { Sky }
 import ./visitors/street { Street }
 import ./worker { Tool, Worker }
@@ -31,6 +31,12 @@ pub type World {
   day: F32 = 0,
   steps: Size = 0,
 }
+  // Whatever the player or a visitor does, a fully set cell stays set and never changes height.
+  claim every method {
+    never_softens(old @slab, @slab) and keeps_what_has_set(old @slab, @slab)
+  }
+  // By the time that there are puddles, every cell has set.
+  claim @puddles is none or every stiffness in @slab.stiffness { stiffness == fully_set }
 
 // A few seconds have already passed, so that the first picture has a dog and its prints.
 pub fn World.new(seed: Int) -> World {
@@ -52,20 +58,27 @@ pub fn World.point(edit self, at: Vec2, is_pressed: Bool) {
 pub fn World.call_it_a_day(edit self) { @is_hurried = true }
 
 pub fn World.step(edit self) {
-  pace: F32 = if @is_hurried and @sky().cloud < 0.5 and @puddles is none { hurried_pace } else { 1 }
+  // The hurry is over once the clouds have come, so that the shower is seen at its own pace.
+  if @sky().cloud > 0.1 { @is_hurried = false }
+  day_seconds: F32 = step_seconds * (if @is_hurried { hurried_pace } else { 1 })
   @steps += 1
   @time += step_seconds
-  @day += step_seconds * pace
+  @day += day_seconds
+
   @worker.step()
-  @street.make_way(@worker)
-  for foot in @street.step(step_seconds) { foot.tread(edit @slab, edit @finish) }
-  if @sky().phase == :afternoon {
-    if not @is_hurried { @street.admit_visitors(step_seconds, @worker) }
-    @settle(step_seconds * pace)
-  } else if @puddles is none {
+  @receive_visitors()
+  @settle(day_seconds)
+  if @sky().phase != :afternoon and @puddles is none {
     @slab.set_for_good()
     @puddles = Puddles.on(@slab.heights)
   }
+}
+
+// Nobody comes out in the rain, but they're back in the evening, when they leave no mark.
+fn World.receive_visitors(edit self) {
+  if not @is_hurried and @sky().cloud < 0.5 { @street.admit_visitors(step_seconds, @worker) }
+  @street.make_way(@worker)
+  for foot in @street.step(step_seconds) { foot.tread(edit @slab, edit @finish) }
 }
 
 fn World.settle(edit self, seconds: F32) {

@@ -1,3 +1,5 @@
+import random
+import shading { vec2 }
 import ./cement/survey { Survey }
 
 fn World.wait(edit self, seconds: Int) {
@@ -18,10 +20,33 @@ test "the sunny end sets first, the rest by the shower, and then the puddles are
 test "calling it a day brings the shower soon, but doesn't shorten it" {
   var world = World(1)
   world.call_it_a_day()
-  world.wait(13)
+  world.wait(15)
   expect world.sky().phase == :shower
   world.wait(13)
   expect world.sky().phase == :shower
   world.wait(3)
   expect world.sky().phase == :evening
+}
+
+fn hurried_until(lateness: F32) -> World {
+  var world = World(1)
+  world.call_it_a_day()
+  while world.sky().lateness < lateness { world.step() }
+  world
+}
+
+test "wild work on a half-set path loses no paste, and moves none that has set" {
+  var world = hurried_until(0.68), rng = random.new(each(1, 2, 3))
+  before = copy world.slab
+  for _ in 0..60 {
+    world.take_up(Tool.all[rng.below(Tool.all.size)])
+    world.point(vec2(F32(rng.between(-40, 520)), F32(rng.between(-40, 220))), rng.chance(0.7))
+    world.step()
+  }
+
+  expect world.slab.heights != before.heights and before.stiffness.has(fully_set)
+  expect world.slab.heights.sum(height => Int(height)) == 40_000 * 480 * 180
+  for cell, stiffness in before.stiffness {
+    expect stiffness < fully_set or world.slab.heights[cell] == before.heights[cell]
+  }
 }

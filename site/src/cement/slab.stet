@@ -21,11 +21,11 @@ pub type Slab { pub readonly heights: List<Height>, pub readonly stiffness: List
     never_softens(old self, self) and keeps_what_has_set(old self, self)
   }
 
-spec fn never_softens(before: Slab, after: Slab) -> Bool {
+pub spec fn never_softens(before: Slab, after: Slab) -> Bool {
   every cell in 0..cell_count { after.stiffness[cell] >= before.stiffness[cell] }
 }
 
-spec fn keeps_what_has_set(before: Slab, after: Slab) -> Bool {
+pub spec fn keeps_what_has_set(before: Slab, after: Slab) -> Bool {
   every cell in 0..cell_count {
     if before.stiffness[cell] == fully_set { after.heights[cell] == before.heights[cell] }
   }

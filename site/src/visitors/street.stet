@@ -11,6 +11,8 @@ import ./leaf { Leaf }
 import ./pigeon { Pigeon }
 import ./places { between }
 
+const most_leaves = 120
+
 // Each `until` is the seconds before the next visitor of its kind.
 pub type Street {
   pub readonly dogs: List<Dog>,
@@ -142,6 +144,7 @@ fn Street.admit_pigeon(edit self) {
 }
 
 fn Street.drop_leaf(edit self) {
+  if @leaves.size >= most_leaves { return }
   target = places.on_path(edit @rng)
   @leaves.push(Leaf.falling(edit @rng, target))
 }

@@ -32,3 +32,18 @@ test "a ball that no dog is near enough to catch dents the path at each bounce" 
   dents = street.wait(3).filter(foot => foot.outline == :dot)
   expect dents.size >= 3 and dents[0].depth > dents[1].depth > dents[2].depth
 }
+
+test "every kind of visitor keeps coming, and they don't pile up in half an hour" {
+  var street = Street(each(1, 2)), outlines = Set<Text>()
+  for step in 0..30 * 60 * 60 {
+    street.admit_visitors(1.0 / 60.0, Worker())
+    for foot in street.step(1.0 / 60.0) {
+      if step > 60 * 60 and grid.cell_under(foot.at) is not none { outlines.add(foot.outline.name) }
+    }
+
+    expect street.dogs.size <= 5 and street.pigeons.size <= 2 and street.bicycles.size <= 1
+  }
+
+  expect ["paw", "tire", "bird_foot", "maple_leaf", "beech_leaf"].all(name => outlines.has(name))
+  expect street.leaves.size == 120
+}
