@@ -250,3 +250,21 @@ test "hard troweling brings up a film of water, which mirrors the sky" {
   warmth = List.filled_by(9, step => color(tab, 30 + step * 10, 25)).map(seen => seen.r - seen.b)
   expect warmth.any(amount => amount < 5)
 }
+
+test "on a phone the path runs down the screen, and a second finger doesn't snatch the tool" {
+  set_time_limit(12m)
+  (tab, canvas) = (open_path(), css("canvas"))
+  tab.resize(360, 670)  // A pixel is again a cell, and the path's corner is at (90, 95).
+  expect tab.bounding_box(css(".tools")).x >= 0 and tab.bounding_box(css(".tools")).y > 575
+  tab.click("Stick")
+  tab.finger_down(canvas, 110, 115)
+  tab.finger_down(canvas, 250, 500, finger: 2)
+  tab.finger_move(canvas, 250, 400, finger: 2)
+  tab.finger_up(finger: 2)
+  tab.finger_move(canvas, 110, 215)
+  tab.finger_up()
+  draw(tab)
+  for y in [125.0, 155.0, 185.0] {
+    expect tab.color_at(canvas, 108, y).r + 80 < tab.color_at(canvas, 112, y).r
+  }
+}

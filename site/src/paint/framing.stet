@@ -2,13 +2,15 @@
 import shading { Camera2d, Vec2, vec2 }
 import ../cement/grid
 
-// The least that's shown around the path.
-const margins: Vec2 = vec2(56, 130)
+// The least that's shown around the path, which leaves room for the controls.
+const wide_margins: Vec2 = vec2(56, 130)
+const upright_margins: Vec2 = vec2(190, 100)
 
 pub data Framing { camera: Camera2d, is_upright: Bool }
 
 pub fn Framing.new(width: F32, height: F32) -> Framing {
   window = vec2(max(width, height), min(width, height)).max(vec2(1, 1))
+  margins = if height > width { upright_margins } else { wide_margins }
   size = window * ((grid.size + margins) / window).max_abs_component()
   Framing {
     camera: Camera2d { top_left: (grid.size - size) / 2, size },
