@@ -23,7 +23,7 @@ Any tool shoos a pigeon. **Call it a day** hurries on to the shower. The first a
 These are **proved**:
 - No paste is ever made or lost. There's always exactly enough to fill the forms.
 - A footprint displaces exactly as much paste as appears around it. Only cells under the foot sink, and only cells in its rim rise.
-- Paste moves between two cells only if the pressure beats the present stiffness of both. If it does, all that was asked for moves, up to what one cell has and the other has room for. A foot, the board and the trowel each change no cell that their own pressure doesn't beat.
+- `Slab.shift`, which makes every move, moves paste between two cells only if the pressure beats the present stiffness of both. If it does, all that was asked for moves, up to what one cell has and the other has room for. A foot, the board and the trowel each change no cell that their own pressure doesn't beat.
 - Paste never softens, and a fully set cell never changes height again, whatever the player or a visitor does.
 - By the time that there are puddles, every cell has set.
 - Working a cell that yields sinks its gravel and brings up its water by a fixed rule, and does nothing to one that doesn't yield.
@@ -34,9 +34,9 @@ These are **only tested**:
 - Sunny paste sets before shaded paste, and water slows it.
 - Puddles fill to where they would spill, which is compared with a slow model. The gauges and the verdict count what they say.
 - Visitors come, leave their tracks and go, and dogs fetch the ball.
-- The picture shows the paste, its shadows, water and puddles, the lawn, the tree, the trowel, the ball and each kind of visitor. The page's text, keys and touch work, and the path outlasts a lost GPU.
+- The picture shows the paste, its shadows, water and puddles, the rain, the lawn, the tree, the board, the trowel, the ball and each kind of visitor. The page's text, keys and touch work, and the path outlasts a lost GPU.
 
-The falling rain, the ripples, the gravel and other fine details of the picture have only been looked at. It has only been run on a software GPU.
+The ripples, the gravel and other fine details of the picture have only been looked at. It has only been run on a software GPU.
 
 ## The code
 

@@ -107,6 +107,10 @@ test "a key or a button chooses a tool, which is drawn at the pointer" {
   wait(300ms)
   draw(tab)
   expect is_red(color(tab, 60, 28))
+  tab.press("1")
+  point(tab, 160, 30)
+  draw(tab)
+  expect is_red(color(tab, 155, 4)) and not is_red(color(tab, 155, 28))
 }
 
 test "the stick cuts a groove, whose wall on the sun's side is in shadow" {
@@ -267,4 +271,21 @@ test "on a phone the path runs down the screen, and a second finger doesn't snat
   for y in [125.0, 155.0, 185.0] {
     expect tab.color_at(canvas, 108, y).r + 80 < tab.color_at(canvas, 112, y).r
   }
+}
+
+// Some pixels of the old path, where nothing moves but the rain.
+fn old_path_blues(tab: BrowserTab) -> List<Int> {
+  List.filled_by(100, step => color(tab, 485 + step % 20, 20 + step / 20 * 35).b)
+}
+
+test "streaks of rain fall during the shower" {
+  set_time_limit(12m)
+  tab = open_path()
+  tab.click("Call it a day")
+  wait(22s)
+  draw(tab)
+  first = old_path_blues(tab)
+  draw(tab)
+  second = old_path_blues(tab)
+  expect List.filled_by(100, step => first[step] - second[step]).any(change => change.abs() > 15)
 }
