@@ -59,7 +59,7 @@ pub fn World.call_it_a_day(edit self) { @is_hurried = true }
 
 pub fn World.step(edit self) {
   // The hurry is over once the clouds have come, so that the shower is seen at its own pace.
-  if @sky().cloud > 0.1 { @is_hurried = false }
+  if @sky().cloud >= 0.5 { @is_hurried = false }
   day_seconds: F32 = step_seconds * (if @is_hurried { hurried_pace } else { 1 })
   @steps += 1
   @time += step_seconds

@@ -20,7 +20,7 @@ test "the sunny end sets first, the rest by the shower, and then the puddles are
 test "calling it a day brings the shower soon, but doesn't shorten it" {
   var world = World(1)
   world.call_it_a_day()
-  world.wait(15)
+  world.wait(13)
   expect world.sky().phase == :shower
   world.wait(13)
   expect world.sky().phase == :shower
