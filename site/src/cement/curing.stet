@@ -13,6 +13,15 @@ const dries_in_shade: F32 = 45
 
 pub fn cure_row(edit slab: Slab, edit finish: Finish, row: Int, sky: Sky, seconds: F32) {
   require 0 <= row < rows
+  claim slab.heights == old slab.heights and finish.gravel == old finish.gravel
+  claim every cell in 0..grid.cell_count {
+    if row * columns <= cell < (row + 1) * columns {
+      finish.water[cell] <= (old finish.water)[cell]
+    } else {
+      slab.stiffness[cell] == (old slab.stiffness)[cell]
+        and finish.water[cell] == (old finish.water)[cell]
+    }
+  }
 
   for cell in row * columns..(row + 1) * columns {
     shade = sky.shade(grid.center(cell))

@@ -12,6 +12,14 @@ pub type Finish {
   pub readonly streaks: List<F32>,
 } where gravel.size == cell_count and water.size == cell_count and streaks.size == cell_count
 
+pub spec fn same_gravel_and_water(before: Finish, after: Finish, cell: Cell) -> Bool {
+  after.gravel[cell] == before.gravel[cell] and after.water[cell] == before.water[cell]
+}
+
+spec fn changed_only(before: Finish, after: Finish, cell: Cell) -> Bool {
+  every other in 0..cell_count { other == cell or same_gravel_and_water(before, after, other) }
+}
+
 pub fn Finish.new() -> Finish {
   Finish {
     gravel: List.filled(cell_count, whole),
@@ -25,6 +33,7 @@ pub fn Finish.work(edit self, slab: Slab, cell: Cell, effort: Share, pressure: P
   spec felt = if pressure > slab.stiffness[cell] { effort } else { 0 }
   claim @gravel[cell] == max(old @gravel[cell] - felt, 0)
   claim @water[cell] == min(old @water[cell] + felt / 3, whole)
+  claim changed_only(old self, self, cell) and identical(@streaks, old @streaks)
 
   if not slab.yields(cell, pressure) { return }
   @gravel[cell] = max(@gravel[cell] - effort, 0)
@@ -33,15 +42,27 @@ pub fn Finish.work(edit self, slab: Slab, cell: Cell, effort: Share, pressure: P
 
 // A foot breaks through the smooth skin, and bares some of the gravel.
 pub fn Finish.scuff(edit self, slab: Slab, cell: Cell, pressure: Pressure) {
+  claim @gravel[cell] >= old @gravel[cell] and @water == old @water
+  claim pressure > slab.stiffness[cell] or @gravel == old @gravel
+  claim changed_only(old self, self, cell)
+
   @gravel[cell] = max(@gravel[cell], share(0.6 * slab.give(cell, pressure)))
   @scratch(slab, cell, 0, pressure)
 }
 
 pub fn Finish.scratch(edit self, slab: Slab, cell: Cell, streak: F32, pressure: Pressure) {
+  claim @gravel == old @gravel and @water == old @water
+  claim every other in 0..cell_count {
+    other == cell or identical(@streaks[other], (old @streaks)[other])
+  }
+
   @streaks[cell] += (streak - @streaks[cell]) * 0.5 * slab.give(cell, pressure)
 }
 
 pub fn Finish.dry(edit self, cell: Cell, amount: Share) {
+  claim @water[cell] == max(old @water[cell] - amount, 0) and @gravel == old @gravel
+  claim changed_only(old self, self, cell) and identical(@streaks, old @streaks)
+
   @water[cell] = max(@water[cell] - amount, 0)
 }
 

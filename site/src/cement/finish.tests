@@ -17,3 +17,11 @@ test "nothing marks the skin of a set slab" {
   finish.scratch(slab, 7, 1, fully_set)
   expect (finish.gravel[7], finish.water[7], finish.streaks[7]) == (1000, 3000, 0)
 }
+
+test "a scratch is fainter in stiffer paste, and doesn't show once that matches the pressure" {
+  (stiffening, expected) = each((0, F32(0.5)), (22_000, F32(0.25)), (32_000, F32(0)))
+  var slab = Slab(), finish = Finish()
+  slab.stiffen(7, i32(stiffening))
+  finish.scratch(slab, 7, 1, 40_000)
+  expect finish.streaks[7] == expected
+}

@@ -39,6 +39,9 @@ pub spec fn moved_only_where_beaten(before: Slab, after: Slab, pressure: Pressur
 }
 
 pub fn Slab.new() -> Slab {
+  claim every height in result.heights { height == level }
+  claim every stiffness in result.stiffness { stiffness == freshly_poured }
+
   Slab {
     heights: List.filled(cell_count, level),
     stiffness: List.filled(cell_count, freshly_poured),
@@ -53,6 +56,8 @@ pub fn Slab.yields(self, cell: Cell, pressure: Pressure) -> Bool { pressure > @s
 // How freely a cell gives way, from 0 when it doesn't yield to 1 when the pressure is at least
 // twice its stiffness.
 pub fn Slab.give(self, cell: Cell, pressure: Pressure) -> F32 {
+  claim if pressure <= @stiffness[cell] { result == 0 } else { 0 < result <= 1 }
+
   if not @yields(cell, pressure) { return 0 }
   min(2 * F32(pressure - @stiffness[cell]) / F32(pressure), 1)
 }
@@ -87,6 +92,10 @@ pub fn Slab.trade(edit self, from: Cell, to: Cell, amount: i32, pressure: Pressu
 
 pub fn Slab.stiffen(edit self, cell: Cell, amount: Stiffness) {
   claim @stiffness[cell] == min(old @stiffness[cell] + amount, fully_set)
+  claim every other in 0..cell_count {
+    other == cell or @stiffness[other] == (old @stiffness)[other]
+  }
+
   claim @heights == old @heights
 
   @stiffness[cell] = min(@stiffness[cell] + amount, fully_set)
