@@ -25,14 +25,17 @@ pub data Foot {
 // The paste that one cell has to lose or to gain.
 pub data Portion { cell: Cell, amount: Height }
 
-pub fn Foot.press(self, edit slab: Slab) {
-  // A footprint displaces exactly as much paste as appears around it.
-  claim lost(old slab.heights, slab.heights) == lost(slab.heights, old slab.heights)
-  claim every cell in 0..cell_count {
-    (slab.heights[cell] >= (old slab.heights)[cell] or @covers(cell))
-      and (slab.heights[cell] <= (old slab.heights)[cell] or @borders(cell))
-  }
+// A footprint displaces exactly as much paste as appears around it.
+spec fn Foot.displaced_into_rim(self, before: Slab, after: Slab) -> Bool {
+  lost(before.heights, after.heights) == lost(after.heights, before.heights)
+    and every cell in 0..cell_count {
+      (after.heights[cell] >= before.heights[cell] or @covers(cell))
+        and (after.heights[cell] <= before.heights[cell] or @borders(cell))
+    }
+}
 
+pub fn Foot.press(self, edit slab: Slab) {
+  claim @displaced_into_rim(old slab, slab)
   claim moved_only_where_beaten(old slab, slab, @pressure)
 
   cells = @nearby_cells()
@@ -44,6 +47,17 @@ pub fn Foot.press(self, edit slab: Slab) {
 
 // Presses the paste, and spoils its finish too.
 pub fn Foot.tread(self, edit slab: Slab, edit finish: Finish) {
+  claim @displaced_into_rim(old slab, slab)
+  claim moved_only_where_beaten(old slab, slab, @pressure)
+  claim finish.water == old finish.water
+  claim every cell in 0..cell_count {
+    if @covers(cell) and @pressure > slab.stiffness[cell] {
+      finish.gravel[cell] >= (old finish.gravel)[cell]
+    } else {
+      finish.gravel[cell] == (old finish.gravel)[cell]
+    }
+  }
+
   @press(edit slab)
   if @depth < skin_depth { return }
   for cell in @nearby_cells() {

@@ -40,3 +40,33 @@ test "wet paste that's walled in by set paste has nowhere to go" {
   paw.press(edit slab)
   expect slab.heights == Slab().heights
 }
+
+test "treading leaves the same print as pressing, however stiff the paste is" {
+  stiffness = each(8000, 60_000, 70_000, 99_999)
+  var pressed = Slab(), finish = Finish()
+  for cell in 0..cell_count { pressed.stiffen(cell, i32(stiffness - freshly_poured)) }
+  var trodden = copy pressed
+  paw_at(100, 50).press(edit pressed)
+  paw_at(100, 50).tread(edit trodden, edit finish)
+  expect trodden.heights == pressed.heights
+}
+
+test "a deep tread bares the gravel under it, and a shallow one doesn't" {
+  (depth, expected) = each((5000, 6000), (4999, 0))
+  var slab = Slab(), finish = Finish()
+  for cell in 0..cell_count { finish.work(slab, cell, 10_000, fully_set) }
+  Foot { ..paw_at(100, 50), depth: F32(depth) }.tread(edit slab, edit finish)
+  expect finish.gravel[50 * grid.columns + 96] == expected
+}
+
+test "no part of any shape is out of its reach" {
+  foot = Foot {
+    ..paw_at(100.3, 50.6),
+    outline: each(Outline.all),
+    scale: each(0.66, 1.3, 5),
+    facing: vec2(0.6, 0.8),
+  }
+
+  nearby = Set.of(foot.nearby_cells())
+  for cell in 0..cell_count { expect nearby.has(cell) or not foot.covers(cell) }
+}
