@@ -1,12 +1,13 @@
 // A straight board, held level with the forms. It shaves off whatever stands higher, rolls that
 // along in front of it, and lets it drop into the hollows.
 import shading { Vec2, noise, vec2 }
-import ./finish { Finish }
+import ./finish { Finish, Share, same_gravel_and_water, was_worked }
 import ./grid { Cell }
 import ./slab { Pressure, Slab, moved_only_where_beaten, paste }
 
 pub const half_length: F32 = 46
 pub const pressure: Pressure = 72_000
+const effort: Share = 450
 
 // How far the board moves for each call of `drag`.
 pub const stride: F32 = 2
@@ -17,12 +18,20 @@ const roll: [F32] = [4, 5, 6, 7, 9, 10]
 data Offset { right: i32, down: i32 }
 
 pub fn drag(edit slab: Slab, edit finish: Finish, at: Vec2, heading: Vec2) {
+  spec under = grid.cells_in_rectangle(at, heading, vec2(stride, half_length))
   claim moved_only_where_beaten(old slab, slab, pressure)
+  claim every cell in 0..grid.cell_count {
+    if under.has(cell) and pressure > slab.stiffness[cell] {
+      was_worked(old finish, finish, cell, effort)
+    } else {
+      same_gravel_and_water(old finish, finish, cell)
+    }
+  }
 
   ahead = roll.map(distance => Offset(heading * distance))
   for cell in grid.cells_in_rectangle(at, heading, vec2(stride, half_length)) {
     if slab.excess(cell) > 0 { shave(edit slab, cell, ahead) } else { fill(edit slab, cell, ahead) }
-    finish.work(slab, cell, 450, pressure)
+    finish.work(slab, cell, effort, pressure)
     grain = noise(vec2(heading.cross(grid.center(cell) - at) * 0.55, 0.5))
     finish.scratch(slab, cell, grain * 2 - 1, pressure)
   }

@@ -56,3 +56,14 @@ test "a few passes level most of a fresh pour" {
 
   expect slab.heights.count(height => 38_000 < height < 42_000) > 70_000
 }
+
+test "the board sinks the gravel and brings up water under its whole length, and nowhere else" {
+  var slab = Slab(), finish = Finish()
+  drag(edit slab, edit finish, vec2(200, 90), vec2(1, 0))
+  for cell in 0..grid.cell_count {
+    is_under = 198 <= cell % grid.columns < 202 and 44 <= cell / grid.columns < 136
+    expect (finish.gravel[cell], finish.water[cell])
+      == if is_under { (9550, 150) } else { (10_000, 0) }
+    expect (finish.streaks[cell] != 0) == is_under
+  }
+}

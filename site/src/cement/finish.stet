@@ -29,10 +29,13 @@ pub fn Finish.new() -> Finish {
 }
 
 // Working a cell sinks its gravel, and water comes up for as long as the work goes on.
+pub spec fn was_worked(before: Finish, after: Finish, cell: Cell, effort: Share) -> Bool {
+  after.gravel[cell] == max(before.gravel[cell] - effort, 0)
+    and after.water[cell] == min(before.water[cell] + effort / 3, whole)
+}
+
 pub fn Finish.work(edit self, slab: Slab, cell: Cell, effort: Share, pressure: Pressure) {
-  spec felt = if pressure > slab.stiffness[cell] { effort } else { 0 }
-  claim @gravel[cell] == max(old @gravel[cell] - felt, 0)
-  claim @water[cell] == min(old @water[cell] + felt / 3, whole)
+  claim was_worked(old self, self, cell, if pressure > slab.stiffness[cell] { effort } else { 0 })
   claim changed_only(old self, self, cell) and identical(@streaks, old @streaks)
 
   if not slab.yields(cell, pressure) { return }

@@ -29,8 +29,17 @@ pub fn cell_under(point: Vec2) -> Cell? {
 
 pub fn center(cell: Cell) -> Vec2 { vec2(F32(cell % columns) + 0.5, F32(cell / columns) + 0.5) }
 
+// A list that's in order has no cell twice, so nothing is worked or pressed twice over.
+pub spec fn are_in_order(cells: [Cell]) -> Bool {
+  every later in 0..cells.size {
+    every earlier in 0..later { cells[earlier] < cells[later] }
+  }
+}
+
 // The cells whose centers are within `radius` of a point.
 pub fn cells_near(point: Vec2, radius: F32) -> List<Cell> {
+  claim are_in_order(result)
+
   var cells = List<Cell>()
   for row in nearest_line(point.y - radius, rows)..nearest_line(point.y + radius, rows) {
     down = F32(row) + 0.5 - point.y
@@ -46,6 +55,8 @@ pub fn cells_near(point: Vec2, radius: F32) -> List<Cell> {
 // The cells whose centers are in a rectangle, which reaches `half.x` each way along `heading` and
 // `half.y` each way across it.
 pub fn cells_in_rectangle(middle: Vec2, heading: Vec2, half: Vec2) -> List<Cell> {
+  claim are_in_order(result)
+
   reach = heading.y.abs() * half.x + heading.x.abs() * half.y
   var cells = List<Cell>()
   for row in nearest_line(middle.y - reach, rows)..nearest_line(middle.y + reach, rows) {

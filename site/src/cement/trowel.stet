@@ -1,7 +1,7 @@
 // A steel trowel. It bears down on a small patch, so it works paste that's too stiff for the board.
 // It rubs out prints and closes the surface, but hardly changes a broad lump.
 import shading { Vec2, noise, smoothstep, vec2 }
-import ./finish { Finish, share }
+import ./finish { Finish, same_gravel_and_water, share, was_worked }
 import ./grid { Cell }
 import ./slab { Pressure, Slab, moved_only_where_beaten }
 
@@ -11,17 +11,28 @@ pub const pressure: Pressure = 97_000
 // How far the trowel moves for each call of `rub`.
 pub const stride: F32 = 5
 
+// The share of the gravel that one rub sinks, at full effort.
+const sinking_rate: F32 = 0.08
+
 pub fn rub(edit slab: Slab, edit finish: Finish, at: Vec2, heading: Vec2) {
+  spec under = grid.cells_near(at, radius)
   claim moved_only_where_beaten(old slab, slab, pressure)
+  claim every cell in 0..grid.cell_count {
+    if under.has(cell) and pressure > slab.stiffness[cell] {
+      was_worked(old finish, finish, cell, share(effort_on(old slab, cell, at) * sinking_rate))
+    } else {
+      same_gravel_and_water(old finish, finish, cell)
+    }
+  }
 
   for cell in grid.cells_near(at, radius) {
     offset = grid.center(cell) - at
-    effort = smoothstep(radius, radius * 0.65, offset.length()) * slab.give(cell, pressure).sqrt()
+    effort = effort_on(slab, cell, at)
     blend(edit slab, cell, grid.neighbor(cell, 1, 0), effort * 0.2)
     blend(edit slab, cell, grid.neighbor(cell, 0, 1), effort * 0.2)
     blend(edit slab, cell, grid.neighbor(cell, -5, 0), effort * 0.1)
     blend(edit slab, cell, grid.neighbor(cell, 0, -5), effort * 0.1)
-    finish.work(slab, cell, share(effort * 0.08), pressure)
+    finish.work(slab, cell, share(effort * sinking_rate), pressure)
 
     // The same part of the blade always leaves the same line, so a curved stroke leaves arcs.
     finish.scratch(
@@ -31,6 +42,12 @@ pub fn rub(edit slab: Slab, edit finish: Finish, at: Vec2, heading: Vec2) {
       pressure,
     )
   }
+}
+
+// The trowel does less toward its edge, and in stiff paste.
+fn effort_on(slab: Slab, cell: Cell, at: Vec2) -> F32 {
+  smoothstep(radius, radius * 0.65, (grid.center(cell) - at).length())
+    * slab.give(cell, pressure).sqrt()
 }
 
 // Moves a share of the difference between two cells from the higher to the lower.

@@ -27,3 +27,12 @@ test "a print that has set is there for good" {
   expect slab.excess(middle) == -8000
   expect finish.water[middle] == 0
 }
+
+test "one rub does most under the middle of the trowel, less at its edge and nothing beyond" {
+  var slab = Slab(), finish = Finish()
+  rub(edit slab, edit finish, grid.center(middle), vec2(1, 0))
+  expect (finish.gravel[middle], finish.water[middle]) == (9200, 266)
+  expect 9400 < finish.gravel[middle + 21] < 9800
+  expect finish.gravel[middle + 26] == 10_000
+  expect finish.streaks[middle] != 0 and finish.streaks[middle + 26] == 0
+}
