@@ -38,9 +38,29 @@ fn dollops(point: Vec2) -> F32 {
   (swell.abs() * 2 + 0.03).sqrt()
 }
 
+// Paste is running down to the next cell, under no more than the weight of the step between them.
+pub spec fn is_slumping(slab: Slab, from: Cell, to: Cell, pressure: Int) -> Bool {
+  are_side_by_side(from, to) and pressure <= (slab.heights[from] - slab.heights[to]) * weight
+}
+
+spec fn are_side_by_side(one: Cell, other: Cell) -> Bool {
+  (one % columns - other % columns).abs() + (one / columns - other / columns).abs() == 1
+}
+
+// The step between two cells is too steep for both of them to hold.
+spec fn is_too_steep(slab: Slab, one: Int, other: Int) -> Bool {
+  stiffest = max(slab.stiffness[one], slab.stiffness[other])
+  stiffest < fully_set and stiffest < (slab.heights[one] - slab.heights[other]).abs() * weight
+}
+
 // Lets each cell of a row slump against the ones to its right and below it.
 pub fn slump_row(edit slab: Slab, row: Int) {
   require 0 <= row < rows
+  claim before Slab.shift(now, from, to, _, pressure) { is_slumping(now, from, to, pressure) }
+  claim slab.stiffness == old slab.stiffness
+  claim every cell in 0..cell_count {
+    row * columns <= cell < (row + 2) * columns or slab.heights[cell] == (old slab.heights)[cell]
+  }
 
   for column in 0..columns {
     cell = row * columns + column
@@ -51,6 +71,24 @@ pub fn slump_row(edit slab: Slab, row: Int) {
 
 // Weight is a pressure like any other, so a stiffer paste holds a steeper wall.
 fn slump(edit slab: Slab, one: Cell, other: Cell) {
+  spec flow = if is_too_steep(old slab, one, other) {
+    (old slab.heights[one] - old slab.heights[other]) / 40
+  } else {
+    0
+  }
+
+  claim slab.heights[one] == old slab.heights[one] - flow
+  claim slab.heights[other] == old slab.heights[other] + flow
+
+  // It never overshoots, which would make the paste quiver.
+  claim if old slab.heights[one] > old slab.heights[other] {
+    slab.heights[one] > slab.heights[other]
+  }
+
+  claim if old slab.heights[one] < old slab.heights[other] {
+    slab.heights[one] < slab.heights[other]
+  }
+
   step = slab.heights[one] - slab.heights[other]
   pressure = min(max(step, -step) * weight, fully_set)
   slab.trade(one, other, step / 40, pressure)

@@ -16,3 +16,24 @@ fn spike_after_slumping(stiffening: i32) -> i32 {
 
 expect 2600 < spike_after_slumping(0) < 5000
 expect spike_after_slumping(28_000) == 12_000
+
+test "a spike slumps into each cell beside it and no other, even at the path's edges" {
+  (column, row) = (each(0, 1, 478, 479), each(0, 1, 178, 179))
+  (spike, pit) = (row * columns + column, 90 * columns + 240)
+  var slab = Slab()
+  slab.shift(pit, spike, 12_000, fully_set)
+  slab.stiffen(pit, fully_set)
+  for turn in 0..rows { slump_row(edit slab, turn) }
+  for cell in 0..cell_count {
+    distance = (cell % columns - column).abs() + (cell / columns - row).abs()
+    expect (slab.excess(cell) > 0) == (distance <= 1)
+  }
+}
+
+test "fresh paste holds a step of 2666 micrometers, and no more" {
+  (height, expected) = each((2666, 2666), (2667, 2601))
+  var slab = Slab()
+  slab.shift(9000, 0, i32(height), fully_set)
+  slump_row(edit slab, 0)
+  expect slab.excess(0) == expected
+}
