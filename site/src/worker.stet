@@ -4,7 +4,7 @@ import ./cement/board
 import ./cement/finish { Finish }
 import ./cement/footprint { Foot }
 import ./cement/grid
-import ./cement/slab { Pressure, Slab }
+import ./cement/slab { Pressure, Slab, moved_only_where_beaten }
 import ./cement/trowel
 import ./visitors/ball
 
@@ -41,6 +41,14 @@ pub fn Worker.follow(
   edit slab: Slab,
   edit finish: Finish,
 ) {
+  claim moved_only_where_beaten(old slab, slab, old @tool.pressure)
+  claim @tool == old @tool and @is_pressing == is_pressed
+
+  // A tool that stays in the air touches nothing.
+  claim if not is_pressed and not old @is_pressing {
+    identical(slab, old slab) and identical(finish, old finish)
+  }
+
   while (pointer - @at).length() >= @tool.stride + slack {
     way = (pointer - @at).normalize_or_zero()
     @at += way * @tool.stride

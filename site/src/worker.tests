@@ -1,3 +1,5 @@
+import ./cement/pour
+
 // Presses a tool at (100, 90), and lets go at (200, 90) with no moves in between.
 fn stroke(tool: Tool) -> Slab {
   var slab = Slab(), finish = Finish(), worker = Worker { tool }
@@ -24,4 +26,20 @@ test "a board that's pulled back leads with its other edge at once" {
   worker.follow(vec2(200, 120), true, edit slab, edit finish)
   worker.follow(vec2(194, 120), true, edit slab, edit finish)
   expect worker.heading.x < -0.99
+}
+
+// Whether a press of a tool changes a lumpy path that's this stiff all over.
+fn can_move(tool: Tool, stiffness: Int) -> Bool {
+  var slab = pour.pour(1), finish = Finish(), worker = Worker { tool }
+  for cell in 0..grid.cell_count { slab.stiffen(cell, i32(stiffness) - slab.stiffness[cell]) }
+  before = copy slab.heights
+  worker.follow(vec2(100, 90), true, edit slab, edit finish)
+  slab.heights != before
+}
+
+test "each tool gives up at its own stiffness" {
+  (tool, limit) =
+    each((Tool.board, 72_000), (Tool.trowel, 97_000), (Tool.stick, 94_000), (Tool.hand, 86_000))
+  expect can_move(tool, limit - 500)
+  expect not can_move(tool, limit)
 }

@@ -5,7 +5,7 @@ import ./cement/finish { Finish }
 import ./cement/grid
 import ./cement/pour
 import ./cement/puddles { Puddles }
-import ./cement/slab { Slab, fully_set, keeps_what_has_set, never_softens }
+import ./cement/slab { Slab, fully_set, keeps_what_has_set, moved_only_where_beaten, never_softens }
 import ./sky { Sky }
 import ./visitors/street { Street }
 import ./worker { Tool, Worker }
@@ -50,6 +50,11 @@ pub fn World.sky(self) -> Sky { Sky.at(@day) }
 pub fn World.take_up(edit self, tool: Tool) { @worker.tool = tool }
 
 pub fn World.point(edit self, at: Vec2, is_pressed: Bool) {
+  claim moved_only_where_beaten(old @slab, @slab, old @worker.tool.pressure)
+  claim if not is_pressed and not old @worker.is_pressing {
+    identical(@slab, old @slab) and identical(@finish, old @finish)
+  }
+
   is_tossing = @worker.tool == :ball and is_pressed and not @worker.is_pressing
   @worker.follow(at, is_pressed, edit @slab, edit @finish)
   if is_tossing { @street.toss_ball(at, @worker.heading) }
