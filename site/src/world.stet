@@ -2,10 +2,12 @@
 import shading { Vec2 }
 import ./cement/curing
 import ./cement/finish { Finish }
-import ./cement/grid
+import ./cement/grid { Cell }
 import ./cement/pour
 import ./cement/puddles { Puddles }
-import ./cement/slab { Slab, fully_set, keeps_what_has_set, moved_only_where_beaten, never_softens }
+import ./cement/slab {
+  Pressure, Slab, fully_set, keeps_what_has_set, moved_only_where_beaten, never_softens,
+}
 import ./sky { Sky }
 import ./visitors/street { Street }
 import ./worker { Tool, Worker }
@@ -35,6 +37,10 @@ pub type World {
   claim every method {
     never_softens(old @slab, @slab) and keeps_what_has_set(old @slab, @slab)
   }
+  // Only the pointer and the passing of time change the paste.
+  claim every pub method except [point, step] {
+    identical(@slab, old @slab) and identical(@finish, old @finish)
+  }
   // By the time that there are puddles, every cell has set.
   claim @puddles is none or every stiffness in @slab.stiffness { stiffness == fully_set }
 
@@ -62,7 +68,18 @@ pub fn World.point(edit self, at: Vec2, is_pressed: Bool) {
 
 pub fn World.call_it_a_day(edit self) { @is_hurried = true }
 
+spec fn is_under_a_visitor(from: Cell, to: Cell, pressure: Pressure) -> Bool {
+  any Street.step(_, _) returned feet {
+    any foot in feet { foot.pushes(from, to, pressure) }
+  }
+}
+
 pub fn World.step(edit self) {
+  // Each move has the pressure of a foot that has just come down there, or of the paste's weight.
+  claim before Slab.shift(slab, from, to, _, pressure) {
+    is_under_a_visitor(from, to, pressure) or pour.is_slumping(slab, from, to, pressure)
+  }
+
   // The hurry is over once the clouds have come, so that the shower is seen at its own pace.
   if @sky().cloud >= 0.5 { @is_hurried = false }
   day_seconds: F32 = step_seconds * (if @is_hurried { hurried_pace } else { 1 })

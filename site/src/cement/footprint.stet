@@ -34,6 +34,11 @@ spec fn Foot.displaced_into_rim(self, before: Slab, after: Slab) -> Bool {
     }
 }
 
+// A move that this foot may make: from under it to its rim, by its own pressure.
+pub spec fn Foot.pushes(self, from: Cell, to: Cell, pressure: Pressure) -> Bool {
+  pressure == @pressure and @covers(from) and @borders(to)
+}
+
 pub fn Foot.press(self, edit slab: Slab) {
   claim @displaced_into_rim(old slab, slab)
   claim moved_only_where_beaten(old slab, slab, @pressure)
@@ -49,6 +54,7 @@ pub fn Foot.press(self, edit slab: Slab) {
 pub fn Foot.tread(self, edit slab: Slab, edit finish: Finish) {
   claim @displaced_into_rim(old slab, slab)
   claim moved_only_where_beaten(old slab, slab, @pressure)
+  claim before Slab.shift(_, from, to, _, pressure) { @pushes(from, to, pressure) }
   claim finish.water == old finish.water
   claim every cell in 0..cell_count {
     if @covers(cell) and @pressure > slab.stiffness[cell] {

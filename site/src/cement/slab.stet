@@ -20,7 +20,8 @@ pub type Slab { pub readonly heights: List<Height>, pub readonly stiffness: List
   claim every method {
     never_softens(old self, self) and keeps_what_has_set(old self, self)
   }
-  // Only `shift` changes a height, and `trade` by calling it, so a rule on its calls covers every move.
+  // Only `shift` changes a height, and `trade` by calling it, so a rule on its calls covers every
+  // move.
   claim every method except [shift, trade] { @heights == old @heights }
 
 pub spec fn never_softens(before: Slab, after: Slab) -> Bool {
