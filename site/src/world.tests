@@ -50,3 +50,18 @@ test "wild work on a half-set path loses no paste, and moves none that has set" 
     expect stiffness < fully_set or world.slab.heights[cell] == before.heights[cell]
   }
 }
+
+// A world that begins with this slab, once it has stiffened to the same degree all over.
+fn world_on(take slab: Slab, stiffness: Int) -> World {
+  for cell in 0..grid.cell_count { slab.stiffen(cell, i32(stiffness) - slab.stiffness[cell]) }
+  World { slab, finish: Finish(), street: Street(1) }
+}
+
+test "the first leaf dents soft paste, but not paste that only the dog is heavy enough for" {
+  (stiffness, leaf_dents, dog_dents) =
+    each((8000, true, true), (57_000, true, true), (58_000, false, true), (82_000, false, false))
+  var world = world_on(Slab(), stiffness)
+  world.wait(3)
+  expect (world.slab.excess(44 * grid.columns + 110) < 0) == leaf_dents
+  expect world.slab.heights[100 * grid.columns..].any(height => height < 40_000) == dog_dents
+}

@@ -22,6 +22,13 @@ pub data Foot {
   pressure: Pressure,
 }
 
+// The feet that were in a list are still there, and any new ones have this outline and pressure.
+pub spec fn gained_only(before: [Foot], after: [Foot], outline: Outline, pressure: Pressure) -> Bool {
+  after.size >= before.size and every index, foot in after {
+    if index < before.size { identical(foot, before[index]) } else { foot.outline == outline and foot.pressure == pressure }
+  }
+}
+
 // The paste that one cell has to lose or to gain.
 pub data Portion { cell: Cell, amount: Height }
 

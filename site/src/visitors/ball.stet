@@ -1,6 +1,6 @@
 // A tennis ball, which bounces a few times and dents the paste at each.
 import shading { Vec2 }
-import ../cement/footprint { Foot }
+import ../cement/footprint { Foot, gained_only }
 import ../cement/slab { Pressure }
 
 pub const radius: F32 = 5
@@ -10,6 +10,8 @@ const gravity: F32 = 420
 pub data Ball { at: Vec2, velocity: Vec2, altitude: F32 = 7, climb: F32 = 150 }
 
 pub fn Ball.step(edit self, seconds: F32, edit footfalls: List<Foot>) {
+  claim gained_only(old footfalls, footfalls, :dot, pressure)
+
   @climb -= gravity * seconds
   @altitude += @climb * seconds
   @at += @velocity * seconds

@@ -1,6 +1,6 @@
 // A dog trots from one smell to the next, and leaves a print wherever it puts a paw down.
 import shading { Vec2, fract, mix, saturate, sin, smoothstep, vec2 }
-import ../cement/footprint { Foot }
+import ../cement/footprint { Foot, gained_only }
 import ../cement/slab { Pressure }
 import ./ball { Ball }
 import ./places
@@ -59,6 +59,8 @@ pub fn Dog.chase(edit self, ball: Ball) -> Bool {
 }
 
 pub fn Dog.step(edit self, seconds: F32, edit footfalls: List<Foot>) {
+  claim gained_only(old footfalls, footfalls, :paw, @breed.pressure)
+
   goal = @route.first() else return
   way = (goal - @at).normalize_or_zero()
   @sniffing -= seconds

@@ -2,10 +2,13 @@
 // takes it to the lawn, and the print shows.
 import random { Rng }
 import shading { Vec2, direction, sin, vec2 }
-import ../cement/footprint { Foot }
+import ../cement/footprint { Foot, gained_only }
 import ../cement/grid
+import ../cement/outlines { Outline }
+import ../cement/slab { Pressure }
 import ./places { between }
 
+pub const pressure: Pressure = 58_000
 const falling_speed: F32 = 27
 const breeze: Vec2 = vec2(-42, 38)
 const resting_seconds: F32 = 7
@@ -43,6 +46,8 @@ pub fn Leaf.brush_off(edit self) {
 }
 
 pub fn Leaf.step(edit self, seconds: F32, edit footfalls: List<Foot>) {
+  claim gained_only(old footfalls, footfalls, @outline(), pressure)
+
   if @rested >= resting_seconds and -8 < @at.y < grid.size.y + 8 {
     @altitude += (12 + @tint * 30 - @altitude) * seconds * 2
     @drift(seconds * 1.8)
@@ -61,13 +66,15 @@ fn Leaf.drift(edit self, seconds: F32) {
   @at += (breeze + vec2(42, 14) * sin(@flutter)) * seconds
 }
 
+fn Leaf.outline(self) -> Outline { if @is_maple { :maple_leaf } else { :beech_leaf } }
+
 fn Leaf.footfall(self) -> Foot {
   Foot {
-    outline: if @is_maple { :maple_leaf } else { :beech_leaf },
+    outline: @outline(),
     at: @at,
     facing: direction(@angle),
     scale: @scale,
     depth: 3200,
-    pressure: 58_000,
+    pressure,
   }
 }

@@ -1,9 +1,11 @@
 // A pigeon flies in, struts about, and leaves when it's bored or frightened.
 import shading { Vec2, sin, vec2 }
-import ../cement/footprint { Foot }
+import ../cement/footprint { Foot, gained_only }
 import ../cement/grid
+import ../cement/slab { Pressure }
 import ./places
 
+pub const pressure: Pressure = 68_000
 const flying_speed: F32 = 170
 const walking_speed: F32 = 28
 const pace: F32 = 10
@@ -37,6 +39,8 @@ pub fn Pigeon.beware(edit self, threat: Vec2) {
 }
 
 pub fn Pigeon.step(edit self, seconds: F32, edit footfalls: List<Foot>) {
+  claim gained_only(old footfalls, footfalls, :bird_foot, pressure)
+
   match @errand {
     :landing(spot) => @glide_to(spot, seconds)
     :strutting => @strut(seconds, edit footfalls)
@@ -77,6 +81,6 @@ fn Pigeon.footfall(self, is_left: Bool) -> Foot {
     scale: 1.1,
     rim_width: 3,
     depth: 4800,
-    pressure: 68_000,
+    pressure,
   }
 }

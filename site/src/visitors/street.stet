@@ -54,8 +54,21 @@ fn first_leaves(edit rng: Rng) -> List<Leaf> {
   leaves
 }
 
+spec fn has_its_own_pressure(foot: Foot) -> Bool {
+  match foot.outline {
+    :paw => any breed: Breed { foot.pressure == breed.pressure }
+    :bird_foot => foot.pressure == pigeon.pressure
+    :tire => foot.pressure == bicycle.pressure
+    :maple_leaf | :beech_leaf => foot.pressure == leaf.pressure
+    :dot => foot.pressure == ball.pressure
+    :hand => false
+  }
+}
+
 // Returns the feet that came down.
 pub fn Street.step(edit self, seconds: F32) -> List<Foot> {
+  claim every foot in result { has_its_own_pressure(foot) }
+
   var footfalls = List<Foot>()
   for edit dog in @dogs { dog.step(seconds, edit footfalls) }
   @dogs.retain(dog => not dog.has_left())

@@ -47,3 +47,18 @@ test "every kind of visitor keeps coming, and they don't pile up in half an hour
   expect ["paw", "tire", "bird_foot", "maple_leaf", "beech_leaf"].all(name => outlines.has(name))
   expect street.leaves.size == 120
 }
+
+test "a leaf presses most lightly, and a bicycle hardest" {
+  var street = Street(1), seen = Set<Text>()
+  street.toss_ball(vec2(400, 90), vec2(1, 0))
+  for _ in 0..200 * 60 {
+    street.admit_visitors(1.0 / 60.0, Worker())
+    for foot in street.step(1.0 / 60.0) { seen.add("{foot.pressure} {foot.outline.name}") }
+  }
+
+  expected: List<Text> = [
+    "58000 beech_leaf", "58000 maple_leaf", "66000 paw", "68000 bird_foot", "70000 dot",
+    "76000 paw", "80000 paw", "82000 paw", "88000 paw", "90000 tire",
+  ]
+  expect seen == Set.of(expected)
+}
