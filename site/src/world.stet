@@ -2,6 +2,7 @@
 import shading { Vec2 }
 import ./cement/curing
 import ./cement/finish { Finish }
+import ./cement/footprint { Foot }
 import ./cement/grid { Cell }
 import ./cement/pour
 import ./cement/puddles { Puddles }
@@ -80,6 +81,8 @@ pub fn World.step(edit self) {
     is_under_a_visitor(from, to, pressure) or pour.is_slumping(slab, from, to, pressure)
   }
 
+  claim @steps == old @steps + 1 and World.settle.calls.size == 1
+
   // The hurry is over once the clouds have come, so that the shower is seen at its own pace.
   if @sky().cloud >= 0.5 { @is_hurried = false }
   day_seconds: F32 = step_seconds * (if @is_hurried { hurried_pace } else { 1 })
@@ -98,12 +101,30 @@ pub fn World.step(edit self) {
 
 // Nobody comes out in the rain, but they're back in the evening, when they leave no mark.
 fn World.receive_visitors(edit self) {
+  claim after Street.step(_, _) returned feet {
+    every foot in feet { Foot.tread(foot) called }
+  }
+
   if not @is_hurried and @sky().cloud < 0.5 { @street.admit_visitors(step_seconds, @worker) }
   @street.make_way(@worker)
-  for foot in @street.step(step_seconds) { foot.tread(edit @slab, edit @finish) }
+  feet = @street.step(step_seconds)
+  for index, foot in feet {
+    invariant every earlier in 0..index { Foot.tread(feet[earlier]) called }
+
+    foot.tread(edit @slab, edit @finish)
+  }
 }
 
 fn World.settle(edit self, seconds: F32) {
+  // No row misses its turn.
+  claim every row in 0..grid.rows {
+    if row % slumping_turns == @steps % slumping_turns { pour.slump_row(row: row) called }
+  }
+
+  claim every row in 0..grid.rows {
+    if row % curing_turns == @steps % curing_turns { curing.cure_row(row: row) called }
+  }
+
   sky = @sky()
   for row in @steps % slumping_turns..grid.rows by slumping_turns {
     pour.slump_row(edit @slab, row)

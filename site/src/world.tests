@@ -65,3 +65,19 @@ test "the first leaf dents soft paste, but not paste that only the dog is heavy 
   expect (world.slab.excess(44 * grid.columns + 110) < 0) == leaf_dents
   expect world.slab.heights[100 * grid.columns..].any(height => height < 40_000) == dog_dents
 }
+
+test "every row slumps once in twelve steps" {
+  // Each row has a wall near its shaded end, which no visitor reaches this soon.
+  var slab = Slab()
+  walls: List<Cell> = List.filled_by(grid.rows, row => row * grid.columns + 478)
+  for cell in walls { slab.shift(cell + 1, cell, 2000, fully_set) }
+  var world = world_on(slab, 8000)
+  for _ in 0..12 { world.step() }
+  for cell in walls { expect world.slab.excess(cell) == 1900 }
+}
+
+test "every cell stiffens once in thirty-six steps, by as much as its sun or shade allows" {
+  var world = world_on(Slab(), 8000)
+  for _ in 0..36 { world.step() }
+  expect (world.slab.stiffness.min(), world.slab.stiffness.max()) == (8279, 8444)
+}

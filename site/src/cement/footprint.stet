@@ -23,9 +23,18 @@ pub data Foot {
 }
 
 // The feet that were in a list are still there, and any new ones have this outline and pressure.
-pub spec fn gained_only(before: [Foot], after: [Foot], outline: Outline, pressure: Pressure) -> Bool {
+pub spec fn gained_only(
+  before: [Foot],
+  after: [Foot],
+  outline: Outline,
+  pressure: Pressure,
+) -> Bool {
   after.size >= before.size and every index, foot in after {
-    if index < before.size { identical(foot, before[index]) } else { foot.outline == outline and foot.pressure == pressure }
+    if index < before.size {
+      identical(foot, before[index])
+    } else {
+      foot.outline == outline and foot.pressure == pressure
+    }
   }
 }
 

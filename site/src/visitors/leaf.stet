@@ -66,7 +66,9 @@ fn Leaf.drift(edit self, seconds: F32) {
   @at += (breeze + vec2(42, 14) * sin(@flutter)) * seconds
 }
 
-fn Leaf.outline(self) -> Outline { if @is_maple { :maple_leaf } else { :beech_leaf } }
+fn Leaf.outline(self) -> Outline {
+  if @is_maple { :maple_leaf } else { :beech_leaf }
+}
 
 fn Leaf.footfall(self) -> Foot {
   Foot {
