@@ -3,7 +3,7 @@ import shading { Vec2, smoothstep, vec2 }
 import ./finish { Finish }
 import ./grid { Cell, cell_count }
 import ./outlines { Outline }
-import ./slab { Height, Pressure, Slab, moved_only_where_beaten, paste }
+import ./slab { Height, Pressure, Slab, highest, moved_only_where_beaten, paste }
 
 // Where little of a rim can yield, this stops all the paste from going into one spike.
 const tallest_rim: F32 = 9000
@@ -50,6 +50,15 @@ spec fn Foot.displaced_into_rim(self, before: Slab, after: Slab) -> Bool {
     }
 }
 
+// A foot doesn't stop short. It sinks all the way, or else its whole rim is full.
+spec fn Foot.pressed_home(self, before: Slab, after: Slab) -> Bool {
+  sole = @sole(before, @nearby_cells())
+  rim = @rim(before, @nearby_cells(), sole)
+  if has_paste_and_room(before, sole, rim) {
+    is_emptied(before, after, sole) or is_filled(before, after, rim)
+  }
+}
+
 // A move that this foot may make: from under it to its rim, by its own pressure.
 pub spec fn Foot.pushes(self, from: Cell, to: Cell, pressure: Pressure) -> Bool {
   pressure == @pressure and @covers(from) and @borders(to)
@@ -57,11 +66,12 @@ pub spec fn Foot.pushes(self, from: Cell, to: Cell, pressure: Pressure) -> Bool 
 
 pub fn Foot.press(self, edit slab: Slab) {
   claim @displaced_into_rim(old slab, slab)
+  claim @pressed_home(old slab, slab)
   claim moved_only_where_beaten(old slab, slab, @pressure)
 
   cells = @nearby_cells()
   sole = @sole(slab, cells)
-  rim = @rim(slab, cells, F32(sole.sum(dent => Int(dent.amount))))
+  rim = @rim(slab, cells, sole)
   displace(edit slab, sole, rim, @pressure)
   proof losses_balance(old slab.heights, slab.heights)
 }
@@ -69,6 +79,7 @@ pub fn Foot.press(self, edit slab: Slab) {
 // Presses the paste, and spoils its finish too.
 pub fn Foot.tread(self, edit slab: Slab, edit finish: Finish) {
   claim @displaced_into_rim(old slab, slab)
+  claim @pressed_home(old slab, slab)
   claim moved_only_where_beaten(old slab, slab, @pressure)
   claim before Slab.shift(_, from, to, _, pressure) { @pushes(from, to, pressure) }
   claim finish.water == old finish.water
@@ -106,30 +117,51 @@ fn Foot.place_of(self, cell: Cell) -> Vec2 {
 
 fn Foot.sole(self, slab: Slab, cells: [Cell]) -> List<Portion> {
   claim every dent in result { @covers(dent.cell) }
+  claim all_yield(slab, result, @pressure)
+  claim if grid.are_in_order(cells) { are_in_order(result) }
+  claim every cell in cells {
+    if @covers(cell) { result.has(Portion { cell, amount: @sinking(slab, cell) }) }
+  }
 
   cells.filter(cell => @covers(cell)).map(cell => Portion { cell, amount: @sinking(slab, cell) })
 }
 
 // A foot sinks less near its edge, in stiff paste, and where it's already down among the gravel.
 fn Foot.sinking(self, slab: Slab, cell: Cell) -> Height {
+  claim result == 0 or @pressure > slab.stiffness[cell]
+
   shape = smoothstep(0.2, -1.9, @distance(cell)) * @outline.relief(@place_of(cell))
   room = smoothstep(-26_000, -6000, F32(slab.excess(cell)))
   paste(@depth * shape * room * slab.give(cell, @pressure))
 }
 
 // Shares the displaced paste among the cells around the foot.
-fn Foot.rim(self, slab: Slab, cells: [Cell], displaced: F32) -> List<Portion> {
+fn Foot.rim(self, slab: Slab, cells: [Cell], sole: [Portion]) -> List<Portion> {
   claim every mound in result { @borders(mound.cell) }
+  claim all_yield(slab, result, @pressure)
+  claim if grid.are_in_order(cells) { are_in_order(result) }
 
+  displaced = F32(sole.sum(dent => Int(dent.amount)))
   around = cells.filter(cell => @borders(cell))
   var total: F32 = 0.001
   for cell in around { total += @swelling(slab, cell) }
   crest = min(displaced / total, tallest_rim)
-  around.map(cell => Portion { cell, amount: paste((crest * @swelling(slab, cell)).ceil()) })
+  around.map(cell => Portion { cell, amount: part_of(crest, @swelling(slab, cell)) })
+}
+
+// This rounds up, so that the rim has room for all that's displaced.
+fn part_of(crest: F32, swelling: F32) -> Height {
+  claim if swelling == 0 or swelling.is_nan() { result == 0 }
+
+  prove if swelling == 0 or swelling.is_nan() { not (crest * swelling > 0) }
+  prove if not (crest * swelling > 0) { not ((crest * swelling).ceil() > 0) }
+  paste((crest * swelling).ceil())
 }
 
 // A rim rises steeply beside the foot, and falls away gently.
 fn Foot.swelling(self, slab: Slab, cell: Cell) -> F32 {
+  claim @pressure > slab.stiffness[cell] or result == 0 or result.is_nan()
+
   outward = @distance(cell) / @rim_width
   smoothstep(-0.06, 0.32, outward) * smoothstep(1, 0.25, outward) * slab.give(cell, @pressure)
 }
@@ -138,15 +170,77 @@ fn Foot.swelling(self, slab: Slab, cell: Cell) -> F32 {
 pub fn displace(edit slab: Slab, sole: [Portion], rim: [Portion], pressure: Pressure) {
   claim only_from_sole_to_rim(old slab, slab, sole, rim)
   claim moved_only_where_beaten(old slab, slab, pressure)
+  claim if is_free_to_move(old slab, sole, rim, pressure) {
+    is_emptied(old slab, slab, sole) or is_filled(old slab, slab, rim)
+  }
 
   var dent: Size = 0, mound: Size = 0, dug: i32 = 0, heaped: i32 = 0
   while dent < sole.size and mound < rim.size {
+    invariant if is_free_to_move(old slab, sole, rim, pressure) {
+      every index, portion in sole {
+        slab.heights[portion.cell]
+          == (old slab.heights)[portion.cell] - moved_so_far(sole, index, dent, dug)
+      }
+    }
+
+    invariant if is_free_to_move(old slab, sole, rim, pressure) {
+      every index, portion in rim {
+        slab.heights[portion.cell]
+          == (old slab.heights)[portion.cell] + moved_so_far(rim, index, mound, heaped)
+      }
+    }
+
     amount = min(sole[dent].amount - dug, rim[mound].amount - heaped)
     slab.shift(sole[dent].cell, rim[mound].cell, amount, pressure)
     dug += amount
     heaped += amount
     if dug == sole[dent].amount { (dent, dug) = (dent + 1, 0) }
     if heaped == rim[mound].amount { (mound, heaped) = (mound + 1, 0) }
+  }
+}
+
+spec fn moved_so_far(portions: [Portion], index: Int, current: Int, part: Int) -> Int {
+  if index < current { portions[index].amount } else if index == current { part } else { 0 }
+}
+
+// No cell is named twice, and each one can move its portion.
+spec fn is_free_to_move(slab: Slab, sole: [Portion], rim: [Portion], pressure: Pressure) -> Bool {
+  are_in_order(sole)
+    and are_in_order(rim)
+    and all_yield(slab, sole, pressure)
+    and all_yield(slab, rim, pressure)
+    and has_paste_and_room(slab, sole, rim)
+    and every dent in sole {
+      every mound in rim { dent.cell != mound.cell }
+    }
+}
+
+spec fn all_yield(slab: Slab, portions: [Portion], pressure: Pressure) -> Bool {
+  every portion in portions {
+    portion.amount == 0 or pressure > slab.stiffness[portion.cell]
+  }
+}
+
+spec fn has_paste_and_room(slab: Slab, sole: [Portion], rim: [Portion]) -> Bool {
+  every dent in sole { dent.amount <= slab.heights[dent.cell] }
+    and every mound in rim { mound.amount <= highest - slab.heights[mound.cell] }
+}
+
+spec fn are_in_order(portions: [Portion]) -> Bool {
+  every later in 0..portions.size {
+    every earlier in 0..later { portions[earlier].cell < portions[later].cell }
+  }
+}
+
+spec fn is_emptied(before: Slab, after: Slab, sole: [Portion]) -> Bool {
+  every dent in sole {
+    after.heights[dent.cell] == before.heights[dent.cell] - dent.amount
+  }
+}
+
+spec fn is_filled(before: Slab, after: Slab, rim: [Portion]) -> Bool {
+  every mound in rim {
+    after.heights[mound.cell] == before.heights[mound.cell] + mound.amount
   }
 }
 

@@ -70,3 +70,61 @@ test "no part of any shape is out of its reach" {
   nearby = Set.of(foot.nearby_cells())
   for cell in 0..cell_count { expect nearby.has(cell) or not foot.covers(cell) }
 }
+
+// The deepest that a foot sinks into level paste of this stiffness.
+fn deepest_dent(foot: Foot, stiffness: Int) -> i32 {
+  var slab = Slab(), finish = Finish()
+  for cell in foot.nearby_cells() { slab.stiffen(cell, i32(stiffness - freshly_poured)) }
+  foot.tread(edit slab, edit finish)
+  foot.nearby_cells().map(cell => -slab.excess(cell)).max() else 0
+}
+
+test "any foot on the path leaves a dent, which is shallower in stiffer paste" (
+  outline: Outline,
+  cell: Cell,
+  turn: u8,
+  weight: u8,
+) {
+  pressure = 50_000 + i32(weight) * 190
+  foot = Foot {
+    outline,
+    at: grid.center(cell),
+    facing: shading.direction(F32(turn)),
+    depth: 3200,
+    pressure,
+  }
+
+  dents = [8000, pressure - 20_000, pressure - 1000, pressure].map(
+    stiffness => deepest_dent(foot, stiffness)
+  )
+
+  // A tire that cuts a corner has both its sides off the path, so its paste has nowhere to go.
+  if foot.nearby_cells().any(near => foot.borders(near)) {
+    expect 3200 >= dents[0] > dents[1] > dents[2] > 0 and dents[3] == 0
+  } else {
+    expect outline == :tire and dents.all(dent => dent == 0)
+  }
+}
+
+test "a tire across a corner has no rim on the path, and moves nothing" {
+  tire = Foot { ..paw_at(0.5, 0.5), outline: :tire, facing: shading.direction(1) }
+  expect tire.covers(0) and deepest_dent(tire, 8000) == 0
+}
+
+test "stamping on one spot stops at the gravel, with paste and room to spare" {
+  var slab = Slab()
+  for _ in 0..200 { paw_at(100, 50).press(edit slab) }
+  expect slab.excess(50 * grid.columns + 96) < -25_000
+  expect slab.heights.all(height => 14_000 <= height < highest)
+}
+
+test "a rim that has only one wet cell doesn't take all the paste in a spike" {
+  var slab = Slab()
+  (paw, gap) = (paw_at(100, 50), 52 * grid.columns + 111)
+  for cell in paw.nearby_cells() {
+    if not paw.covers(cell) and cell != gap { slab.stiffen(cell, fully_set) }
+  }
+
+  paw.press(edit slab)
+  expect 8000 < slab.excess(gap) <= 9000
+}
