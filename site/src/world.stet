@@ -44,6 +44,10 @@ pub type World {
   }
   // By the time that there are puddles, every cell has set.
   claim @puddles is none or every stiffness in @slab.stiffness { stiffness == fully_set }
+  // The puddles are those of the path as it stands.
+  claim if @puddles is some(found) and Puddles.on(@slab.heights) returns actual {
+    identical(found, actual)
+  }
 
 // A few seconds have already passed, so that the first picture has a dog and its prints.
 pub fn World.new(seed: Int) -> World {
@@ -82,6 +86,9 @@ pub fn World.step(edit self) {
   }
 
   claim @steps == old @steps + 1 and World.settle.calls.size == 1
+
+  // The shower brings the puddles, and nothing else does.
+  claim (@puddles is none) == (old @puddles is none and @sky().phase == :afternoon)
 
   // The hurry is over once the clouds have come, so that the shower is seen at its own pace.
   if @sky().cloud >= 0.5 { @is_hurried = false }

@@ -16,3 +16,15 @@ test "water that's been worked up slows the set, and dries sooner in the sun" {
   expect finish.water[sunny] == 0
   expect finish.water[shaded] > 0
 }
+
+test "at any hour, every cell stiffens, and none faster than a sunnier one" (second: u8, line: u8) {
+  (sky, row) = (Sky.at(F32(second)), Int(line) % rows)
+  var slab = Slab(), finish = Finish()
+  cure_row(edit slab, edit finish, row, sky, 0.6)
+  cells = List.filled_by(columns, column => row * columns + column)
+  by_shade = cells
+    .sorted_by(cell => (sky.shade(grid.center(cell)) * 1e9).to_int_clamped())
+    .map(cell => slab.stiffness[cell])
+  for index in 1..columns { expect by_shade[index - 1] >= by_shade[index] }
+  expect by_shade[0] > by_shade[columns - 1] > 8000
+}

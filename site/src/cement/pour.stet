@@ -2,13 +2,15 @@
 import shading { Vec2, noise, random, vec2 }
 import ./footprint { Portion }
 import ./grid { Cell, cell_count, columns, rows }
-import ./slab { Slab, fully_set, paste }
+import ./slab { Slab, freshly_poured, fully_set, paste }
 
 // The pressure that each micrometer of a step between two cells puts on them.
 const weight = 3
 
 // A lumpy slab, whose heaps would just fill its hollows.
 pub fn pour(seed: Int) -> Slab {
+  claim every stiffness in result.stiffness { stiffness == freshly_poured }
+
   origin = vec2(random(seed), random(seed +% 1)) * 5000
   lumps = List.filled_by(cell_count, cell => lump_at(grid.center(cell) + origin))
   var mean: F32 = 0
