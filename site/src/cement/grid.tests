@@ -18,3 +18,12 @@ test "a rectangle has the cells inside it and no others, whichever way it's turn
     expect outside.abs() < 0.001 or cells.has(cell) == (outside < 0)
   }
 }
+
+test "a circle has the cells inside it and no others, wherever it is" {
+  (middle, radius) = (vec2(each(-3.4, 200.2, 479.9), each(0.3, 90.7, 184)), F32(each(1, 7, 25)))
+  cells = Set.of(cells_near(middle, radius))
+  for cell in 0..cell_count {
+    outside = (center(cell) - middle).length() - radius
+    expect outside.abs() < 0.001 or cells.has(cell) == (outside < 0)
+  }
+}

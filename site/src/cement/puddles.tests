@@ -56,3 +56,9 @@ test "flooding from the edges agrees with slowly draining" {
   heights = pour.pour(each(1, 2)).heights
   expect water_levels(heights) == drained(heights)
 }
+
+test "a puddle takes ten cells that are deeper than the film, and pits that share only a corner are two" {
+  expect Puddles.on(dug([(10, 10, 9, 1, 6000)])).count == 0
+  expect Puddles.on(dug([(10, 10, 10, 1, 1001)])).count == 1
+  expect Puddles.on(dug([(10, 10, 5, 5, 6000), (15, 15, 5, 5, 6000)])).count == 2
+}

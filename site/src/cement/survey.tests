@@ -11,3 +11,14 @@ test "each figure counts its own part of the path" {
 
 expect Survey { level: 90, smooth: 40 }.verdict() == "A path to be proud of"
 expect Survey { level: 30, smooth: 0 }.verdict() == "The dogs have won"
+
+test "ridges spoil the smoothness whichever way they run, once they're over the tolerance" {
+  (apart, (amount, smooth)) = (each(1, grid.columns), each((125, 100), (126, 0)))
+  var slab = Slab(), finish = Finish()
+  for cell in 0..cell_count {
+    finish.work(slab, cell, 7000, fully_set)
+    if cell / apart % 2 == 0 { slab.shift(cell, cell + apart, i32(amount), fully_set) }
+  }
+
+  expect Survey.of(slab, finish).smooth == smooth
+}
