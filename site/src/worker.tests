@@ -43,3 +43,15 @@ test "each tool gives up at its own stiffness" {
   expect can_move(tool, limit - 500)
   expect not can_move(tool, limit)
 }
+
+test "a hand bares the gravel that the trowel has sunk" {
+  var slab = Slab(), finish = Finish(), worker = Worker { tool: :trowel }
+  for turn in 0..30 {
+    worker.follow(vec2(100, 90), turn % 2 == 0, edit slab, edit finish)
+  }
+
+  expect finish.gravel[95 * grid.columns + 100] == 0
+  worker.tool = :hand
+  worker.follow(vec2(100, 90), true, edit slab, edit finish)
+  expect finish.gravel[95 * grid.columns + 100] == 6000
+}

@@ -85,7 +85,7 @@ pub fn World.step(edit self) {
     is_under_a_visitor(from, to, pressure) or pour.is_slumping(slab, from, to, pressure)
   }
 
-  claim @steps == old @steps + 1 and World.settle.calls.size == 1
+  claim @steps == old @steps + 1 and World.settle.calls.size == 1 and World.receive_visitors called
 
   // The shower brings the puddles, and nothing else does.
   claim (@puddles is none) == (old @puddles is none and @sky().phase == :afternoon)

@@ -81,3 +81,35 @@ test "every cell stiffens once in thirty-six steps, by as much as its sun or sha
   for _ in 0..36 { world.step() }
   expect (world.slab.stiffness.min(), world.slab.stiffness.max()) == (8279, 8444)
 }
+
+test "the ball is tossed where it's pressed, and not again as the pointer is dragged" {
+  var world = world_on(Slab(), 8000)
+  world.take_up(:ball)
+  world.point(vec2(100, 90), true)
+  world.point(vec2(300, 90), true)
+  expect world.street.ball?.at == vec2(100, 90)
+}
+
+test "a tool brushes a leaf away only while it's pressed" {
+  is_pressed = each(false, true)
+  var world = world_on(Slab(), 8000)
+  world.wait(1)
+  lying = world.street.leaves.find_where(leaf => (leaf.at - vec2(110, 44)).length() < 5)
+    else panic("no leaf")
+  world.point(vec2(110, 44), is_pressed)
+  world.step()
+  expect (world.street.leaves[lying].altitude > 0) == is_pressed
+}
+
+test "nobody comes in the rain, and the evening's visitors leave no mark" {
+  set_time_limit(3m)
+  var world = hurried_until(1)
+  before = copy world
+  world.wait(10)
+  expect world.street.leaves.size == before.street.leaves.size
+  world.wait(40)
+  expect world.street.leaves.size > before.street.leaves.size
+  expect world.slab.heights == before.slab.heights
+  expect world.finish.gravel == before.finish.gravel
+    and world.finish.streaks == before.finish.streaks
+}
