@@ -134,10 +134,22 @@ fn World.settle(edit self, seconds: F32) {
 
   sky = @sky()
   for row in @steps % slumping_turns..grid.rows by slumping_turns {
+    // The prover can find these invariants, but only by a long search.
+    invariant @slab.stiffness == old @slab.stiffness and keeps_what_has_set(old @slab, @slab)
+    invariant every earlier in 0..min(row, grid.rows) {
+      if earlier % slumping_turns == @steps % slumping_turns { pour.slump_row(row: earlier) called }
+    }
+
     pour.slump_row(edit @slab, row)
   }
 
   for row in @steps % curing_turns..grid.rows by curing_turns {
+    // These spare it a long search too.
+    invariant never_softens(old @slab, @slab) and keeps_what_has_set(old @slab, @slab)
+    invariant every earlier in 0..min(row, grid.rows) {
+      if earlier % curing_turns == @steps % curing_turns { curing.cure_row(row: earlier) called }
+    }
+
     curing.cure_row(edit @slab, edit @finish, row, sky, seconds * F32(curing_turns))
   }
 }

@@ -154,7 +154,6 @@ fn part_of(crest: F32, swelling: F32) -> Height {
   claim if swelling == 0 or swelling.is_nan() { result == 0 }
 
   prove if swelling == 0 or swelling.is_nan() { not (crest * swelling > 0) }
-  prove if not (crest * swelling > 0) { not ((crest * swelling).ceil() > 0) }
   paste((crest * swelling).ceil())
 }
 
