@@ -20,20 +20,38 @@ Any tool shoos a pigeon. **Call it a day** hurries on to the shower. The first a
 
 ## The rules
 
-These are **proved**:
-- No paste is ever made or lost. There's always exactly enough to fill the forms.
-- A footprint displaces exactly as much paste as appears around it. Only cells under the foot sink, and only cells in its rim rise.
-- `Slab.shift`, which makes every move, moves paste between two cells only if the pressure beats the present stiffness of both. If it does, all that was asked for moves, up to what one cell has and the other has room for. A foot, the board and the trowel each change no cell that their own pressure doesn't beat.
-- Paste never softens, and a fully set cell never changes height again, whatever the player or a visitor does.
-- By the time that there are puddles, every cell has set.
-- Working a cell that yields sinks its gravel and brings up its water by a fixed rule, and does nothing to one that doesn't yield.
+Each rule has what's **proved** of it, and then where that proof stops and it's **only tested**.
 
-These are **only tested**:
-- Feet really do leave dents, which are shallower in stiffer paste. The proofs would allow a foot that moved nothing.
-- The board carries heaps into hollows, the trowel rubs out prints and works the cells under it, and steep wet paste slumps.
-- Sunny paste sets before shaded paste, and water slows it.
-- Puddles fill to where they would spill, which is compared with a slow model. The gauges and the verdict count what they say.
-- Visitors come, leave their tracks and go, and dogs fetch the ball.
+**The paste**
+- Proved: none is ever made or lost, and there's always exactly enough to fill the forms. It's poured fresh and never softens. A fully set cell never changes height again, whatever the player or a visitor does.
+- Only tested: a pour has heaps and hollows.
+
+**Footprints,** which include those of tires, leaves, the ball, the stick and the hand
+- Proved: a footprint displaces exactly as much paste as appears around it. Only cells under the foot sink, and only cells in its rim rise. It bares gravel only where it covers paste that yields to it.
+- Proved: a foot doesn't stop short. Every cell of its sole loses its whole portion, or else every cell of its rim gains its own. That leaves out a print that would dig below the ground, or heap paste over 100 mm.
+- Only tested: the shapes, which cells are near a foot, and how large each portion is. The claims share those formulas with the code, so it's the tests that show that a dent has any depth, and less in stiffer paste, and that a deep one does bare gravel.
+
+**Pressure and stiffness**
+- Proved: `Slab.shift`, which makes every move, moves paste between two cells only if the pressure beats the present stiffness of both. If it does, all that was asked for moves, up to what one cell has and the other has room for.
+- Proved: the pointer changes no height unless the pressure of the tool in hand beats that cell's stiffness. A tool that stays in the air changes nothing, and nor does choosing one.
+- Proved: as time passes, each move is one of two kinds. It goes from under a foot that has just come down to its rim, by that visitor's own pressure. Or it runs downhill to the next cell, by no more than the weight of the step between them, and never overshoots.
+- Only tested: the numbers, such as how hard a leaf presses and how steep a wall fresh paste holds, and that a pressed tool acts all along its stroke.
+
+**Working the surface**
+- Proved: each push of the board or rub of the trowel works every cell under it that yields, just once. That sinks its gravel and brings up its water by a fixed rule. No other cell's gravel or water changes.
+- Only tested: which cells are under a tool, how much effort each one gets, and the streaks. So is leveling: the board carries heaps into hollows, and the trowel rubs out prints.
+
+**Time**
+- Proved: in each step, every foot that came down treads, and every row whose turn it is slumps or cures. Curing a row changes no height or gravel, adds no water, and leaves the other rows alone.
+- Only tested: a row's turn reaches all of its cells, sunny paste sets before shaded paste, and water slows it.
+
+**The shower**
+- Proved: the puddles are found as soon as the afternoon is over, and no sooner. By then every cell has set, and they're worked out from the heights that the path keeps. No puddle's surface is below the path's.
+- Only tested: when the afternoon ends, and that puddles fill to where they would spill, which is compared with a slow model.
+
+A proof is about the calls that return. None says that the code always ends or never panics, and any index or range that the compiler can't prove is **checked at run time**. The proofs stop at `World`, so all of these are **only tested**:
+- The gauges, the verdict and the number of puddles count what they say.
+- Visitors come, leave their tracks and go, none comes in the rain, and dogs fetch the ball.
 - The picture shows the paste, its shadows, water and puddles, the rain, the lawn, the tree, the board, the trowel, the ball and each kind of visitor. The page's text, keys and touch work, and the path outlasts a lost GPU.
 
 The ripples, the gravel and other fine details of the picture have only been looked at. It has only been run on a software GPU.
