@@ -33,7 +33,7 @@ Each rule has what's **proved** of it, and then where that proof stops and it's 
 
 **Pressure and stiffness**
 - Proved: `Slab.shift`, which makes every move, moves paste between two cells only if the pressure beats the present stiffness of both. If it does, all that was asked for moves, up to what one cell has and the other has room for.
-- Proved: the pointer changes no height unless the pressure of the tool in hand beats that cell's stiffness. A tool that stays in the air changes nothing, and nor does choosing one.
+- Proved: the pointer changes no height unless the pressure of the tool in hand beats that cell's stiffness. A tool that stays in the air doesn't change the paste, and nor does choosing one.
 - Proved: as time passes, each move is one of two kinds. It goes from under a foot that has just come down to its rim, by that visitor's own pressure. Or it runs downhill to the next cell, by no more than the weight of the step between them, and never overshoots.
 - Only tested: the numbers, such as how hard a leaf presses and how steep a wall fresh paste holds, and that a pressed tool acts all along its stroke.
 

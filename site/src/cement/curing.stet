@@ -3,7 +3,7 @@ import shading { mix }
 import ../sky { Sky }
 import ./finish { Finish, share }
 import ./grid { columns, rows }
-import ./slab { Slab, fully_set }
+import ./slab { Slab, fully_set, never_softens }
 
 // How many seconds dry paste takes to set, and a full film of water to dry.
 const sets_in_sun: F32 = 135
@@ -13,6 +13,7 @@ const dries_in_shade: F32 = 45
 
 pub fn cure_row(edit slab: Slab, edit finish: Finish, row: Int, sky: Sky, seconds: F32) {
   require 0 <= row < rows
+  claim never_softens(old slab, slab)
   claim slab.heights == old slab.heights and finish.gravel == old finish.gravel
   claim every cell in 0..grid.cell_count {
     if row * columns <= cell < (row + 1) * columns {

@@ -37,3 +37,10 @@ test "fresh paste holds a step of 2666 micrometers, and no more" {
   slump_row(edit slab, 0)
   expect slab.excess(0) == expected
 }
+
+test "a ridge slumps along the whole length of the path" {
+  var slab = Slab()
+  for column in 0..columns { slab.shift(column, 90 * columns + column, 4000, fully_set) }
+  slump_row(edit slab, 90)
+  for column in 0..columns { expect slab.excess(91 * columns + column) == 100 }
+}
