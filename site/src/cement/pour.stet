@@ -2,7 +2,7 @@
 import shading { Vec2, noise, random, vec2 }
 import ./footprint { Portion }
 import ./grid { Cell, cell_count, columns, rows }
-import ./slab { Slab, freshly_poured, fully_set, paste }
+import ./slab { Slab, freshly_poured, fully_set, keeps_what_has_set, paste }
 
 // The pressure that each micrometer of a step between two cells puts on them.
 const weight = 3
@@ -59,7 +59,7 @@ spec fn is_too_steep(slab: Slab, one: Int, other: Int) -> Bool {
 pub fn slump_row(edit slab: Slab, row: Int) {
   require 0 <= row < rows
   claim before Slab.shift(now, from, to, _, pressure) { is_slumping(now, from, to, pressure) }
-  claim slab.stiffness == old slab.stiffness
+  claim slab.stiffness == old slab.stiffness and keeps_what_has_set(old slab, slab)
   claim every cell in 0..cell_count {
     row * columns <= cell < (row + 2) * columns or slab.heights[cell] == (old slab.heights)[cell]
   }
