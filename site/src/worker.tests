@@ -55,3 +55,12 @@ test "a hand bares the gravel that the trowel has sunk" {
   worker.follow(vec2(100, 90), true, edit slab, edit finish)
   expect finish.gravel[95 * grid.columns + 100] == 6000
 }
+
+test "the heel of a handprint is as deep as its palm" {
+  y = each(10, 90)
+  var slab = Slab(), finish = Finish(), worker = Worker { tool: :hand }
+  worker.follow(vec2(240, F32(y)), true, edit slab, edit finish)
+  palm = slab.excess(y * grid.columns + 240)
+  heel = slab.excess((y + 14) * grid.columns + 240)
+  expect palm < -3000 and (heel - palm).abs() <= 1
+}
