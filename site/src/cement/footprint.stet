@@ -50,13 +50,11 @@ spec fn Foot.displaced_into_rim(self, before: Slab, after: Slab) -> Bool {
     }
 }
 
-// A foot doesn't stop short. It sinks all the way, or else its whole rim is full.
+// A foot leaves its whole shape, as deep as its rim has room for.
 spec fn Foot.pressed_home(self, before: Slab, after: Slab) -> Bool {
   sole = @sole(before, @nearby_cells())
   rim = @rim(before, @nearby_cells(), sole)
-  if has_paste_and_room(before, sole, rim) {
-    is_emptied(before, after, sole) or is_filled(before, after, rim)
-  }
+  if has_paste_and_room(before, sole, rim) { moved_evenly(before, after, sole, rim) }
 }
 
 // A move that this foot may make: from under it to its rim, by its own pressure.
@@ -141,11 +139,10 @@ fn Foot.rim(self, slab: Slab, cells: [Cell], sole: [Portion]) -> List<Portion> {
   claim all_yield(slab, result, @pressure)
   claim if grid.are_in_order(cells) { are_in_order(result) }
 
-  displaced = F32(sole.sum(dent => Int(dent.amount)))
   around = cells.filter(cell => @borders(cell))
-  var total: F32 = 0.001
-  for cell in around { total += @swelling(slab, cell) }
-  crest = min(displaced / total, tallest_rim)
+  var room: F32 = 0.001
+  for cell in around { room += @swelling(slab, cell) }
+  crest = min(F32(total(sole)) / room, tallest_rim)
   around.map(cell => Portion { cell, amount: part_of(crest, @swelling(slab, cell)) })
 }
 
@@ -230,6 +227,29 @@ spec fn are_in_order(portions: [Portion]) -> Bool {
     every earlier in 0..later { portions[earlier].cell < portions[later].cell }
   }
 }
+
+// As much moves as the sole can lose and the rim can gain, and every cell has its part in that.
+spec fn moved_evenly(before: Slab, after: Slab, sole: [Portion], rim: [Portion]) -> Bool {
+  moved = min(total(sole), total(rim))
+  every dent in sole {
+    is_fair(before.heights[dent.cell] - after.heights[dent.cell], dent.amount, moved, total(sole))
+  }
+    and every mound in rim {
+      is_fair(
+        after.heights[mound.cell] - before.heights[mound.cell],
+        mound.amount,
+        moved,
+        total(rim),
+      )
+    }
+}
+
+// `part` is to `amount` as `moved` is to `whole`, to within a micrometer.
+spec fn is_fair(part: Int, amount: Int, moved: Int, whole: Int) -> Bool {
+  0 <= part <= amount and (whole == 0 or -whole < part * whole - amount * moved < whole)
+}
+
+fn total(portions: [Portion]) -> Int { portions.sum(portion => Int(portion.amount)) }
 
 spec fn is_emptied(before: Slab, after: Slab, sole: [Portion]) -> Bool {
   every dent in sole {
