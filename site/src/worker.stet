@@ -90,6 +90,7 @@ fn Worker.palm(self) -> Foot {
     at: @at,
     facing: @reach(),
     scale: hand_scale,
+    rim_width: 6,
     depth: 6500,
     pressure: @tool.pressure,
   }

@@ -41,6 +41,8 @@ pub spec fn gained_only(
 // The paste that one cell has to lose or to gain.
 pub data Portion { cell: Cell, amount: Height }
 
+fn paste_in(portions: [Portion]) -> Int { portions.sum(portion => Int(portion.amount)) }
+
 // A footprint displaces exactly as much paste as appears around it.
 spec fn Foot.displaced_into_rim(self, before: Slab, after: Slab) -> Bool {
   lost(before.heights, after.heights) == lost(after.heights, before.heights)
@@ -142,7 +144,7 @@ fn Foot.rim(self, slab: Slab, cells: [Cell], sole: [Portion]) -> List<Portion> {
   around = cells.filter(cell => @borders(cell))
   var room: F32 = 0.001
   for cell in around { room += @swelling(slab, cell) }
-  crest = min(F32(total(sole)) / room, tallest_rim)
+  crest = min(F32(paste_in(sole)) / room, tallest_rim)
   around.map(cell => Portion { cell, amount: part_of(crest, @swelling(slab, cell)) })
 }
 
@@ -162,16 +164,56 @@ fn Foot.swelling(self, slab: Slab, cell: Cell) -> F32 {
   smoothstep(-0.06, 0.32, outward) * smoothstep(1, 0.25, outward) * slab.give(cell, @pressure)
 }
 
-// Empties the sole's cells in order, and fills each of the rim's before going on to the next.
+// Moves paste from a sole to a rim. Where one has more to move than the other, all of its cells are
+// held back alike, so a print whose rim is short of room is shallower and still whole.
 pub fn displace(edit slab: Slab, sole: [Portion], rim: [Portion], pressure: Pressure) {
   claim only_from_sole_to_rim(old slab, slab, sole, rim)
   claim moved_only_where_beaten(old slab, slab, pressure)
   claim if is_free_to_move(old slab, sole, rim, pressure) {
-    is_emptied(old slab, slab, sole) or is_filled(old slab, slab, rim)
+    moved_evenly(old slab, slab, sole, rim)
+  }
+
+  moved = min(paste_in(sole), paste_in(rim))
+  transfer(edit slab, scaled_down(sole, moved), scaled_down(rim, moved), pressure)
+}
+
+// Shrinks portions so that they add up to `moved`. What's rounded off one is carried to the next.
+fn scaled_down(portions: [Portion], moved: Int) -> List<Portion> {
+  proved require 0 <= moved <= total(portions)
+  claim result.size == portions.size and total(result) == moved
+  claim every index, portion in portions {
+    result[index].cell == portion.cell
+      and is_fair(result[index].amount, portion.amount, moved, total(portions))
+  }
+
+  whole = paste_in(portions)
+  if moved == whole { return portions }
+  var parts = List<Portion>(), carried = 0
+  for index, portion in portions {
+    invariant 0 <= carried < whole
+      and total(parts) * whole + carried == total(portions[..index]) * moved
+
+    due = Int(portion.amount) * moved + carried
+    parts.push(Portion { cell: portion.cell, amount: i32(due / whole) })
+    carried = due % whole
+  }
+
+  parts
+}
+
+// Empties the sole's cells in order, and fills each of the rim's before going on to the next.
+fn transfer(edit slab: Slab, sole: [Portion], rim: [Portion], pressure: Pressure) {
+  proved require total(sole) == total(rim)
+  claim only_from_sole_to_rim(old slab, slab, sole, rim)
+  claim moved_only_where_beaten(old slab, slab, pressure)
+  claim if is_free_to_move(old slab, sole, rim, pressure) {
+    is_emptied(old slab, slab, sole) and is_filled(old slab, slab, rim)
   }
 
   var dent: Size = 0, mound: Size = 0, dug: i32 = 0, heaped: i32 = 0
   while dent < sole.size and mound < rim.size {
+    invariant dent <= sole.size and mound <= rim.size
+    invariant total(sole[dent..]) - dug == total(rim[mound..]) - heaped
     invariant if is_free_to_move(old slab, sole, rim, pressure) {
       every index, portion in sole {
         slab.heights[portion.cell]
@@ -193,10 +235,26 @@ pub fn displace(edit slab: Slab, sole: [Portion], rim: [Portion], pressure: Pres
     if dug == sole[dent].amount { (dent, dug) = (dent + 1, 0) }
     if heaped == rim[mound].amount { (mound, heaped) = (mound + 1, 0) }
   }
+
+  proof nothing_is_left(sole, dent, dug)
+  proof nothing_is_left(rim, mound, heaped)
 }
 
 spec fn moved_so_far(portions: [Portion], index: Int, current: Int, part: Int) -> Int {
   if index < current { portions[index].amount } else if index == current { part } else { 0 }
+}
+
+// Once the total has moved, so has each portion.
+proof fn nothing_is_left(portions: [Portion], current: Int, part: Int) {
+  require 0 <= current <= portions.size and total(portions[current..]) == part
+  require current == portions.size or part <= portions[current].amount
+  claim every index, portion in portions {
+    moved_so_far(portions, index, current, part) == portion.amount
+  }
+
+  decreases portions.size - current
+
+  if current < portions.size { nothing_is_left(portions, current + 1, 0) }
 }
 
 // No cell is named twice, and each one can move its portion.
@@ -249,7 +307,8 @@ spec fn is_fair(part: Int, amount: Int, moved: Int, whole: Int) -> Bool {
   0 <= part <= amount and (whole == 0 or -whole < part * whole - amount * moved < whole)
 }
 
-fn total(portions: [Portion]) -> Int { portions.sum(portion => Int(portion.amount)) }
+// Claims use this in place of `paste_in`, since a spec's sum can't overflow.
+spec fn total(portions: [Portion]) -> Int { portions.sum(portion => Int(portion.amount)) }
 
 spec fn is_emptied(before: Slab, after: Slab, sole: [Portion]) -> Bool {
   every dent in sole {
