@@ -128,3 +128,17 @@ test "a rim that has only one wet cell doesn't take all the paste in a spike" {
   paw.press(edit slab)
   expect 8000 < slab.excess(gap) <= 9000
 }
+
+test "a paw beside a heap that can't rise any higher sinks evenly" {
+  var slab = Slab()
+  paw = paw_at(100, 50)
+  for cell in paw.nearby_cells().filter(near => paw.borders(near) and near / grid.columns < 50) {
+    for below in [60, 90] {
+      slab.shift(cell + below * grid.columns, cell, 30_000, fully_set)
+    }
+  }
+
+  paw.press(edit slab)
+  (near_toe, far_toe) = (excess_at(slab, 105, 52), excess_at(slab, 105, 47))
+  expect near_toe < -3000 and (far_toe - near_toe).abs() <= 1
+}
