@@ -56,7 +56,7 @@ spec fn Foot.displaced_into_rim(self, before: Slab, after: Slab) -> Bool {
 spec fn Foot.pressed_home(self, before: Slab, after: Slab) -> Bool {
   sole = @sole(before, @nearby_cells())
   rim = @rim(before, @nearby_cells(), sole)
-  if has_paste_and_room(before, sole, rim) { moved_evenly(before, after, sole, rim) }
+  moved_evenly(before, after, sole, rim)
 }
 
 // A move that this foot may make: from under it to its rim, by its own pressure.
