@@ -116,7 +116,10 @@ fn Foot.place_of(self, cell: Cell) -> Vec2 {
 }
 
 fn Foot.sole(self, slab: Slab, cells: [Cell]) -> List<Portion> {
-  claim every dent in result { @covers(dent.cell) }
+  claim every dent in result {
+    @covers(dent.cell) and dent.amount <= slab.heights[dent.cell]
+  }
+
   claim all_yield(slab, result, @pressure)
   claim if grid.are_in_order(cells) { are_in_order(result) }
   claim every cell in cells {
@@ -132,12 +135,15 @@ fn Foot.sinking(self, slab: Slab, cell: Cell) -> Height {
 
   shape = smoothstep(0.2, -1.9, @distance(cell)) * @outline.relief(@place_of(cell))
   room = smoothstep(-26_000, -6000, F32(slab.excess(cell)))
-  paste(@depth * shape * room * slab.give(cell, @pressure))
+  min(paste(@depth * shape * room * slab.give(cell, @pressure)), slab.heights[cell])
 }
 
 // Shares the displaced paste among the cells around the foot.
 fn Foot.rim(self, slab: Slab, cells: [Cell], sole: [Portion]) -> List<Portion> {
-  claim every mound in result { @borders(mound.cell) }
+  claim every mound in result {
+    @borders(mound.cell) and mound.amount <= highest - slab.heights[mound.cell]
+  }
+
   claim all_yield(slab, result, @pressure)
   claim if grid.are_in_order(cells) { are_in_order(result) }
 
@@ -145,7 +151,10 @@ fn Foot.rim(self, slab: Slab, cells: [Cell], sole: [Portion]) -> List<Portion> {
   var room: F32 = 0.001
   for cell in around { room += @swelling(slab, cell) }
   crest = min(F32(paste_in(sole)) / room, tallest_rim)
-  around.map(cell => Portion { cell, amount: part_of(crest, @swelling(slab, cell)) })
+  around.map(cell => {
+    headroom = highest - slab.heights[cell]
+    Portion { cell, amount: min(part_of(crest, @swelling(slab, cell)), headroom) }
+  })
 }
 
 // This rounds up, so that the rim has room for all that's displaced.
