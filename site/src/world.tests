@@ -113,3 +113,9 @@ test "nobody comes in the rain, and the evening's visitors leave no mark" {
   expect world.finish.gravel == before.finish.gravel
     and world.finish.streaks == before.finish.streaks
 }
+
+test "a hurried path doesn't set in stripes" {
+  world = hurried_until(0.5)
+  sunny = List.filled_by(grid.rows, row => world.slab.stiffness[row * grid.columns + 80]).sorted()
+  expect sunny[grid.rows - 1] - sunny[0] < 500
+}
