@@ -87,6 +87,9 @@ pub fn World.step(edit self) {
 
   claim @steps == old @steps + 1 and World.settle.calls.size == 1 and World.receive_visitors called
 
+  // However fast the day goes, no row leaps ahead of its neighbors.
+  claim before curing.cure_row(_, _, _, _, seconds) { 0 < seconds < 1 }
+
   // The shower brings the puddles, and nothing else does.
   claim (@puddles is none) == (old @puddles is none and @sky().phase == :afternoon)
 

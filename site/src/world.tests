@@ -119,3 +119,16 @@ test "a hurried path doesn't set in stripes" {
   sunny = List.filled_by(grid.rows, row => world.slab.stiffness[row * grid.columns + 80]).sorted()
   expect sunny[grid.rows - 1] - sunny[0] < 500
 }
+
+test "at any hour a hurried path is as stiff as one that was waited for" {
+  set_time_limit(3m)
+  var hurried = world_on(Slab(), 8000)
+  for _ in 0..each(0, 7, 50) { hurried.step() }
+  var waited = copy hurried
+  hurried.call_it_a_day()
+  for _ in 0..40 {
+    hurried.step()
+    while waited.day < hurried.day - 0.001 { waited.step() }
+    expect hurried.slab.stiffness == waited.slab.stiffness
+  }
+}
