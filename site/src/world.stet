@@ -15,14 +15,15 @@ import ./worker { Tool, Worker }
 
 pub const step_seconds = 1.0 / 60.0
 
-// The paste changes slowly, so each step only tends one row in this many.
+// The paste changes slowly, so each step or tick only tends one row in this many.
 const slumping_turns = 12
 const curing_turns = 36
 
 // How many times faster the rest of the afternoon goes once the player has called it a day.
-const hurried_pace: F32 = 30
+const hurried_pace = 30
 
-// `time` is the seconds that have been played, and `day` runs ahead of it when it's hurried.
+// `time` is the seconds that have been played, and `day` runs ahead of it when it's hurried. The
+// day passes in `ticks` of one length, and a hurried step has more of them.
 pub type World {
   pub readonly slab: Slab,
   pub readonly finish: Finish,
@@ -33,6 +34,7 @@ pub type World {
   is_hurried: Bool = false,
   day: F32 = 0,
   steps: Size = 0,
+  ticks: Size = 0,
 }
   // Whatever the player or a visitor does, a fully set cell stays set and never changes height.
   claim every method {
@@ -86,6 +88,7 @@ pub fn World.step(edit self) {
   }
 
   claim @steps == old @steps + 1 and World.settle.calls.size == 1 and World.receive_visitors called
+  claim World.tick called
 
   // However fast the day goes, no row leaps ahead of its neighbors.
   claim before curing.cure_row(_, _, _, _, seconds) { 0 < seconds < 1 }
@@ -95,14 +98,17 @@ pub fn World.step(edit self) {
 
   // The hurry is over once the clouds have come, so that the shower is seen at its own pace.
   if @sky().cloud >= 0.5 { @is_hurried = false }
-  day_seconds: F32 = step_seconds * (if @is_hurried { hurried_pace } else { 1 })
   @steps += 1
   @time += step_seconds
-  @day += day_seconds
 
   @worker.step()
   @receive_visitors()
-  @settle(day_seconds)
+  @settle()
+  @tick()
+  if @is_hurried {
+    for _ in 1..hurried_pace { @tick() }
+  }
+
   if @sky().phase != :afternoon and @puddles is none {
     @slab.set_for_good()
     @puddles = Puddles.on(@slab.heights)
@@ -125,17 +131,12 @@ fn World.receive_visitors(edit self) {
   }
 }
 
-fn World.settle(edit self, seconds: F32) {
-  // No row misses its turn.
+fn World.settle(edit self) {
+  // No row misses its turn to slump.
   claim every row in 0..grid.rows {
     if row % slumping_turns == @steps % slumping_turns { pour.slump_row(row: row) called }
   }
 
-  claim every row in 0..grid.rows {
-    if row % curing_turns == @steps % curing_turns { curing.cure_row(row: row) called }
-  }
-
-  sky = @sky()
   for row in @steps % slumping_turns..grid.rows by slumping_turns {
     // The prover can find these invariants, but only by a long search.
     invariant @slab.stiffness == old @slab.stiffness and keeps_what_has_set(old @slab, @slab)
@@ -145,14 +146,25 @@ fn World.settle(edit self, seconds: F32) {
 
     pour.slump_row(edit @slab, row)
   }
+}
 
-  for row in @steps % curing_turns..grid.rows by curing_turns {
-    // These spare it a long search too.
-    invariant never_softens(old @slab, @slab) and keeps_what_has_set(old @slab, @slab)
+fn World.tick(edit self) {
+  // No row misses its turn to cure.
+  claim @ticks == old @ticks + 1
+  claim every row in 0..grid.rows {
+    if row % curing_turns == @ticks % curing_turns { curing.cure_row(row: row) called }
+  }
+
+  @ticks += 1
+  @day += step_seconds
+  sky = @sky()
+  for row in @ticks % curing_turns..grid.rows by curing_turns {
+    // These invariants spare the prover a long search.
+    invariant never_softens(old @slab, @slab) and @slab.heights == old @slab.heights
     invariant every earlier in 0..min(row, grid.rows) {
-      if earlier % curing_turns == @steps % curing_turns { curing.cure_row(row: earlier) called }
+      if earlier % curing_turns == @ticks % curing_turns { curing.cure_row(row: earlier) called }
     }
 
-    curing.cure_row(edit @slab, edit @finish, row, sky, seconds * F32(curing_turns))
+    curing.cure_row(edit @slab, edit @finish, row, sky, step_seconds * F32(curing_turns))
   }
 }
