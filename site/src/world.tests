@@ -132,3 +132,12 @@ test "at any hour a hurried path is as stiff as one that was waited for" {
     expect hurried.slab.stiffness == waited.slab.stiffness
   }
 }
+
+test "calling it a day as the rain clears doesn't keep the evening's visitors away" {
+  var world = hurried_until(1)
+  while world.day < 215.5 { world.step() }
+  leaves = world.street.leaves.size
+  world.call_it_a_day()
+  world.wait(6)
+  expect world.street.leaves.size > leaves
+}
