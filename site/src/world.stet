@@ -90,6 +90,9 @@ pub fn World.step(edit self) {
   claim @steps == old @steps + 1 and World.settle.calls.size == 1 and World.receive_visitors called
   claim World.tick called
 
+  // Only the afternoon can be hurried.
+  claim if old @sky().phase != :afternoon { @ticks == old @ticks + 1 }
+
   // However fast the day goes, no row leaps ahead of its neighbors.
   claim before curing.cure_row(_, _, _, _, seconds) { 0 < seconds < 1 }
 
