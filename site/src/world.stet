@@ -31,7 +31,7 @@ pub type World {
   pub readonly worker: Worker = Worker(),
   pub readonly puddles: Puddles? = none,
   pub readonly time: F32 = 0,
-  is_hurried: Bool = false,
+  has_called_it_a_day: Bool = false,
   day: F32 = 0,
   steps: Size = 0,
   ticks: Size = 0,
@@ -73,7 +73,12 @@ pub fn World.point(edit self, at: Vec2, is_pressed: Bool) {
   if is_tossing { @street.toss_ball(at, @worker.heading) }
 }
 
-pub fn World.call_it_a_day(edit self) { @is_hurried = true }
+pub fn World.call_it_a_day(edit self) { @has_called_it_a_day = true }
+
+// A hurry is over once the clouds have come, so that the shower is seen at its own pace.
+fn World.is_before_the_clouds(self) -> Bool { @sky().phase == :afternoon and @sky().cloud < 0.5 }
+
+fn World.is_hurried(self) -> Bool { @has_called_it_a_day and @is_before_the_clouds() }
 
 spec fn is_under_a_visitor(from: Cell, to: Cell, pressure: Pressure) -> Bool {
   any Street.step(_, _) returned feet {
@@ -99,8 +104,7 @@ pub fn World.step(edit self) {
   // The shower brings the puddles, and nothing else does.
   claim (@puddles is none) == (old @puddles is none and @sky().phase == :afternoon)
 
-  // The hurry is over once the clouds have come, so that the shower is seen at its own pace.
-  if @sky().cloud >= 0.5 { @is_hurried = false }
+  is_hurried = @is_hurried()
   @steps += 1
   @time += step_seconds
 
@@ -108,7 +112,7 @@ pub fn World.step(edit self) {
   @receive_visitors()
   @settle()
   @tick()
-  if @is_hurried {
+  if is_hurried {
     for _ in 1..hurried_pace { @tick() }
   }
 
@@ -124,7 +128,7 @@ fn World.receive_visitors(edit self) {
     every foot in feet { Foot.tread(foot) called }
   }
 
-  if not @is_hurried and @sky().cloud < 0.5 { @street.admit_visitors(step_seconds, @worker) }
+  if not @is_hurried() and @sky().cloud < 0.5 { @street.admit_visitors(step_seconds, @worker) }
   @street.make_way(@worker)
   feet = @street.step(step_seconds)
   for index, foot in feet {
