@@ -12,3 +12,11 @@ test "the player is warned that the sunny end is setting, and told where the boa
   world.point(vec2(80, 90), true)
   expect Report.on(world).advice == "It's too stiff here for the board. Try the trowel."
 }
+
+test "the trowel isn't suggested for paste that has set" {
+  var world = World(1)
+  world.call_it_a_day()
+  while world.sky().lateness < 0.75 { world.step() }
+  world.point(vec2(80, 90), true)
+  expect Report.on(world).advice == "It's too hard here to move."
+}
