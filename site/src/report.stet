@@ -1,8 +1,11 @@
 // What the page says about the world.
+import ./cement/grid
 import ./cement/survey { Survey }
 import ./sky { Phase }
 import ./worker { Tool }
 import ./world { World }
+
+const try_the_trowel = "It's too stiff here for the board. Try the trowel."
 
 pub data Report {
   phase: Phase = :afternoon,
@@ -24,6 +27,11 @@ pub fn Report.on(world: World) -> Report {
 }
 
 fn advice(world: World, survey: Survey) -> Text {
+  claim if result == try_the_trowel {
+    grid.cell_under(world.worker.at) is some(cell)
+      and Tool.board.pressure <= world.slab.stiffness[cell] < Tool.trowel.pressure
+  }
+
   tool = world.worker.tool
   if world.sky().phase != :afternoon {
     return "It's set for good. Now to see where the rain stands."
@@ -48,7 +56,7 @@ pub table purpose(tool: Tool) -> Str {
 }
 
 table refusal(tool: Tool) -> Str {
-  :board => "It's too stiff here for the board. Try the trowel."
+  :board => try_the_trowel
   else   => "It's too hard here to move."
 }
 
