@@ -37,7 +37,12 @@ fn advice(world: World, survey: Survey) -> Text {
     return "It's set for good. Now to see where the rain stands."
   }
 
-  if world.worker.is_beaten(world.slab) { return refusal(tool) }
+  if world.worker.is_pressing
+      and grid.cell_under(world.worker.at) is some(cell)
+      and not world.slab.yields(cell, tool.pressure) {
+    return refusal(tool, world.slab.yields(cell, Tool.trowel.pressure))
+  }
+
   if world.sky().lateness > 0.85 { return "Rain is on the way. Last touches!" }
   if not world.street.bicycles.is_empty() { return "Ring, ring! Here comes a bicycle." }
   if world.sky().lateness > 0.45 and survey.set == 0 {
@@ -55,9 +60,9 @@ pub table purpose(tool: Tool) -> Str {
   :ball   => "Toss the ball on the lawn to lure a dog away."
 }
 
-table refusal(tool: Tool) -> Str {
-  :board => try_the_trowel
-  else   => "It's too hard here to move."
+table refusal(tool: Tool, yields_to_trowel: Bool) -> Str {
+  :board | true => try_the_trowel
+  else          => "It's too hard here to move."
 }
 
 fn describe_puddles(count: Int, liters: F64) -> Text {

@@ -102,8 +102,3 @@ pub fn Worker.reach(self) -> Vec2 { direction(-1.57 + (@at.x / grid.size.x - 0.5
 pub fn Worker.step(edit self) {
   @lift += ((if @is_pressing { 0 } else { 1 }) - @lift) * 0.3
 }
-
-// Whether the tool is being pressed on paste that it can't move.
-pub fn Worker.is_beaten(self, slab: Slab) -> Bool {
-  @is_pressing and grid.cell_under(@at) is some(cell) and not slab.yields(cell, @tool.pressure)
-}
