@@ -2,6 +2,7 @@ import shading { vec2 }
 
 expect describe_puddles(0, 0.01) == "Not a single puddle."
 expect describe_puddles(1, 2.34) == "1 puddle, holding 2.3 liters of rain."
+expect describe_puddles(3, 0.04) == "3 puddles, holding less than 0.1 liters of rain."
 
 test "the player is warned that the sunny end is setting, and told where the board won't work" {
   var world = World(1)
