@@ -21,3 +21,9 @@ test "the trowel isn't suggested for paste that has set" {
   world.point(vec2(80, 90), true)
   expect Report.on(world).advice == "It's too hard here to move."
 }
+
+test "puddles are said to hold some water, and about as much as they do" (drops: u16) {
+  liters = F64(drops) / 10_000.0
+  figures = describe_puddles(2, liters).split(' ').list().filter_map(word => word.to_float())
+  expect figures is [_, said] and said > 0 and (said - liters).abs() <= 0.1
+}
