@@ -67,5 +67,6 @@ table refusal(tool: Tool, yields_to_trowel: Bool) -> Str {
 
 fn describe_puddles(count: Int, liters: F64) -> Text {
   if count == 0 { return "Not a single puddle." }
-  "{count.with_noun("puddle", "puddles")}, holding {liters.to_fixed(1)} liters of rain."
+  amount: Text = if liters < 0.1 { "less than 0.1" } else { liters.to_fixed(1) }
+  "{count.with_noun("puddle", "puddles")}, holding {amount} liters of rain."
 }
