@@ -1,3 +1,4 @@
+import ../cement/slab { Height }
 import ../sky { Sky, afternoon_ends }
 
 // Whether water shows, at some second of the day, in a hollow that's `depth` millimeters deep.
@@ -6,3 +7,9 @@ fn shows_water(depth: F32, second: F32) -> Bool {
 }
 
 test "a deep hole is dry before any rain has fallen" { expect not shows_water(40, afternoon_ends) }
+
+test "a puddle of any depth appears during the shower, and stays" (height: Height) {
+  depth = F32(max(height, film)) / 1000
+  wet = List.filled_by(20, second => shows_water(depth, afternoon_ends + F32(second)))
+  expect not wet[0] and wet[15] and wet == wet.sorted()
+}
