@@ -4,6 +4,9 @@ import ../cement/puddles { film }
 import ./light { Light }
 import ./patterns { mottle, scatter, stone_at }
 
+// Hollows that are at least this many millimeters deep show water as soon as it rains.
+const first_to_fill: F32 = 22
+
 // How wet the ground is. The drops make separate spots at first, which soon run together.
 pub fn wetness(point: Vec2, light: Light) -> F32 {
   drop = stone_at(point.rotate(vec2(0.6, 0.8)) / 6)
@@ -15,7 +18,8 @@ pub fn wetness(point: Vec2, light: Light) -> F32 {
 // Lays water over the ground, where a full puddle would be `depth` millimeters deep. The deepest
 // places fill first.
 pub fn puddled(ground: Rgb, depth: F32, point: Vec2, light: Light) -> Rgb {
-  water = depth - F32(film) / 1000 - (1 - light.sky.soaked).powi(2) * 22
+  water =
+    min(depth, first_to_fill) - F32(film) / 1000 - (1 - light.sky.soaked).powi(2) * first_to_fill
   if water <= -0.5 { return ground }
 
   slope = (ripples(point, light.time) + ripples(point.rotate(vec2(0.9, 0.7)), light.time + 7))
