@@ -4,7 +4,7 @@ import shading { Vec2, vec2 }
 import ../cement/grid
 
 // How far from the middle of the path a visitor is out of sight, in a window of any usual shape.
-pub const offstage: Vec2 = vec2(470, 350)
+pub const offstage: Vec2 = vec2(470, 490)
 
 pub fn between(edit rng: Rng, low: F32, high: F32) -> F32 { low + (high - low) * F32(rng.float()) }
 

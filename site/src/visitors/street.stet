@@ -31,8 +31,9 @@ pub type Street {
 
 // Every afternoon begins with the same retriever, who is just stepping onto the path.
 pub fn Street.new(seed: Int) -> Street {
-  first =
-    Dog(:retriever, vec2(-50, 150), [vec2(150, 118), vec2(250, 70), vec2(400, 110), vec2(440, 440)])
+  first = Dog(:retriever, vec2(-50, 150), [
+    vec2(150, 118), vec2(250, 70), vec2(400, 110), places.away_from_path(vec2(440, 110)),
+  ])
   var rng = random.new(seed)
   leaves = first_leaves(edit rng)
   Street { dogs: [first], leaves, rng }
