@@ -289,3 +289,15 @@ test "streaks of rain fall during the shower" {
   second = old_path_blues(tab)
   expect List.filled_by(100, step => first[step] - second[step]).any(change => change.abs() > 15)
 }
+
+test "pressing again where Call it a day was doesn't throw the finished path away" {
+  set_time_limit(12m)
+  tab = open_path()
+  tab.point_at("Call it a day", 20, 10)
+  for pause in [30s, 500ms] {
+    tab.pointer_down()
+    tab.pointer_up()
+    wait(pause)
+    expect tab.is_visible("The dogs have won")
+  }
+}
