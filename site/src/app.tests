@@ -301,3 +301,26 @@ test "pressing again where Call it a day was doesn't throw the finished path awa
     expect tab.is_visible("The dogs have won")
   }
 }
+
+// The left and right edges of a button, in windows from a small phone's to a desktop's.
+fn edges(tab: BrowserTab, label: Str) -> List<(F64, F64)> {
+  found = [320, 390, 536, 641, 960, 1920].map(width => {
+    tab.resize(width, if width == 641 { 360 } else { 700 })
+    box = tab.bounding_box(label)
+    (box.x, box.x + box.width)
+  })
+
+  tab.resize(536, 400)
+  found
+}
+
+test "the two buttons that can't be undone never take each other's place" {
+  set_time_limit(12m)
+  tab = open_path()
+  ending = edges(tab, "Call it a day")
+  tab.click("Call it a day")
+  wait(30s)
+  for index, (left, right) in edges(tab, "Pour another") {
+    expect right < ending[index].0 or left > ending[index].1
+  }
+}
