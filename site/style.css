@@ -25,7 +25,9 @@ h1, h2 { font: italic 400 1.35rem/1.2 var(--font-heading); color: #fbe9c8; }
 .gauge div { height: 100%; background: #f0b354; transition: width 0.4s linear; }
 
 .advice { padding: 4px 14px; text-align: center; }
-.verdict { display: flex; flex-wrap: wrap; gap: 10px 28px; align-items: center; justify-content: center; padding: 14px 20px; }
+
+/* Its button is on the left, so that a press that was meant for "Call it a day" misses it. */
+.verdict { display: flex; flex-direction: row-reverse; flex-wrap: wrap; gap: 10px 28px; align-items: center; justify-content: center; padding: 14px 20px; }
 
 .tools { display: flex; gap: 2px; padding: 5px; }
 .tools [aria-pressed="true"] { color: #241803; background: #f0b354; }
