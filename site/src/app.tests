@@ -324,3 +324,20 @@ test "the two buttons that can't be undone never take each other's place" {
     expect right < ending[index].0 or left > ending[index].1
   }
 }
+
+// Whether moving the pointer up and down the path levels it, as a pressed board would.
+fn does_moving_level(tab: BrowserTab) -> Bool {
+  level = gauge(tab, "Level")
+  for x in [470, -10] { point(tab, x, 45) }
+  wait(500ms)
+  gauge(tab, "Level") > level + 5
+}
+
+test "the tool lifts when the browser's menu opens, since the page won't hear the release" {
+  set_time_limit(12m)
+  tab = open_path()
+  point(tab, -10, 45)
+  tab.pointer_down()
+  tab.fire_event(css("canvas"), "contextmenu")
+  expect not does_moving_level(tab)
+}
