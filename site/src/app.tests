@@ -341,3 +341,34 @@ test "the tool lifts when the browser's menu opens, since the page won't hear th
   tab.fire_event(css("canvas"), "contextmenu")
   expect not does_moving_level(tab)
 }
+
+type Interruption = nothing | another_tab | lost_gpu
+
+test "a stroke goes on only for as long as the player can see it" {
+  set_time_limit(12m)
+  (tab, interruption) = (open_path(), each(Interruption.all))
+  point(tab, -10, 45)
+  tab.pointer_down()
+  match interruption {
+    :nothing => {}
+    :another_tab => {
+      tab.hide()
+      tab.show()
+    }
+    :lost_gpu => tab.lose_gpu(missing_for: 1s)
+  }
+
+  wait(3s)
+  expect does_moving_level(tab) == (interruption == :nothing)
+}
+
+test "a drag does nothing while there's no picture" {
+  set_time_limit(12m)
+  tab = open_path()
+  level = gauge(tab, "Level")
+  tab.lose_gpu(missing_for: 1s)
+  wait(500ms)
+  drag(tab, [(-10, 45), (470, 45), (10, 45)])
+  wait(3s)
+  expect gauge(tab, "Level") <= level + 5
+}
