@@ -41,7 +41,7 @@ pub fn pour_another() {
 }
 
 pub fn press(event: PointerEvent) {
-  if @presser is none and event.button == 0 { @presser = event.id }
+  if @presser is none and event.button == 0 and @has_gpu == true { @presser = event.id }
   move(event)
 }
 
@@ -59,9 +59,20 @@ pub fn move(event: PointerEvent) {
 
 // A canceled touch has no place of its own, so the tool is lifted where it is.
 pub fn cancel(event: PointerEvent) {
-  if @presser != event.id { return }
+  if @presser == event.id { lift() }
+}
+
+fn lift() {
   @presser = none
   @orders.push(:lift)
+}
+
+// A release in another window, or over the browser's menu, is never reported.
+task lift_when_interrupted {
+  loop {
+    await Window.wait_for(["blur", "contextmenu"])
+    lift()
+  }
 }
 
 fn obey(edit world: World, order: Order) {
@@ -80,6 +91,7 @@ task find_gpu {
     if @has_gpu == true {
       await gpu.lost()
       @has_gpu = none
+      lift()
     }
 
     await sleep(2s)
