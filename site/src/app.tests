@@ -372,3 +372,21 @@ test "a drag does nothing while there's no picture" {
   wait(3s)
   expect gauge(tab, "Level") <= level + 5
 }
+
+fn hold(tab: BrowserTab, key: Str, time: Duration) {
+  tab.key_down(key)
+  wait(time)
+  tab.key_up(key)
+}
+
+test "the board can be dragged with the keyboard alone" {
+  set_time_limit(12m)
+  tab = open_path()
+  level = gauge(tab, "Level")
+  hold(tab, "right", 4s)
+  expect gauge(tab, "Level") <= level + 1
+  tab.key_down("space")
+  hold(tab, "left", 4s)
+  hold(tab, "right", 4s)
+  expect gauge(tab, "Level") > level + 15
+}
