@@ -390,3 +390,23 @@ test "the board can be dragged with the keyboard alone" {
   hold(tab, "right", 4s)
   expect gauge(tab, "Level") > level + 15
 }
+
+test "the arrows take a tool wherever they point on the screen, whichever way the path runs" {
+  set_time_limit(12m)
+  tab = open_path()
+
+  // A pixel is a cell in both windows. The trowel's handle is drawn two cells beyond its blade.
+  (width, height, handle) = each((536, 400, (180.0, 198.0)), (360, 670, (178.0, 200.0)))
+  tab.resize(width, height)
+  tab.press_in("Trowel", "space")
+  tab.point_at(css("canvas"), 180, 200)
+  for (keys, time, offset) in [(("right", "down"), 500ms, 60.0), (("left", "up"), 1s, -60.0)] {
+    hold(tab, keys.0, time)
+    hold(tab, keys.1, time)
+    tab.key_down("space")
+    wait(300ms)
+    draw(tab)
+    expect is_red(tab.color_at(css("canvas"), handle.0 + offset, handle.1 + offset))
+    tab.key_up("space")
+  }
+}
