@@ -16,7 +16,7 @@ You have one afternoon, a little over three minutes, to finish a freshly poured 
 | 4 | Hand | Leave a handprint. |
 | 5 | Ball | Toss it on the lawn to lure a dog away, or on the path to see what happens. |
 
-Any tool shoos a pigeon. **Call it a day** hurries on to the shower. The first afternoon is always the same, and each later pour is different.
+Without a mouse, the arrow keys move the tool and Space presses it. Any tool shoos a pigeon. **Call it a day** hurries on to the shower. The first afternoon is always the same, and each later pour is different.
 
 ## The rules
 

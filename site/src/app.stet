@@ -9,13 +9,24 @@ import ./toolbar { Toolbar }
 view Page() {
   var listener = shortcuts.Listener()
 
-  <main
-    class="dark"
-    on.keydown={if @listener.press(event, toolbar.commands) is some(tool) { game.take_up(tool) }}
-  >
+  fn hear_key(event: KeyEvent) {
+    if @listener.press(event, toolbar.commands) is some(tool) { game.take_up(tool) }
+
+    // The path takes the focus, so that Space presses the tool and not a button.
+    if game.hold_arrow(event) {
+      event.prevent_default()
+      Window.focus("path")
+    }
+  }
+
+  <main class="dark" on.keydown={hear_key(event)} on.keyup={game.release_key(event)}>
     <canvas
-      role="img"
+      id="path"
+      tabindex="0"
+      role="application"
       aria-label="A freshly poured path in low sunlight. Drag a tool over it to level and smooth it."
+      aria-describedby="keys"
+      on.keydown.space.prevent={game.hold_space_bar()}
       on.mount={game.show_on(element)}
       on.pointerdown={game.press(event)}
       on.pointermove={game.move(event)}
@@ -30,6 +41,7 @@ view Page() {
         if game.latest.phase == :evening {
           <Verdict report={game.latest} on.again={game.pour_another()}/>
         } else {
+          <p class="panel advice" id="keys">"The arrows move the tool, and Space presses it."</p>
           <p class="panel advice" role="status">{game.latest.advice}</p>
           <Toolbar/>
         }

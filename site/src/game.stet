@@ -3,13 +3,28 @@ import browser
 import gpu
 import graphics
 import shading { Vec2, vec2 }
+import ./cement/grid
 import ./paint/framing { Framing }
 import ./paint/scene
 import ./report { Report }
-import ./worker { Tool }
+import ./worker { Tool, Worker }
 import ./world { World, step_seconds }
 
 const report_milliseconds = 400.0
+
+// How many cells a second the arrow keys move a tool, and how far off the path they can take it.
+const arrow_speed: F32 = 120
+const arrow_reach: Vec2 = vec2(24, 45)
+
+table way_of(key: Str) -> Vec2? {
+  "ArrowLeft"  => vec2(-1, 0)
+  "ArrowRight" => vec2(1, 0)
+  "ArrowUp"    => vec2(0, -1)
+  "ArrowDown"  => vec2(0, 1)
+  else         => none
+}
+
+type Presser = pointer(id: Int) | space_bar
 
 // Orders wait in a queue, so that a click that's over within one frame still counts.
 type Order = point(at: Vec2, is_pressed: Bool) | lift | take_up(Tool) | call_it_a_day
@@ -23,8 +38,12 @@ var orders: List<Order> = []
 // The first afternoon is always the same one.
 var seed = 1
 
-// The pointer that's pressing the tool. Any other finger is ignored until that one lifts.
-var presser: Int? = none
+// What's pressing the tool. Any other finger or key is ignored until that one lifts.
+var presser: Presser? = none
+
+// Where the pointer or the arrows last sent the tool.
+var aim = Worker().at
+var held_arrows = Map<Text, Vec2>()
 
 pub fn show_on(canvas: HTMLCanvasElement) { @screen = canvas }
 
@@ -41,25 +60,61 @@ pub fn pour_another() {
 }
 
 pub fn press(event: PointerEvent) {
-  if @presser is none and event.button == 0 and @has_gpu == true { @presser = event.id }
+  if event.button == 0 { bear_down(:pointer(event.id)) }
   move(event)
 }
 
 pub fn release(event: PointerEvent) {
-  if @presser == event.id { @presser = none }
+  if @presser == Presser.pointer(event.id) { @presser = none }
   move(event)
 }
 
 pub fn move(event: PointerEvent) {
-  if @presser is some(id) and id != event.id { return }
+  if @presser is some(holder) and holder != :pointer(event.id) { return }
   size = vec2(F32(event.width), F32(event.height)).max(vec2(1, 1))
-  at = Framing(size.x, size.y).point_at(vec2(F32(event.x), F32(event.y)) / size)
-  @orders.push(:point(at, @presser is not none))
+  aim_at(Framing(size.x, size.y).point_at(vec2(F32(event.x), F32(event.y)) / size))
 }
 
 // A canceled touch has no place of its own, so the tool is lifted where it is.
 pub fn cancel(event: PointerEvent) {
-  if @presser == event.id { lift() }
+  if @presser == Presser.pointer(event.id) { lift() }
+}
+
+// Returns whether the key is an arrow that now moves the tool.
+pub fn hold_arrow(event: KeyEvent) -> Bool {
+  if event.ctrl or event.alt or event.meta { return false }
+  way = way_of(event.key) else return false
+  @held_arrows[event.key] = way
+  true
+}
+
+pub fn hold_space_bar() {
+  bear_down(:space_bar)
+  aim_at(@aim)
+}
+
+pub fn release_key(event: KeyEvent) {
+  _ = @held_arrows.swap_remove(event.key)
+  if event.key == " " and @presser == Presser.space_bar { lift() }
+}
+
+// Moves the tool by one step's worth of the arrows that are held.
+fn steer(edit world: World, framing: Framing) {
+  if @held_arrows.is_empty() or @presser is some(:pointer(_)) { return }
+  var way = vec2(0, 0)
+  for _, arrow in @held_arrows { way += arrow }
+  stride = framing.turn(way).normalize_or_zero() * (arrow_speed * step_seconds)
+  @aim = (@aim + stride).max(arrow_reach * -1).min(grid.size + arrow_reach)
+  world.point(@aim, @presser is not none)
+}
+
+fn aim_at(at: Vec2) {
+  @aim = at
+  @orders.push(:point(at, @presser is not none))
+}
+
+fn bear_down(by: Presser) {
+  if @presser is none and @has_gpu == true { @presser = by }
 }
 
 fn lift() {
@@ -72,6 +127,7 @@ task lift_when_interrupted {
   loop {
     await Window.wait_for(["blur", "contextmenu"])
     lift()
+    @held_arrows = Map()
   }
 }
 
@@ -114,7 +170,9 @@ task play {
     canvas = @screen else continue
     if @has_gpu != true { continue }
 
+    framing = Framing(F32(canvas.width), F32(canvas.height))
     while unspent >= step_seconds {
+      steer(edit world, framing)
       world.step()
       unspent -= step_seconds
     }
