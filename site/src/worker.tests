@@ -64,3 +64,19 @@ test "the heel of a handprint is as deep as its palm" {
   heel = slab.excess((y + 14) * grid.columns + 240)
   expect palm < -3000 and (heel - palm).abs() <= 1
 }
+
+test "no tool moves paste that's more than 50 cells from it" (
+  tool: Tool,
+  cell: grid.Cell,
+  turn: u8,
+) {
+  var slab = Slab()
+  var finish = Finish()
+  var worker = Worker { tool, at: grid.center(cell), heading: direction(F32(turn)) }
+  for ridge in 0..grid.cell_count by 2 { slab.shift(ridge, ridge + 1, 5000, 100_000) }
+  before = copy slab.heights
+  worker.follow(grid.center(cell), true, edit slab, edit finish)
+  for other, height in before {
+    expect slab.heights[other] == height or (grid.center(other) - worker.at).length() <= 50
+  }
+}

@@ -88,8 +88,8 @@ spec fn is_under_a_visitor(from: Cell, to: Cell, pressure: Pressure) -> Bool {
 
 pub fn World.step(edit self) {
   // Each move has the pressure of a foot that has just come down there, or of the paste's weight.
-  claim before Slab.shift(slab, from, to, _, pressure) {
-    is_under_a_visitor(from, to, pressure) or pour.is_slumping(slab, from, to, pressure)
+  claim before Slab.shift(slab, from, to, amount, pressure) {
+    is_under_a_visitor(from, to, pressure) or pour.is_slumping(slab, from, to, amount, pressure)
   }
 
   claim @steps == old @steps + 1 and World.settle.calls.size == 1 and World.receive_visitors called

@@ -41,8 +41,10 @@ fn dollops(point: Vec2) -> F32 {
 }
 
 // Paste is running down to the next cell, under no more than the weight of the step between them.
-pub spec fn is_slumping(slab: Slab, from: Cell, to: Cell, pressure: Int) -> Bool {
-  are_side_by_side(from, to) and pressure <= (slab.heights[from] - slab.heights[to]) * weight
+// The higher cell doesn't end up the lower.
+pub spec fn is_slumping(slab: Slab, from: Cell, to: Cell, amount: Int, pressure: Int) -> Bool {
+  step = slab.heights[from] - slab.heights[to]
+  are_side_by_side(from, to) and pressure <= step * weight and 2 * amount <= step
 }
 
 spec fn are_side_by_side(one: Cell, other: Cell) -> Bool {
@@ -58,7 +60,7 @@ spec fn is_too_steep(slab: Slab, one: Int, other: Int) -> Bool {
 // Lets each cell of a row slump against the ones to its right and below it.
 pub fn slump_row(edit slab: Slab, row: Int) {
   require 0 <= row < rows
-  claim before Slab.shift(now, from, to, _, pressure) { is_slumping(now, from, to, pressure) }
+  claim before Slab.shift(now, from, to, amount, pressure) { is_slumping(now, from, to, amount, pressure) }
   claim slab.stiffness == old slab.stiffness and keeps_what_has_set(old slab, slab)
   claim every cell in 0..cell_count {
     row * columns <= cell < (row + 2) * columns or slab.heights[cell] == (old slab.heights)[cell]

@@ -17,6 +17,7 @@ const sinking_rate: F32 = 0.08
 pub fn rub(edit slab: Slab, edit finish: Finish, at: Vec2, heading: Vec2) {
   spec under = grid.cells_near(at, radius)
   claim moved_only_where_beaten(old slab, slab, pressure)
+  claim before Slab.shift(_, from, to, _, _) { under.has(from) or under.has(to) }
   claim every cell in 0..grid.cell_count {
     if under.has(cell) and pressure > slab.stiffness[cell] {
       was_worked(old finish, finish, cell, share(effort_on(old slab, cell, at) * sinking_rate))
