@@ -141,3 +141,13 @@ test "calling it a day as the rain clears doesn't keep the evening's visitors aw
   world.wait(6)
   expect world.street.leaves.size > leaves
 }
+
+test "a dog comes for the ball even in the rain" {
+  var world = hurried_until(1)
+  world.wait(8)
+  expect world.street.dogs.is_empty() and world.sky().rain == 1
+  world.take_up(:ball)
+  world.point(vec2(100, 220), true)
+  world.step()
+  expect world.street.dogs.size == 1
+}

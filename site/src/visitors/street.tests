@@ -1,3 +1,5 @@
+import ../cement/slab { Slab }
+
 // Returns the feet that came down in that time.
 fn Street.wait(edit self, seconds: Int) -> List<Foot> {
   var footfalls = List<Foot>()
@@ -61,4 +63,21 @@ test "a leaf presses most lightly, and a bicycle hardest" {
     "76000 paw", "80000 paw", "82000 paw", "88000 paw", "90000 tire",
   ]
   expect seen == Set.of(expected)
+}
+
+test "every foot that comes down on the path dents fresh paste" {
+  var street = Street(each(1, 2)), dents = 0
+  street.toss_ball(vec2(400, 90), vec2(1, 0))
+  for _ in 0..120 * 60 {
+    street.admit_visitors(1.0 / 60.0, Worker())
+    for foot in street.step(1.0 / 60.0) {
+      if grid.cell_under(foot.at) is none { continue }
+      var slab = Slab()
+      foot.press(edit slab)
+      expect grid.cells_near(foot.at, 10).any(cell => slab.excess(cell) < -1000)
+      dents += 1
+    }
+  }
+
+  expect dents > 400
 }
