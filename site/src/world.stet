@@ -147,6 +147,8 @@ fn World.settle(edit self) {
   for row in @steps % slumping_turns..grid.rows by slumping_turns {
     // The prover can find these invariants, but only by a long search.
     invariant @slab.stiffness == old @slab.stiffness and keeps_what_has_set(old @slab, @slab)
+
+    // Each row so far has had its turn.
     invariant every earlier in 0..min(row, grid.rows) {
       if earlier % slumping_turns == @steps % slumping_turns { pour.slump_row(row: earlier) called }
     }

@@ -21,7 +21,10 @@ pub fn drag(edit slab: Slab, edit finish: Finish, at: Vec2, heading: Vec2) {
   spec under = grid.cells_in_rectangle(at, heading, vec2(stride, half_length))
   spec rolling = grid.cells_in_rectangle(at + heading * 9, heading, vec2(7, half_length))
   claim moved_only_where_beaten(old slab, slab, pressure)
-  claim before Slab.shift(_, from, to, _, _) { under.has(from) or under.has(to) or rolling.has(from) or rolling.has(to) }
+  claim before Slab.shift(_, from, to, _, _) {
+    under.has(from) or under.has(to) or rolling.has(from) or rolling.has(to)
+  }
+
   claim every cell in 0..grid.cell_count {
     if under.has(cell) and pressure > slab.stiffness[cell] {
       was_worked(old finish, finish, cell, effort)

@@ -60,7 +60,10 @@ spec fn is_too_steep(slab: Slab, one: Int, other: Int) -> Bool {
 // Lets each cell of a row slump against the ones to its right and below it.
 pub fn slump_row(edit slab: Slab, row: Int) {
   require 0 <= row < rows
-  claim before Slab.shift(now, from, to, amount, pressure) { is_slumping(now, from, to, amount, pressure) }
+  claim before Slab.shift(now, from, to, amount, pressure) {
+    is_slumping(now, from, to, amount, pressure)
+  }
+
   claim slab.stiffness == old slab.stiffness and keeps_what_has_set(old slab, slab)
   claim every cell in 0..cell_count {
     row * columns <= cell < (row + 2) * columns or slab.heights[cell] == (old slab.heights)[cell]
