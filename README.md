@@ -6,6 +6,12 @@ You have one afternoon, a little over three minutes, to finish a freshly poured 
     stet prove
     stet test    # takes a few minutes, since the page's tests draw in software
 
+## Questions for the owner
+
+The spec doesn't settle these.
+- **Should the forms hold rain?** It runs out at the path's edges, so a handprint or a tire's groove that touches one stays dry. On a path that's left alone, 11 to 15% of the cells lie over 3 mm below the forms and have no puddle. Watertight forms would flood all of those.
+- **Should a path outlast a reload?** Nothing is saved, so a reload or **Pour another** loses it without asking. It could be kept in the browser.
+
 ## What you can do
 
 | Key | Tool | |
@@ -16,7 +22,7 @@ You have one afternoon, a little over three minutes, to finish a freshly poured 
 | 4 | Hand | Leave a handprint. |
 | 5 | Ball | Toss it on the lawn to lure a dog away, or on the path to see what happens. |
 
-Without a mouse, the arrow keys move the tool and Space presses it. Any tool shoos a pigeon. **Call it a day** hurries on to the shower. The first afternoon is always the same, and each later pour is different.
+Without a mouse, the arrow keys move the tool and Space presses it. Any tool shoos a pigeon. **Call it a day** hurries on to the shower. A tool lifts by itself if you leave the window, open the browser's menu or lose the picture. The first afternoon is always the same, and each later pour is different.
 
 ## The rules
 
@@ -28,7 +34,7 @@ Each rule has what's **proved** of it, and then where that proof stops and it's 
 
 **Footprints,** which include those of tires, leaves, the ball, the stick and the hand
 - Proved: a footprint displaces exactly as much paste as appears around it. Only cells under the foot sink, and only cells in its rim rise. It bares gravel only where it covers paste that yields to it.
-- Proved: a foot doesn't stop short. Every cell of its sole loses its whole portion, or else every cell of its rim gains its own. That leaves out a print that would dig below the ground, or heap paste over 100 mm.
+- Proved: a foot leaves its whole shape. Each cell of its sole has a portion to lose, and each cell of its rim has one to gain. As much moves as both allow, and every cell of the sole loses the same fraction of its portion, to within a micrometer. The rim is as even. So a print whose rim is short of room is shallower, and never cut off.
 - Only tested: the shapes, which cells are near a foot, and how large each portion is. The claims share those formulas with the code, so it's the tests that show that a dent has any depth, and less in stiffer paste, and that a deep one does bare gravel.
 
 **Pressure and stiffness**
@@ -39,11 +45,14 @@ Each rule has what's **proved** of it, and then where that proof stops and it's 
 
 **Working the surface**
 - Proved: each push of the board or rub of the trowel works every cell under it that yields, just once. That sinks its gravel and brings up its water by a fixed rule. No other cell's gravel or water changes.
-- Only tested: which cells are under a tool, how much effort each one gets, and the streaks. So is leveling: the board carries heaps into hollows, and the trowel rubs out prints.
+- Proved: each move that they make has one end under the tool, or in the roll in front of the board.
+- Proved: the advice to try the trowel is given only where the board can't move the paste and the trowel can.
+- Only tested: that it's given at all, how far a move reaches, which cells are under a tool, how much effort each one gets, and the streaks. So is leveling: the board carries heaps into hollows, and the trowel rubs out prints.
 
 **Time**
 - Proved: in each step, every foot that came down treads, and every row whose turn it is slumps or cures. Curing a row changes no height or gravel, adds no water, and leaves the other rows alone.
-- Only tested: a row's turn reaches all of its cells, sunny paste sets before shaded paste, and water slows it.
+- Proved: only the afternoon can be hurried, and even then a row cures by less than a second at a time.
+- Only tested: a row's turn reaches all of its cells, sunny paste sets before shaded paste, and water slows it. At any hour, a hurried path is as stiff as one that was waited for.
 
 **The shower**
 - Proved: the puddles are found as soon as the afternoon is over, and no sooner. By then every cell has set, and they're worked out from the heights that the path keeps. No puddle's surface is below the path's.
@@ -51,8 +60,8 @@ Each rule has what's **proved** of it, and then where that proof stops and it's 
 
 A proof is about the calls that return. None says that the code always ends or never panics, and any index or range that the compiler can't prove is **checked at run time**. The proofs stop at `World`, so all of these are **only tested**:
 - The gauges, the verdict and the number of puddles count what they say.
-- Visitors come, leave their tracks and go, none comes in the rain, and dogs fetch the ball.
-- The picture shows the paste, its shadows, water and puddles, the rain, the lawn, the tree, the board, the trowel, the ball and each kind of visitor. The page's text, keys and touch work, and the path outlasts a lost GPU.
+- Visitors come, leave their tracks and go, and dogs fetch the ball. Only the ball brings anyone out in the rain. Dogs come and go out of sight, in windows up to about twice as long as they're wide.
+- The picture shows the paste, its shadows, water and puddles, the rain, the lawn, the tree, the board, the trowel, the ball and each kind of visitor. The page's text, keys and touch work, puddles wait for the rain, and the path outlasts a lost GPU.
 
 The ripples, the gravel and other fine details of the picture have only been looked at. It has only been run on a software GPU.
 
@@ -64,6 +73,6 @@ It's all in site/src. Start with cement/slab.stet, the only module that can chan
 - **visitors/** moves the dogs and the rest. They never touch the slab, and only report where their feet came down.
 - **figures/** builds each visitor and tool from rods, which give both its picture and its long shadow.
 - **paint/** has the shaders. There are no images or meshes. Slopes are drawn steeper, and figures' shadows shorter, than they really would be.
-- game.stet runs the world, and app.stet, toolbar.stet and panels.stet are the page.
+- game.stet runs the world and passes it the pointer and the keys, and app.stet, toolbar.stet and panels.stet are the page.
 
 The page uses Stet's look, icons, tooltips and shortcuts. It leaves out the dialog, since a modal verdict would cover the puddles that it's about, and toasts, since the advice is one standing line that follows the state of the work.
