@@ -410,3 +410,14 @@ test "the arrows take a tool wherever they point on the screen, whichever way th
     tab.key_up("space")
   }
 }
+
+test "a finger that rests before it drags keeps hold of the tool" {
+  set_time_limit(12m)
+  (tab, canvas) = (open_path(), css("canvas"))
+  level = gauge(tab, "Level")
+  tab.finger_down(canvas, 18, 155)
+  tab.fire_event(canvas, "contextmenu")  // A phone reports a long press in this way.
+  for x in [498.0, 18.0] { tab.finger_move(canvas, x, 155) }
+  wait(500ms)
+  expect gauge(tab, "Level") > level + 15
+}
