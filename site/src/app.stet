@@ -32,6 +32,7 @@ view Page() {
       on.pointermove={game.move(event)}
       on.pointerup={game.release(event)}
       on.pointercancel={game.cancel(event)}
+      on.contextmenu={game.lift_for_menu()}
     ></canvas>
     if game.has_gpu == false {
       <p class="panel sorry">"This page needs WebGPU."</p>

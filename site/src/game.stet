@@ -24,7 +24,9 @@ table way_of(key: Str) -> Vec2? {
   else         => none
 }
 
-type Presser = pointer(id: Int) | space_bar
+type Presser = pointer(id: Int, is_finger: Bool) | space_bar
+
+fn presser_of(event: PointerEvent) -> Presser { :pointer(event.id, event.touch) }
 
 // Orders wait in a queue, so that a click that's over within one frame still counts.
 type Order = point(at: Vec2, is_pressed: Bool) | lift | take_up(Tool) | call_it_a_day
@@ -60,24 +62,24 @@ pub fn pour_another() {
 }
 
 pub fn press(event: PointerEvent) {
-  if event.button == 0 { bear_down(:pointer(event.id)) }
+  if event.button == 0 { bear_down(presser_of(event)) }
   move(event)
 }
 
 pub fn release(event: PointerEvent) {
-  if @presser == Presser.pointer(event.id) { @presser = none }
+  if @presser == presser_of(event) { @presser = none }
   move(event)
 }
 
 pub fn move(event: PointerEvent) {
-  if @presser is some(holder) and holder != :pointer(event.id) { return }
+  if @presser is some(holder) and holder != presser_of(event) { return }
   size = vec2(F32(event.width), F32(event.height)).max(vec2(1, 1))
   aim_at(Framing(size.x, size.y).point_at(vec2(F32(event.x), F32(event.y)) / size))
 }
 
 // A canceled touch has no place of its own, so the tool is lifted where it is.
 pub fn cancel(event: PointerEvent) {
-  if @presser == Presser.pointer(event.id) { lift() }
+  if @presser == presser_of(event) { lift() }
 }
 
 // Returns whether the key is an arrow that now moves the tool.
@@ -100,7 +102,7 @@ pub fn release_key(event: KeyEvent) {
 
 // Moves the tool by one step's worth of the arrows that are held.
 fn steer(edit world: World, framing: Framing) {
-  if @held_arrows.is_empty() or @presser is some(:pointer(_)) { return }
+  if @held_arrows.is_empty() or @presser is some(:pointer(_, _)) { return }
   var way = vec2(0, 0)
   for _, arrow in @held_arrows { way += arrow }
   stride = framing.turn(way).normalize_or_zero() * (arrow_speed * step_seconds)
@@ -122,10 +124,16 @@ fn lift() {
   @orders.push(:lift)
 }
 
-// A release in another window, or over the browser's menu, is never reported.
-task lift_when_interrupted {
+// A release over the browser's menu is never reported. A finger's long press asks for the menu too,
+// but if one opens, the touch is canceled.
+pub fn lift_for_menu() {
+  if @presser is not some(:pointer(_, true)) { lift() }
+}
+
+// A release in another window is never reported either.
+task lift_on_leaving {
   loop {
-    await Window.wait_for(["blur", "contextmenu"])
+    await Window.wait_for(["blur"])
     lift()
     @held_arrows = Map()
   }
