@@ -6,12 +6,6 @@ You have one afternoon, a little over three minutes, to finish a freshly poured 
     stet prove
     stet test    # takes a few minutes, since the page's tests draw in software
 
-## Questions for the owner
-
-The spec doesn't settle these.
-- **Should the forms hold rain?** It runs out at the path's edges, so a handprint or a tire's groove that touches one stays dry. On a path that's left alone, 11 to 15% of the cells lie over 3 mm below the forms and have no puddle. Watertight forms would flood all of those.
-- **Should a path outlast a reload?** Nothing is saved, so a reload or **Pour another** loses it without asking. It could be kept in the browser.
-
 ## What you can do
 
 | Key | Tool | |
@@ -21,8 +15,23 @@ The spec doesn't settle these.
 | 3 | Stick | Write in the paste. |
 | 4 | Hand | Leave a handprint. |
 | 5 | Ball | Toss it on the lawn to lure a dog away, or on the path to see what happens. |
+| 6 | Jointer | Drag it across the path to cut a straight groove down the column where you pressed it. Two joints, well placed, keep the path from cracking. |
+| 7 | Broom | Sweep paste that's stiff and dry to give it grip. Any sooner, and it tears. |
+| I | Inspect | See what's too high, too low or ready for the broom, the joints, and where cracks would come. It changes nothing, and starts off with each pour. |
 
-Without a mouse, the arrow keys move the tool and Space presses it. Any tool shoos a pigeon. **Call it a day** hurries on to the shower. A tool lifts by itself if you leave the window, open the browser's menu or lose the picture. The first afternoon is always the same, and each later pour is different.
+Without a mouse, the arrow keys move the tool and Space presses it. Any tool shoos a pigeon. **Call it a day** hurries on to the shower. A tool lifts by itself if you leave the window, open the browser's menu or lose the picture. The first afternoon is always the same, and each later pour is different. Nothing outlasts a reload or **Pour another**.
+
+## How a path is judged
+
+Stiffness is a percentage of fully set, and a column is the 180 cells across the path.
+
+- **A groove** from the jointer is 8 to 12 mm deep in level paste of stiffness 20 to 45, and shallower in stiffer paste. With its rims it spans at most 12 columns. One press cuts each row once, so lift the jointer to go deeper. It's a footprint, so it can slump, be trodden shut or be rubbed out.
+- **A joint** is a column with at least 162 cells that lie 5 mm or more below the forms, whatever made them so. A panel is an unbroken run of the other columns.
+- **Cracks** come as the shower begins, evenly spaced in their panel: none up to 200 columns, one up to 400, and two beyond that. They change no height and drain no rain.
+- **A cell is ready** when its stiffness is at least 60 and under 95, and it has at most a tenth of a full film of water. The broom gives a ready cell grip, tears one that's too soft or wet, and leaves a harder one alone. A cell that's both soft and wet counts as too soft.
+- **Grip is lost** when a cell is torn, or yields to the board or trowel working it, or to a sole that covers it. It can be swept again.
+- **Rain runs out at the path's edges,** so a print or a groove that reaches one drains there.
+- **The score** is the mean of Level, Smooth and Grip, rounded down, less 10 for each crack and 1 for each tenth of a liter that's shown, and never below 0. "Less than 0.1" and "Not a single puddle" cost nothing.
 
 ## The rules
 
