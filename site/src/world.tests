@@ -1,5 +1,6 @@
 import random
 import shading { vec2 }
+import ./cement/board
 import ./cement/survey { Survey }
 
 fn World.wait(edit self, seconds: Int) {
@@ -150,4 +151,25 @@ test "a dog comes for the ball even in the rain" {
   world.point(vec2(100, 220), true)
   world.step()
   expect world.street.dogs.size == 1
+}
+
+// Drags the tool in hand along a line, at just under 200 cells a second.
+fn World.stroke(edit self, from: Vec2, to: Vec2) {
+  @point(from, false)
+  @point(from, true)
+  steps = ((to - from).length() / 3.3).to_int_clamped() + 1
+  for step in 1..=steps {
+    @point(from.mix(to, F32(step) / F32(steps)), true)
+    @step()
+  }
+
+  @point(to, false)
+}
+
+test "on the first afternoon the board's end leaves a plain ridge, and not a comb" {
+  var world = World(1)
+  world.stroke(vec2(-10, 44), vec2(490, 44))
+  world.stroke(vec2(490, 136), vec2(-10, 136))
+  for cell in 0..grid.cell_count { expect not board.has_comb(world.slab, cell) }
+  expect world.slab.excess(88 * grid.columns + 400) > 2000
 }

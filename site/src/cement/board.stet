@@ -34,11 +34,20 @@ pub fn drag(edit slab: Slab, edit finish: Finish, at: Vec2, heading: Vec2) {
   }
 
   ahead = roll.map(distance => Offset(heading * distance))
-  for cell in grid.cells_in_rectangle(at, heading, vec2(stride, half_length)) {
+  cells = grid.cells_in_rectangle(at, heading, vec2(stride, half_length))
+  for cell in cells {
     if slab.excess(cell) > 0 { shave(edit slab, cell, ahead) } else { fill(edit slab, cell, ahead) }
     finish.work(slab, cell, effort, pressure)
     grain = noise(vec2(heading.cross(grid.center(cell) - at) * 0.55, 0.5))
     finish.scratch(slab, cell, grain * 2 - 1, pressure)
+  }
+
+  // What the roll has no room for slips under the board, a stride at a time. The back edge wipes
+  // that into a plain ridge, where it would otherwise lie like the teeth of a comb.
+  back_edge = cells.filter(cell => heading.dot(grid.center(cell) - at) < 0)
+  behind = Offset(heading * -1)
+  for offset in [Offset(vec2(1, 0)), Offset(vec2(0, 1)), behind, behind, behind, behind] {
+    for cell in back_edge { tumble(edit slab, cell, offset, at, heading) }
   }
 
   sideways = [

@@ -67,3 +67,24 @@ test "the board sinks the gravel and brings up water under its whole length, and
     expect (finish.streaks[cell] != 0) == is_under
   }
 }
+
+// Whether the paste above the forms goes up and down by over half a millimeter, six times running.
+pub fn has_comb(slab: Slab, cell: Cell) -> Bool {
+  if grid.neighbor(cell, 6, 0) is none { return false }
+  rises = [0, 1, 2, 3, 4, 5].map(apart => {
+    rise = max(slab.excess(cell + apart + 1), 0) - max(slab.excess(cell + apart), 0)
+    if apart % 2 == 0 { rise } else { -rise }
+  })
+
+  rises.all(rise => rise > 500) or rises.all(rise => rise < -500)
+}
+
+test "the board leaves no comb, whichever way it goes and however stiff the paste is" {
+  (start, end) = each((vec2(-10, 44), vec2(490, 50)), (vec2(490, 20), vec2(-10, 150)))
+  var slab = pour.pour(1)
+  stiffening = each(0, 30_000, 50_000)
+  for cell in 0..grid.cell_count { slab.stiffen(cell, i32(stiffening)) }
+  sweep(edit slab, start, end)
+  sweep(edit slab, vec2(end.x, 136), vec2(start.x, 136))
+  for cell in 0..grid.cell_count { expect not has_comb(slab, cell) }
+}
