@@ -4,6 +4,7 @@ import ./cement/curing
 import ./cement/finish { Finish }
 import ./cement/footprint { Foot }
 import ./cement/grid { Cell }
+import ./cement/joints
 import ./cement/pour
 import ./cement/puddles { Puddles }
 import ./cement/slab {
@@ -30,6 +31,7 @@ pub type World {
   pub readonly street: Street,
   pub readonly worker: Worker = Worker(),
   pub readonly puddles: Puddles? = none,
+  pub readonly cracks: List<Int> = [],
   pub readonly time: F32 = 0,
   has_called_it_a_day: Bool = false,
   day: F32 = 0,
@@ -50,6 +52,8 @@ pub type World {
   claim if @puddles is some(found) and Puddles.on(@slab.heights) returns actual {
     identical(found, actual)
   }
+  // The cracks come with the puddles, and follow from the finished heights alone.
+  claim @cracks == if @puddles is none { [] } else { joints.cracks_in(@slab.heights) }
 
 // A few seconds have already passed, so that the first picture has a dog and its prints.
 pub fn World.new(seed: Int) -> World {
@@ -119,6 +123,7 @@ pub fn World.step(edit self) {
   if @sky().phase != :afternoon and @puddles is none {
     @slab.set_for_good()
     @puddles = Puddles.on(@slab.heights)
+    @cracks = joints.cracks_in(@slab.heights)
   }
 }
 

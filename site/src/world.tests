@@ -173,3 +173,14 @@ test "on the first afternoon the board's end leaves a plain ridge, and not a com
   for cell in 0..grid.cell_count { expect not board.has_comb(world.slab, cell) }
   expect world.slab.excess(88 * grid.columns + 400) > 2000
 }
+
+test "the path cracks as the shower begins, which changes no height and no puddle" {
+  var world = hurried_until(0.97), heights = copy world.slab.heights
+  while world.sky().phase == :afternoon {
+    expect world.cracks.is_empty()
+    world.step()
+  }
+
+  expect world.cracks == [160, 320]
+  expect world.slab.heights == heights and world.puddles == Puddles.on(heights)
+}
