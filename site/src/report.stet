@@ -53,11 +53,12 @@ fn advice(world: World, survey: Survey) -> Text {
 }
 
 pub table purpose(tool: Tool) -> Str {
-  :board  => "Drag the board to carry the heaps into the hollows."
-  :trowel => "Rub with the trowel to smooth out prints and sink the gravel."
-  :stick  => "Write something that will last."
-  :hand   => "Press to leave a handprint. Everybody does."
-  :ball   => "Toss the ball on the lawn to lure a dog away."
+  :board   => "Drag the board to carry the heaps into the hollows."
+  :trowel  => "Rub with the trowel to smooth out prints and sink the gravel."
+  :stick   => "Write something that will last."
+  :hand    => "Press to leave a handprint. Everybody does."
+  :ball    => "Toss the ball on the lawn to lure a dog away."
+  :jointer => "Drag across the path to cut a joint, so that it won't crack."
 }
 
 table refusal(tool: Tool, yields_to_trowel: Bool) -> Str {

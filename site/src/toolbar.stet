@@ -38,5 +38,6 @@ view ToolIcon(tool: Tool) {
     :stick => <Icon name={icons.signature}/>
     :hand => <Icon name={icons.hand}/>
     :ball => <Icon name={icons.volleyball}/>
+    :jointer => <Icon name={icons.separator_vertical}/>
   }
 }

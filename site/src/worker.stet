@@ -4,6 +4,7 @@ import ./cement/board
 import ./cement/finish { Finish }
 import ./cement/footprint { Foot }
 import ./cement/grid
+import ./cement/jointer { Groove }
 import ./cement/slab { Pressure, Slab, moved_only_where_beaten }
 import ./cement/trowel
 import ./visitors/ball
@@ -15,6 +16,7 @@ pub table Tool | label: Str | pressure: Pressure | stride: F32 {
   stick        | "Stick"    | 94_000             | 1
   hand         | "Hand"     | 86_000             | 1
   ball         | "Ball"     | ball.pressure      | 1
+  jointer      | "Jointer"  | jointer.pressure   | 1
 }
 
 // A tool trails the pointer by this much, so that a shaky hand doesn't swing it about.
@@ -29,6 +31,7 @@ pub type Worker {
   pub readonly heading: Vec2 = direction(-0.2),
   pub readonly is_pressing: Bool = false,
   pub readonly lift: F32 = 1,
+  groove: Groove? = none,
 }
 
 pub fn Worker.new() -> Worker { Worker {} }
@@ -49,11 +52,16 @@ pub fn Worker.follow(
     identical(slab, old slab) and identical(finish, old finish)
   }
 
-  while (pointer - @at).length() >= @tool.stride + slack {
-    way = (pointer - @at).normalize_or_zero()
-    @at += way * @tool.stride
-    @turn_toward(way)
-    if @is_pressing and @tool != :hand { @apply(edit slab, edit finish) }
+  if @is_pressing and @tool == :jointer {
+    @cut_to(pointer.y, edit slab, edit finish)
+  } else {
+    @groove = none
+    while (pointer - @at).length() >= @tool.stride + slack {
+      way = (pointer - @at).normalize_or_zero()
+      @at += way * @tool.stride
+      @turn_toward(way)
+      if @is_pressing and @tool != :hand { @apply(edit slab, edit finish) }
+    }
   }
 
   if is_pressed and not @is_pressing {
@@ -70,14 +78,22 @@ fn Worker.turn_toward(edit self, way: Vec2) {
   @heading = leading_edge.mix(way, 0.16).normalize_or_zero()
 }
 
-fn Worker.apply(self, edit slab: Slab, edit finish: Finish) {
+fn Worker.apply(edit self, edit slab: Slab, edit finish: Finish) {
   match @tool {
     :board => board.drag(edit slab, edit finish, @at, @heading)
     :trowel => trowel.rub(edit slab, edit finish, @at, @heading)
     :stick => @stick_tip().tread(edit slab, edit finish)
     :hand => @palm().tread(edit slab, edit finish)
     :ball => {}  // It leaves the hand, and the street takes it from there.
+    :jointer => @cut_to(@at.y, edit slab, edit finish)
   }
+}
+
+// The jointer keeps to the column where it was pressed, however the pointer wanders.
+fn Worker.cut_to(edit self, y: F32, edit slab: Slab, edit finish: Finish) {
+  var groove = @groove else Groove(@at)
+  groove.cut_to(y, edit slab, edit finish)
+  (@at, @groove) = (vec2(groove.x, y), groove)
 }
 
 fn Worker.stick_tip(self) -> Foot {

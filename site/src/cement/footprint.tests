@@ -98,11 +98,11 @@ test "any foot on the path leaves a dent, which is shallower in stiffer paste" (
     stiffness => deepest_dent(foot, stiffness)
   )
 
-  // A tire that cuts a corner has both its sides off the path, so its paste has nowhere to go.
+  // A track that cuts a corner has both its sides off the path, so its paste has nowhere to go.
   if foot.nearby_cells().any(near => foot.borders(near)) {
     expect 3200 >= dents[0] > dents[1] > dents[2] > 0 and dents[3] == 0
   } else {
-    expect outline == :tire and dents.all(dent => dent == 0)
+    expect outline is :tire | :groove and dents.all(dent => dent == 0)
   }
 }
 

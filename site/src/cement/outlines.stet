@@ -11,6 +11,7 @@ pub table Outline | reach: F32 {
   beech_leaf      | 13
   hand            | 19
   dot             | 1
+  groove          | 2
 }
 
 // A tire's track is pressed in pieces of this length, each with one block of the tread.
@@ -25,6 +26,7 @@ pub fn Outline.distance(self, point: Vec2) -> F32 {
     :beech_leaf => beech_leaf(point)
     :hand => hand(point)
     :dot => point.length() - 1
+    :groove => groove(point)
   }
 }
 
@@ -64,6 +66,11 @@ fn bird_foot(point: Vec2) -> F32 {
 // A piece of track has sides but no ends, so its paste goes sideways and not into the groove.
 fn tire(point: Vec2) -> F32 {
   if abs(point.x) < tread_length / 2 { abs(point.y) - 3.6 } else { 99 }
+}
+
+// A groove is pressed in the same way, one row at a time.
+fn groove(point: Vec2) -> F32 {
+  if -0.5 <= point.x < 0.5 { abs(point.y) - 1.48 } else { 99 }
 }
 
 fn hand(at: Vec2) -> F32 {

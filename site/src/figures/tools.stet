@@ -24,6 +24,8 @@ const steel = Paint {
   patch_size: 6,
 }
 
+const bronze = Paint { ..steel, color: rgb(0.5, 0.3, 0.08) }
+
 const red = glossy(rgb(0.48, 0.04, 0.02))
 
 const bark = Paint {
@@ -37,7 +39,12 @@ const bark = Paint {
 const rubber = glossy(rgb(0.68, 0.36, 0.02))
 
 pub fn rods(worker: Worker) -> List<Rod> {
-  facing = if worker.tool is :board | :trowel { worker.heading } else { worker.reach() }
+  facing = match worker.tool {
+    :board | :trowel => worker.heading
+    :jointer => vec2(0, 1)
+    else => worker.reach()
+  }
+
   var figure = Figure { at: worker.at, facing, lift: worker.lift * 7 }
   match worker.tool {
     :board => add_board(edit figure)
@@ -45,6 +52,7 @@ pub fn rods(worker: Worker) -> List<Rod> {
     :stick => add_stick(edit figure)
     :ball => add_ball(edit figure, vec3(0, 0, ball.radius))
     :hand => add_glove(edit figure)
+    :jointer => add_jointer(edit figure)
   }
 
   figure.rods
@@ -63,6 +71,12 @@ fn add_trowel(edit figure: Figure) {
   figure.rod(vec3(0, -end, 0.7), vec3(0, end, 0.7), 9, steel)
   figure.rod(vec3(0, -end, 1), vec3(0, end, 1), 1.2, glossy(rgb(0.05, 0.055, 0.06)))
   figure.rod(vec3(0, -8, 6), vec3(0, 8, 6), 2.9, red)
+}
+
+fn add_jointer(edit figure: Figure) {
+  figure.rod(vec3(-15, 0, 0.5), vec3(15, 0, 0.5), 1.6, steel)
+  figure.rod(vec3(-7, 0, 1), vec3(7, 0, 1), 6, bronze)
+  figure.rod(vec3(-5, 0, 6), vec3(7, 0, 6), 2.6, red)
 }
 
 fn add_stick(edit figure: Figure) {

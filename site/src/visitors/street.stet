@@ -62,7 +62,7 @@ spec fn has_its_own_pressure(foot: Foot) -> Bool {
     :tire => foot.pressure == bicycle.pressure
     :maple_leaf | :beech_leaf => foot.pressure == leaf.pressure
     :dot => foot.pressure == ball.pressure
-    :hand => false
+    :hand | :groove => false
   }
 }
 
