@@ -1,7 +1,7 @@
 // A straight board, held level with the forms. It shaves off whatever stands higher, rolls that
 // along in front of it, and lets it drop into the hollows.
 import shading { Vec2, noise, vec2 }
-import ./finish { Finish, Share, same_gravel_and_water, was_worked }
+import ./finish { Finish, Share, same_skin, was_worked }
 import ./grid { Cell }
 import ./slab { Pressure, Slab, moved_only_where_beaten, paste }
 
@@ -29,7 +29,7 @@ pub fn drag(edit slab: Slab, edit finish: Finish, at: Vec2, heading: Vec2) {
     if under.has(cell) and pressure > slab.stiffness[cell] {
       was_worked(old finish, finish, cell, effort)
     } else {
-      same_gravel_and_water(old finish, finish, cell)
+      same_skin(old finish, finish, cell)
     }
   }
 

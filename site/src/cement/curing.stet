@@ -15,6 +15,7 @@ pub fn cure_row(edit slab: Slab, edit finish: Finish, row: Int, sky: Sky, second
   require 0 <= row < rows
   claim never_softens(old slab, slab)
   claim slab.heights == old slab.heights and finish.gravel == old finish.gravel
+  claim finish.grip == old finish.grip
   claim every cell in 0..grid.cell_count {
     if row * columns <= cell < (row + 1) * columns {
       finish.water[cell] <= (old finish.water)[cell]

@@ -59,6 +59,11 @@ spec fn Foot.pressed_home(self, before: Slab, after: Slab) -> Bool {
   moved_evenly(before, after, sole, rim)
 }
 
+// The cell is under the sole, and yields to it.
+spec fn Foot.presses_on(self, slab: Slab, cell: Cell) -> Bool {
+  @nearby_cells().has(cell) and @covers(cell) and @pressure > slab.stiffness[cell]
+}
+
 // A move that this foot may make: from under it to its rim, by its own pressure.
 pub spec fn Foot.pushes(self, from: Cell, to: Cell, pressure: Pressure) -> Bool {
   pressure == @pressure and @covers(from) and @borders(to)
@@ -91,10 +96,15 @@ pub fn Foot.tread(self, edit slab: Slab, edit finish: Finish) {
     }
   }
 
+  claim every cell in 0..cell_count {
+    finish.grip[cell] == ((old finish.grip)[cell] and not @presses_on(slab, cell))
+  }
+
   @press(edit slab)
-  if @depth < skin_depth { return }
   for cell in @nearby_cells() {
-    if @covers(cell) { finish.scuff(slab, cell, @pressure) }
+    if not @covers(cell) { continue }
+    finish.flatten(slab, cell, @pressure)
+    if @depth >= skin_depth { finish.scuff(slab, cell, @pressure) }
   }
 }
 

@@ -1,7 +1,7 @@
 // A steel trowel. It bears down on a small patch, so it works paste that's too stiff for the board.
 // It rubs out prints and closes the surface, but hardly changes a broad lump.
 import shading { Vec2, noise, smoothstep, vec2 }
-import ./finish { Finish, same_gravel_and_water, share, was_worked }
+import ./finish { Finish, same_skin, share, was_worked }
 import ./grid { Cell }
 import ./slab { Pressure, Slab, moved_only_where_beaten }
 
@@ -22,7 +22,7 @@ pub fn rub(edit slab: Slab, edit finish: Finish, at: Vec2, heading: Vec2) {
     if under.has(cell) and pressure > slab.stiffness[cell] {
       was_worked(old finish, finish, cell, share(effort_on(old slab, cell, at) * sinking_rate))
     } else {
-      same_gravel_and_water(old finish, finish, cell)
+      same_skin(old finish, finish, cell)
     }
   }
 
