@@ -6,6 +6,8 @@ import ./worker { Tool }
 import ./world { World }
 
 const try_the_trowel = "It's too stiff here for the board. Try the trowel."
+const torn_soft = "The broom tore paste that's too soft. Let it stiffen."
+const torn_wet = "The broom tore paste that's too wet. Let it dry."
 
 pub data Report {
   phase: Phase = :afternoon,
@@ -37,6 +39,10 @@ fn advice(world: World, survey: Survey) -> Text {
     return "It's set for good. Now to see where the rain stands."
   }
 
+  if tool == :broom and world.worker.tear is some(reason) {
+    return if reason == :too_wet { torn_wet } else { torn_soft }
+  }
+
   if world.worker.is_pressing
       and grid.cell_under(world.worker.at) is some(cell)
       and not world.slab.yields(cell, tool.pressure) {
@@ -59,10 +65,12 @@ pub table purpose(tool: Tool) -> Str {
   :hand    => "Press to leave a handprint. Everybody does."
   :ball    => "Toss the ball on the lawn to lure a dog away."
   :jointer => "Drag across the path to cut a joint, so that it won't crack."
+  :broom   => "Sweep stiff, dry paste for grip. Inspect shows what's ready."
 }
 
 table refusal(tool: Tool, yields_to_trowel: Bool) -> Str {
   :board | true => try_the_trowel
+  :broom | _    => "It's too hard here for the broom."
   else          => "It's too hard here to move."
 }
 

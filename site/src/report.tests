@@ -1,4 +1,4 @@
-import shading { vec2 }
+import shading { Vec2, vec2 }
 
 expect describe_puddles(0, 0.01) == "Not a single puddle."
 expect describe_puddles(1, 2.34) == "1 puddle, holding 2.3 liters of rain."
@@ -26,4 +26,44 @@ test "puddles are said to hold some water, and about as much as they do" (drops:
   liters = F64(drops) / 10_000.0
   figures = describe_puddles(2, liters).split(' ').list().filter_map(word => word.to_float())
   expect figures is [_, said] and said > 0 and (said - liters).abs() <= 0.1
+}
+
+fn waited_until(lateness: F32) -> World {
+  var world = World(1)
+  while world.sky().lateness < lateness { world.step() }
+  world
+}
+
+fn sweep(edit world: World, from: Vec2, to: Vec2) {
+  world.take_up(:broom)
+  world.point(from, true)
+  world.point(to, false)
+}
+
+test "the advice says why the broom tore the paste, for long enough to be read" {
+  set_time_limit(3m)
+  var world = waited_until(0.4)
+  sweep(edit world, vec2(430, 90), vec2(450, 90))
+  for _ in 0..120 { world.step() }
+  expect Report.on(world).advice == "The broom tore paste that's too soft. Let it stiffen."
+
+  // Only a small patch is wet, and the broom has left it behind by the end of its stroke.
+  world.take_up(:trowel)
+  for turn in 0..20 { world.point(vec2(60, 90), turn % 2 == 0) }
+  sweep(edit world, vec2(40, 90), vec2(120, 90))
+  expect Report.on(world).advice == "The broom tore paste that's too wet. Let it dry."
+  var later = copy world
+  for _ in 0..200 { later.step() }
+  expect not Report.on(later).advice.contains("tore")
+  sweep(edit world, vec2(120, 90), vec2(125, 90))
+  expect not Report.on(world).advice.contains("tore")
+}
+
+test "the player is told where it's too late for the broom" {
+  var world = World(1)
+  world.call_it_a_day()
+  while world.sky().lateness < 0.75 { world.step() }
+  world.take_up(:broom)
+  world.point(vec2(60, 90), true)
+  expect Report.on(world).advice == "It's too hard here for the broom."
 }

@@ -39,5 +39,6 @@ view ToolIcon(tool: Tool) {
     :hand => <Icon name={icons.hand}/>
     :ball => <Icon name={icons.volleyball}/>
     :jointer => <Icon name={icons.separator_vertical}/>
+    :broom => <Icon name={icons.brush_cleaning}/>
   }
 }

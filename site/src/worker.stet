@@ -1,7 +1,8 @@
 // The player's tools, and how the pointer moves them.
 import shading { Vec2, direction, vec2 }
 import ./cement/board
-import ./cement/finish { Finish }
+import ./cement/broom
+import ./cement/finish { Finish, Readiness, broom_pressure }
 import ./cement/footprint { Foot }
 import ./cement/grid
 import ./cement/jointer { Groove }
@@ -17,6 +18,7 @@ pub table Tool | label: Str | pressure: Pressure | stride: F32 {
   hand         | "Hand"     | 86_000             | 1
   ball         | "Ball"     | ball.pressure      | 1
   jointer      | "Jointer"  | jointer.pressure   | 1
+  broom        | "Broom"    | broom_pressure     | broom.stride
 }
 
 // A tool trails the pointer by this much, so that a shaky hand doesn't swing it about.
@@ -24,13 +26,18 @@ const slack: F32 = 3
 
 pub const hand_scale: F32 = 1.3
 
-// `lift` eases from 0, on the paste, to 1, in the air.
+// A quick stroke is over before the advice can be read, so a tear is kept for this many steps.
+const tear_steps = 180
+
+// `lift` eases from 0, on the paste, to 1, in the air. `tear` is why the broom has just torn it.
 pub type Worker {
   pub tool: Tool = :board,
   pub readonly at: Vec2 = vec2(24, 52),
   pub readonly heading: Vec2 = direction(-0.2),
   pub readonly is_pressing: Bool = false,
   pub readonly lift: F32 = 1,
+  pub readonly tear: Readiness? = none,
+  tear_steps_left: Int = 0,
   groove: Groove? = none,
 }
 
@@ -65,7 +72,7 @@ pub fn Worker.follow(
   }
 
   if is_pressed and not @is_pressing {
-    @at = pointer
+    (@at, @tear) = (pointer, none)
     @apply(edit slab, edit finish)
   }
 
@@ -86,6 +93,9 @@ fn Worker.apply(edit self, edit slab: Slab, edit finish: Finish) {
     :hand => @palm().tread(edit slab, edit finish)
     :ball => {}  // It leaves the hand, and the street takes it from there.
     :jointer => @cut_to(@at.y, edit slab, edit finish)
+    :broom => if broom.sweep(slab, edit finish, @at, @heading) is some(reason) {
+      (@tear, @tear_steps_left) = (reason, tear_steps)
+    }
   }
 }
 
@@ -117,4 +127,5 @@ pub fn Worker.reach(self) -> Vec2 { direction(-1.57 + (@at.x / grid.size.x - 0.5
 
 pub fn Worker.step(edit self) {
   @lift += ((if @is_pressing { 0 } else { 1 }) - @lift) * 0.3
+  if @tear_steps_left > 0 { @tear_steps_left -= 1 } else { @tear = none }
 }

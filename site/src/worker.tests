@@ -194,3 +194,26 @@ test "a groove is deep enough even where one of its rims is off the path" {
   slab = jointed(30_000, [vec2(F32(column), -4), vec2(240, 190)])
   expect depths_down(slab, column).all(depth => 8000 <= depth <= 12_000)
 }
+
+test "the broom sweeps all along its stroke, and moves no paste" {
+  stiffness = each(30_000, 70_000, 95_000)
+  var slab = pour.pour(1), finish = Finish()
+  for cell in 0..grid.cell_count { slab.stiffen(cell, i32(stiffness) - slab.stiffness[cell]) }
+  drag(:broom, [vec2(-10, 44), vec2(500, 44)], edit slab, edit finish)
+  expect slab.heights == pour.pour(1).heights
+  for cell, has_grip in finish.grip {
+    if cell % grid.columns >= 30 {
+      expect has_grip == (stiffness == 70_000 and cell / grid.columns < 90)
+    }
+  }
+}
+
+test "a patch that's been worked wet is torn by the next sweep, and the rest keeps its grip" {
+  var slab = level_paste(70_000), finish = Finish()
+  (cell, stroke) = (90 * grid.columns + 200, [vec2(100, 90), vec2(300, 90)])
+  drag(:broom, stroke, edit slab, edit finish)
+  expect finish.grip[cell]
+  finish.work(slab, cell, 9000, 97_000)
+  drag(:broom, stroke, edit slab, edit finish)
+  expect not finish.grip[cell] and finish.gravel[cell] > 3000 and finish.grip[cell + 1]
+}

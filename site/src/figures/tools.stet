@@ -1,6 +1,7 @@
 // The tool in the player's hand.
 import shading { Vec3, rgb, vec2, vec3 }
 import ../cement/board
+import ../cement/broom
 import ../cement/trowel
 import ../visitors/ball
 import ../worker { Worker, hand_scale }
@@ -36,11 +37,13 @@ const bark = Paint {
   patch_size: 3,
 }
 
+const straw = Paint { material: :fur, color: rgb(0.62, 0.45, 0.1) }
+
 const rubber = glossy(rgb(0.68, 0.36, 0.02))
 
 pub fn rods(worker: Worker) -> List<Rod> {
   facing = match worker.tool {
-    :board | :trowel => worker.heading
+    :board | :trowel | :broom => worker.heading
     :jointer => vec2(0, 1)
     else => worker.reach()
   }
@@ -53,6 +56,7 @@ pub fn rods(worker: Worker) -> List<Rod> {
     :ball => add_ball(edit figure, vec3(0, 0, ball.radius))
     :hand => add_glove(edit figure)
     :jointer => add_jointer(edit figure)
+    :broom => add_broom(edit figure)
   }
 
   figure.rods
@@ -77,6 +81,18 @@ fn add_jointer(edit figure: Figure) {
   figure.rod(vec3(-15, 0, 0.5), vec3(15, 0, 0.5), 1.6, steel)
   figure.rod(vec3(-7, 0, 1), vec3(7, 0, 1), 6, bronze)
   figure.rod(vec3(-5, 0, 6), vec3(7, 0, 6), 2.6, red)
+}
+
+// The bristles trail behind the head, and the handle leans the way that the broom is pulled.
+fn add_broom(edit figure: Figure) {
+  end = broom.half_length - 2
+  for tuft in 0..=22 {
+    across = end * (F32(tuft) / 11 - 1)
+    figure.taper(vec3(-6, across, 0), vec3(1, across, 4), 2.2, 1.6, straw)
+  }
+
+  figure.rod(vec3(1.5, -end, 5), vec3(1.5, end, 5), 2.6, Paint { ..timber, color: red.color })
+  figure.rod(vec3(2, 0, 7), vec3(62, 0, 38), 1.7, matte(timber.color))
 }
 
 fn add_stick(edit figure: Figure) {
