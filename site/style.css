@@ -20,7 +20,7 @@ h1, h2, p, ul { margin: 0; }
 h1, h2 { font: italic 400 1.35rem/1.2 var(--font-heading); color: #fbe9c8; }
 
 .progress { display: grid; grid-template-columns: auto auto; gap: 6px 18px; align-items: baseline; padding: 10px 16px 13px; }
-.progress ul { grid-column: span 2; display: grid; grid-template-columns: repeat(3, 5.4rem); gap: 12px; padding: 0; list-style: none; font-size: 0.8rem; }
+.progress ul { grid-column: span 2; display: grid; grid-template-columns: repeat(4, 5.4rem); gap: 12px; padding: 0; list-style: none; font-size: 0.8rem; }
 .progress li { margin: 0; }
 .clock { text-align: end; font-variant-numeric: tabular-nums; }
 .gauge { height: 4px; margin-top: 3px; border-radius: 2px; overflow: hidden; background: rgb(255 255 255 / 0.18); }
@@ -29,7 +29,12 @@ h1, h2 { font: italic 400 1.35rem/1.2 var(--font-heading); color: #fbe9c8; }
 .advice { padding: 4px 14px; text-align: center; }
 
 /* Its button is on the left, so that a press that was meant for "Call it a day" misses it. */
-.verdict { display: flex; flex-direction: row-reverse; flex-wrap: wrap; gap: 10px 28px; align-items: center; justify-content: center; padding: 14px 20px; }
+.verdict { display: flex; flex-direction: row-reverse; flex-wrap: wrap; gap: 10px 28px; align-items: center; justify-content: center; padding: 10px 20px; }
+.verdict hgroup { display: flex; gap: 18px; align-items: baseline; justify-content: space-between; }
+.verdict hgroup p { color: inherit; white-space: nowrap; }
+.verdict dl { display: grid; grid-template-columns: 1fr auto; gap: 0 18px; margin: 0; font-size: 0.85rem; line-height: 1.3; }
+.verdict :is(dt, dd) { margin: 0; color: inherit; font: inherit; }
+.verdict dd { text-align: end; font-variant-numeric: tabular-nums; }
 
 .tools { display: flex; gap: 2px; padding: 5px; }
 .tools [aria-pressed="true"] { color: #241803; background: #f0b354; }

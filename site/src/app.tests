@@ -197,6 +197,10 @@ test "the day ends with a verdict, and another path can be poured" {
   expect tab.is_visible("7:00 pm") and gauge(tab, "Set") == 100
   expect tab.is_visible("The dogs have won")
   expect tab.has_text(role(:status), "puddles, holding")
+  expect tab.is_visible("Score 0") and tab.texts(css("dt"))[1] == "2 cracks."
+  liters = tab.texts(css("dt"))[2].split(' ').list()[3]
+  mean = (gauge(tab, "Level") + gauge(tab, "Smooth") + gauge(tab, "Grip")) / 3
+  expect tab.texts(css("dd")) == ["{mean}", "−20", "−{liters.replace(".", "")}"]
   tab.click("Pour another")
   wait(300ms)
   expect tab.is_visible("3:00 pm") and gauge(tab, "Set") == 0

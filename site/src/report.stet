@@ -1,6 +1,7 @@
 // What the page says about the world.
 import ./cement/grid
 import ./cement/survey { Survey }
+import ./score { Score }
 import ./sky { Phase }
 import ./worker { Tool }
 import ./world { World }
@@ -14,17 +15,22 @@ pub data Report {
   clock: Text = "",
   survey: Survey = Survey {},
   advice: Text = "",
+  cracks: Text = "",
   puddles: Text = "",
+  score: Score = Score {},
 }
 
 pub fn Report.on(world: World) -> Report {
   survey = Survey.of(world.slab, world.finish)
+  tenths = world.puddles.map(found => tenths_shown(found.count, found.liters)) else 0
   Report {
     phase: world.sky().phase,
     clock: world.sky().clock(),
     survey,
     advice: advice(world, survey),
+    cracks: describe_cracks(world.cracks.size),
     puddles: world.puddles.map(found => describe_puddles(found.count, found.liters)) else "",
+    score: Score.of(survey, world.cracks.size, tenths),
   }
 }
 
@@ -74,8 +80,18 @@ table refusal(tool: Tool, yields_to_trowel: Bool) -> Str {
   else          => "It's too hard here to move."
 }
 
+fn describe_cracks(count: Int) -> Text {
+  if count == 0 { "No cracks." } else { "{count.with_noun("crack", "cracks")}." }
+}
+
+// The words and the score both use this, so the player only loses what's shown.
+fn tenths_shown(count: Int, liters: F64) -> Size {
+  if count == 0 or liters < 0.1 { 0 } else { (liters * 10.0).round().to_int_clamped(0, 1_000_000) }
+}
+
 fn describe_puddles(count: Int, liters: F64) -> Text {
   if count == 0 { return "Not a single puddle." }
-  amount: Text = if liters < 0.1 { "less than 0.1" } else { liters.to_fixed(1) }
+  tenths = tenths_shown(count, liters)
+  amount: Text = if tenths == 0 { "less than 0.1" } else { "{tenths / 10}.{tenths % 10}" }
   "{count.with_noun("puddle", "puddles")}, holding {amount} liters of rain."
 }

@@ -3,6 +3,26 @@ import shading { Vec2, vec2 }
 expect describe_puddles(0, 0.01) == "Not a single puddle."
 expect describe_puddles(1, 2.34) == "1 puddle, holding 2.3 liters of rain."
 expect describe_puddles(3, 0.04) == "3 puddles, holding less than 0.1 liters of rain."
+expect [0, 1, 2].map(describe_cracks) == ["No cracks.", "1 crack.", "2 cracks."]
+
+fn judged(level: Int, smooth: Int, grip: Int, cracks: Size, liters: F64) -> Text {
+  total = Score.of(Survey { level, smooth, grip }, cracks, tenths_shown(3, liters)).total
+  "{total}: {score.remark(total)}"
+}
+
+test judged {
+  84, 90, 88, 0, 0.099 => "87: Built to last"
+  86, 98, 0, 2, 0.06   => "41: Mind your step"
+  81, 60, 70, 1, 1.66  => "43: Mind your step"
+  20, 0, 0, 2, 4.8     => "0: The dogs have won"
+}
+
+test "the puddles cost a point for each tenth of a liter that's shown" (count: u8, drops: u16) {
+  liters = F64(drops) / 1000.0
+  words = describe_puddles(count, liters)
+  shown = words.cut_text("holding ").1?.cut(' ').0.to_float() else 0.0
+  expect F64(tenths_shown(count, liters)) == (shown * 10.0).round()
+}
 
 test "the player is warned that the sunny end is setting, and told where the board won't work" {
   var world = World(1)

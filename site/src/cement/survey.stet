@@ -9,12 +9,13 @@ const step_tolerance = 250
 const most_gravel = 3000
 
 // Each is a percentage of the path, rounded down.
-pub data Survey { level: Int = 0, smooth: Int = 0, set: Int = 0 }
+pub data Survey { level: Int = 0, smooth: Int = 0, grip: Int = 0, set: Int = 0 }
 
 pub fn Survey.of(slab: Slab, finish: Finish) -> Survey {
   Survey {
     level: percent(cell => slab.excess(cell).abs() <= level_tolerance),
     smooth: percent(cell => finish.gravel[cell] <= most_gravel and is_even(slab, cell)),
+    grip: percent(cell => finish.grip[cell]),
     set: percent(cell => slab.stiffness[cell] == fully_set),
   }
 }
@@ -32,14 +33,4 @@ fn is_even(slab: Slab, cell: Cell) -> Bool {
   (right, below) = (grid.neighbor(cell, 1, 0) else cell, grid.neighbor(cell, 0, 1) else cell)
   (slab.heights[cell] - slab.heights[right]).abs() <= step_tolerance
     and (slab.heights[cell] - slab.heights[below]).abs() <= step_tolerance
-}
-
-pub fn Survey.verdict(self) -> Str { remark((@level + @smooth) / 2) }
-
-table remark(score: Int) -> Str {
-  85..=100 => "Smooth as a billiard table"
-  65..=84  => "A path to be proud of"
-  45..=64  => "It has character"
-  25..=44  => "Mind your step"
-  else     => "The dogs have won"
 }

@@ -9,8 +9,18 @@ test "each figure counts its own part of the path" {
   expect Survey.of(slab, finish) == Survey { level: 90, smooth: 40, set: 25 }
 }
 
-expect Survey { level: 90, smooth: 40 }.verdict() == "A path to be proud of"
-expect Survey { level: 30, smooth: 0 }.verdict() == "The dogs have won"
+test "the grip is rounded down, and the broom's ridges don't count against the smoothness" {
+  (swept, grip) = each((863, 0), (864, 1), (cell_count - 1, 99), (cell_count, 100))
+  var slab = Slab(), finish = Finish()
+  for cell in 0..cell_count {
+    finish.work(slab, cell, 7000, fully_set)
+    finish.dry(cell, 7000)
+    slab.stiffen(cell, 60_000)
+    if cell < swept { finish.sweep(slab, cell, 0) }
+  }
+
+  expect Survey.of(slab, finish) == Survey { level: 100, smooth: 100, grip }
+}
 
 test "ridges spoil the smoothness whichever way they run, once they're over the tolerance" {
   (apart, (amount, smooth)) = (each(1, grid.columns), each((125, 100), (126, 0)))
