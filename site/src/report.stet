@@ -1,14 +1,26 @@
 // What the page says about the world.
+import ./cement/finish { Readiness }
 import ./cement/grid
-import ./cement/survey { Survey }
+import ./cement/joints
+import ./cement/survey { Survey, percent }
 import ./score { Score }
 import ./sky { Phase }
 import ./worker { Tool }
 import ./world { World }
 
 const try_the_trowel = "It's too stiff here for the board. Try the trowel."
+const try_the_jointer = "A long panel will crack. Cut across it with the jointer."
+const try_the_broom = "Some paste is ready. Sweep it with the broom for grip."
+const dry_for_the_broom = "Let the water dry, and then sweep with the broom for grip."
 const torn_soft = "The broom tore paste that's too soft. Let it stiffen."
 const torn_wet = "The broom tore paste that's too wet. Let it dry."
+
+// The jointer is suggested once there's been time to level, and while one pass still makes a joint.
+const lateness_for_joints: F32 = 0.16
+const stiffest_for_joints = 65_000
+
+// The broom is suggested once this percentage of the path is stiff enough, and has no grip.
+const worth_sweeping = 3
 
 pub data Report {
   phase: Phase = :afternoon,
@@ -57,11 +69,33 @@ fn advice(world: World, survey: Survey) -> Text {
 
   if world.sky().lateness > 0.85 { return "Rain is on the way. Last touches!" }
   if not world.street.bicycles.is_empty() { return "Ring, ring! Here comes a bicycle." }
-  if world.sky().lateness > 0.45 and survey.set == 0 {
-    return "The sunny end is setting. Finish that first."
+
+  // This warning has a few seconds to itself, and then gives way to any job that can't wait.
+  is_setting = world.sky().lateness > 0.45 and survey.set == 0
+  if not is_setting or world.sky().lateness > 0.52 {
+    if next_job(world) is some((needed, words)) {
+      return if tool == needed { purpose(tool) } else { words }
+    }
   }
 
-  purpose(tool)
+  if is_setting { "The sunny end is setting. Finish that first." } else { purpose(tool) }
+}
+
+// The tool that the paste calls for now, and the words that lead to it.
+fn next_job(world: World) -> (Tool, Str)? {
+  if percent_unswept(world, :ready) >= worth_sweeping { return (Tool.broom, try_the_broom) }
+  if percent_unswept(world, :too_wet) >= worth_sweeping { return (Tool.broom, dry_for_the_broom) }
+  if world.sky().lateness < lateness_for_joints { return none }
+  for crack in joints.cracks_in(world.slab.heights) {
+    stiffness = world.slab.stiffness[grid.rows / 2 * grid.columns + crack]
+    if stiffness <= stiffest_for_joints { return (Tool.jointer, try_the_jointer) }
+  }
+
+  none
+}
+
+fn percent_unswept(world: World, state: Readiness) -> Int {
+  percent(cell => not world.finish.grip[cell] and world.finish.readiness(world.slab, cell) == state)
 }
 
 pub table purpose(tool: Tool) -> Str {

@@ -87,3 +87,48 @@ test "the player is told where it's too late for the broom" {
   world.point(vec2(60, 90), true)
   expect Report.on(world).advice == "It's too hard here for the broom."
 }
+
+test "a newcomer is led to the jointer and then to the broom, in time to use each" {
+  set_time_limit(3m)
+  var world = World(1)
+  while Report.on(world).advice != try_the_jointer and world.puddles is none { wait(edit world) }
+  expect world.slab.stiffness.all(stiffness => 20_000 <= stiffness <= 45_000)
+  world.take_up(:jointer)
+  expect Report.on(world).advice == purpose(:jointer)
+  while Report.on(world).advice != try_the_broom and world.puddles is none { wait(edit world) }
+  expect world.slab.stiffness.max() is some(stiffest) and 60_000 <= stiffest <= 65_000
+  world.take_up(:broom)
+  expect Report.on(world).advice == purpose(:broom)
+}
+
+fn wait(edit world: World) {
+  for _ in 0..60 { world.step() }
+}
+
+test "the jointer is no longer suggested once the joints are cut" {
+  set_time_limit(3m)
+  var world = waited_until(0.2)
+  for x in [F32(160), 320] {
+    world.take_up(:trowel)
+    expect Report.on(world).advice == try_the_jointer
+    world.take_up(:jointer)
+    for _ in 0..3 {
+      world.point(vec2(x, -5), true)
+      world.point(vec2(x, 185), false)
+    }
+  }
+
+  world.take_up(:trowel)
+  expect Report.on(world).advice == purpose(:trowel)
+}
+
+test "someone who keeps the paste wet hears of the broom too" {
+  set_time_limit(3m)
+  var world = waited_until(0.37)
+  world.take_up(:trowel)
+  for y in [F32(0), 25, 50, 75, 100, 125, 150, 180] {
+    for x in [F32(-30), 400, -30, 400, -30] { world.point(vec2(x, y), true) }
+  }
+
+  expect Report.on(world).advice == dry_for_the_broom
+}

@@ -20,7 +20,7 @@ pub fn Survey.of(slab: Slab, finish: Finish) -> Survey {
   }
 }
 
-fn percent(counts: fn(Cell) -> Bool) -> Int {
+pub fn percent(counts: fn(Cell) -> Bool) -> Int {
   var count = 0
   for cell in 0..cell_count {
     if counts(cell) { count += 1 }
