@@ -425,3 +425,55 @@ test "a finger that rests before it drags keeps hold of the tool" {
   wait(500ms)
   expect gauge(tab, "Level") > level + 15
 }
+
+// How much the picture changes from each of 30 pixels in a line to the next.
+fn roughness(tab: BrowserTab, x: Int, y: Int, right: Int, down: Int) -> Int {
+  greens = List.filled_by(30, step => color(tab, x + step * right, y + step * down).g)
+  List.filled_by(29, step => (greens[step + 1] - greens[step]).abs()).sum()
+}
+
+// The darkest pixel of a row that's within 16 of a column, and its column.
+fn darkest(tab: BrowserTab, x: Int, y: Int) -> (Int, Int) {
+  List.filled_by(33, step => (color(tab, x + step - 16, y).g, x + step - 16)).sorted()[0]
+}
+
+test "the last picture shows a joint, and the broom's ridges along its stroke" {
+  set_time_limit(12m)
+  tab = open_path()
+  drag(tab, [(-10, 44), (300, 44)])
+  drag(tab, [(-10, 136), (300, 136)])
+  wait(55s)
+  tab.press("2")
+  for y in [10, 35] { drag(tab, [(0, y), (150, y), (0, y)]) }
+  tab.press("6")
+  for _ in 0..2 { drag(tab, [(130, -5), (150, 185)]) }
+  wait(22s)
+  expect gauge(tab, "Grip") == 0
+  tab.press("7")
+  drag(tab, [(60, -60), (60, 190)])
+  wait(500ms)
+  expect 15 <= gauge(tab, "Grip") <= 19
+  tab.click("Call it a day")
+  wait(30s)
+  draw(tab)
+  expect tab.is_visible("1 crack.")
+  expect roughness(tab, 50, 12, 1, 0) > 3 * roughness(tab, 60, 4, 0, 1)
+  for y in [12, 30] { expect darkest(tab, 130, y).0 + 40 < color(tab, 115, y).g }
+}
+
+test "cracks appear with the shower, and wander across the path" {
+  set_time_limit(12m)
+  tab = open_path()
+  for y in [44, 136] { drag(tab, [(-10, y), (300, y)]) }
+  tab.press("2")  // Bare gravel is as dark as a crack.
+  for y in [20, 20, 150, 150] { drag(tab, [(100, y), (220, y), (100, y)]) }
+  tab.click("Call it a day")
+  wait(5s)
+  draw(tab)
+  expect [10, 30, 140, 160].all(y => darkest(tab, 160, y).0 + 40 > brightness(tab, 130, y))
+  wait(30s)
+  draw(tab)
+  expect [10, 30, 140, 160].all(y => darkest(tab, 160, y).0 + 40 < brightness(tab, 130, y))
+  places = [10, 30, 140, 160].map(y => darkest(tab, 160, y).1).sorted()
+  expect places[3] - places[0] >= 5
+}

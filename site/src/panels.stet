@@ -45,5 +45,7 @@ pub view Verdict(report: Report, on.again) {
 
 view Deduction(reason: Str, points: Int) {
   <dt>{reason}</dt>
-  <dd>if points == 0 { "0" } else { "−{points}" }</dd>
+  <dd>
+    if points == 0 { "0" } else { "−{points}" }
+  </dd>
 }

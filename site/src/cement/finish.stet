@@ -12,8 +12,8 @@ pub type Readiness = too_soft | too_wet | ready | too_hard
 const stiff_enough = 60_000
 const dry_enough = whole / 10
 
-// A streak is a scratch that's too fine to count as height, from -1 to 1. Where a cell has grip,
-// `bristles` says how far along the broom's head it was, from which its ridges are drawn.
+// A streak is a scratch that's too fine to count as height, from -1 to 1. `bristles` says how far
+// along the broom's head each cell was when it was swept, from which its ridges are drawn.
 pub type Finish {
   pub readonly gravel: List<Share>,
   pub readonly water: List<Share>,
@@ -108,13 +108,15 @@ pub fn Finish.sweep(edit self, slab: Slab, cell: Cell, bristle: F32) {
   claim was_swept(slab, old self, self, cell) and changed_only(old self, self, cell)
 
   match @readiness(slab, cell) {
-    :ready => (@grip[cell], @bristles[cell]) = (true, bristle)
+    :ready => @grip[cell] = true
     :too_soft | :too_wet => {
       @flatten(slab, cell, broom_pressure)
       @scuff(slab, cell, broom_pressure)
     }
-    :too_hard => {}
+    :too_hard => return
   }
+
+  @bristles[cell] = bristle
 }
 
 // Even a foot that hardly sinks presses the broom's ridges flat.

@@ -1,5 +1,5 @@
 // What the slab looks like: dark and glistening while it's wet, and pale once it has set.
-import shading { Rgb, Vec2, mix, noise, rgb, saturate, smoothstep, vec2 }
+import shading { Rgb, Vec2, direction, gray, mix, noise, rgb, saturate, smoothstep, vec2 }
 import ../cement/grid
 import ./light { Light, tilted }
 import ./patterns { mottle, stone_at }
@@ -18,12 +18,11 @@ pub fn color_at(relief: Relief, point: Vec2, light: Light, sunlit: F32) -> Rgb {
 
   // Hollows stay damp, which helps the player to see where the slab is low.
   damp = smoothstep(0, -8, state.r)
+  marks = tool_marks(relief, point)
   paste = Skin {
     color: paste_color(point, max(stiffness, light.sky.cloud)) * (1 - 0.55 * water)
-      * (1 - 0.3 * damp),
-    slope: shape.rg()
-      + sand(point) * mix(0.03 - 0.025 * water, 0.11, gravel)
-      + streaks(relief, point),
+      * (1 - 0.3 * damp) * marks.color,
+    slope: shape.rg() + sand(point) * mix(0.03 - 0.025 * water, 0.11, gravel) + marks.slope,
   }
 
   skin = paste
@@ -50,11 +49,22 @@ fn sand(point: Vec2) -> Vec2 {
   vec2(noise(point.rotate(vec2(1.2, 0.9))), noise(point.rotate(vec2(0.5, -1.1)))) * 2 - 1
 }
 
-fn streaks(relief: Relief, point: Vec2) -> Vec2 {
-  here = relief.marks.sample(point / grid.size).r
-  right = relief.marks.sample((point + vec2(1, 0)) / grid.size).r
-  below = relief.marks.sample((point + vec2(0, 1)) / grid.size).r
-  vec2(right - here, below - here) * 0.22
+// The streaks of the board and trowel, or where there's grip, the ridges of the broom. Each bristle
+// leaves a line, whose furrow is darker so that it shows in shade too.
+fn tool_marks(relief: Relief, point: Vec2) -> Skin {
+  here = relief.marks.sample(point / grid.size)
+  right = relief.marks.sample((point + vec2(1, 0)) / grid.size)
+  below = relief.marks.sample((point + vec2(0, 1)) / grid.size)
+  streaks = vec2(right.r - here.r, below.r - here.r) * 0.22
+
+  (grip, bristle) = (here.b, here.a)
+  across = vec2(right.a - bristle, below.a - bristle).normalize_or_zero()
+  wave = direction(bristle * 2.3 + noise(vec2(bristle * 0.4, 0.5)) * 3)
+  ridge = wave * (0.5 + noise(point / 9 + bristle * 0.7))
+  Skin {
+    color: gray(1 + 0.16 * ridge.y * grip),
+    slope: streaks.mix(across * (0.06 * ridge.x), grip),
+  }
 }
 
 // As the gravel sinks, less and less of each stone stands out of the paste.

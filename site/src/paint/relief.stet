@@ -12,8 +12,8 @@ const cell_width: F32 = F32(cell_millimeters) * 0.6
 
 // `state` has the height above the forms in millimeters, and the stiffness, gravel and water from 0
 // to 1. `shape` has the slope along x and y, the tangent of the horizon toward the sun, and how
-// many millimeters the cell lies below those around it. `marks` has the tools' streaks, and
-// the depth of a full puddle in millimeters.
+// many millimeters the cell lies below those around it. `marks` has the tools' streaks, the
+// depth of a full puddle in millimeters, the grip as 0 or 1, and the broom's bristle.
 pub data Relief { state: Texture, shape: Texture, marks: Texture }
 
 pub fn Relief.of(edit frame: Frame, world: World) -> Relief {
@@ -45,7 +45,12 @@ fn state_of(edit frame: Frame, slab: Slab, finish: Finish) -> Texture {
 fn marks_of(edit frame: Frame, world: World) -> Texture {
   frame.render_to_texture(columns, rows, transparent, (edit pass) => {
     streaks = gpu.Buffer.of(world.finish.streaks)
-    pass.fill_with_alpha(:sum, pixel => rgba(streaks.items()[cell_of(pixel)], 0, 0, 0))
+    (grip, bristles) = (gpu.Buffer.of(world.finish.grip), gpu.Buffer.of(world.finish.bristles))
+    pass.fill_with_alpha(:sum, pixel => {
+      cell = cell_of(pixel)
+      rgba(streaks.items()[cell], 0, if grip.items()[cell] { 1 } else { 0 }, bristles.items()[cell])
+    })
+
     if world.puddles is some(puddles) {
       depths = gpu.Buffer.of(puddles.depths)
       pass.fill_with_alpha(:sum, pixel => rgba(0, F32(depths.items()[cell_of(pixel)]) / 1000, 0, 0))

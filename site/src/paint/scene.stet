@@ -9,6 +9,7 @@ import ../figures/cast
 import ../figures/figure { Rod }
 import ../visitors/leaf { Leaf }
 import ../world { World }
+import ./cracks
 import ./framing { Framing }
 import ./ground
 import ./lawn
@@ -38,6 +39,7 @@ pub fn draw(world: World, canvas: HTMLCanvasElement) {
   scene = frame.render_to_texture(width, height, black.opaque(), (edit pass) => {
     pass.camera = framing.camera
     pass.fill(pixel => surface_at(pixel.position_2d(), relief, light, shadows))
+    cracks.draw(edit pass, world.cracks, light)
     lawn.draw(edit pass, light, shadows)
     things.draw(edit pass, light, shadows)
     tree.draw(edit pass, light)
