@@ -12,15 +12,15 @@ canvas:not(:focus-visible) ~ footer #keys { display: none; }
 
 /* The bars span the window, so the pointer has to pass through all but their buttons. */
 header, footer { position: fixed; inset-inline: 12px; display: flex; gap: 6px; pointer-events: none; user-select: none; }
-header { top: 12px; }
+header { top: 12px; align-items: start; justify-content: space-between; }
 footer { bottom: 12px; flex-direction: column; align-items: center; }
 button { pointer-events: auto; }
 
 h1, h2, p, ul { margin: 0; }
 h1, h2 { font: italic 400 1.35rem/1.2 var(--font-heading); color: #fbe9c8; }
 
-.progress { display: grid; grid-template-columns: auto auto; gap: 6px 18px; align-items: baseline; padding: 10px 16px 13px; }
-.progress ul { grid-column: span 2; display: grid; grid-template-columns: repeat(4, 5.4rem); gap: 12px; padding: 0; list-style: none; font-size: 0.8rem; }
+.progress { min-width: 0; display: grid; grid-template-columns: auto auto; gap: 6px 18px; align-items: baseline; padding: 10px 16px 13px; }
+.progress ul { grid-column: span 2; display: grid; grid-template-columns: repeat(4, minmax(0, 5.4rem)); gap: 12px; padding: 0; list-style: none; font-size: 0.8rem; }
 .progress li { margin: 0; }
 .clock { text-align: end; font-variant-numeric: tabular-nums; }
 .gauge { height: 4px; margin-top: 3px; border-radius: 2px; overflow: hidden; background: rgb(255 255 255 / 0.18); }
@@ -37,7 +37,18 @@ h1, h2 { font: italic 400 1.35rem/1.2 var(--font-heading); color: #fbe9c8; }
 .verdict dd { text-align: end; font-variant-numeric: tabular-nums; }
 
 .tools { display: flex; gap: 2px; padding: 5px; }
-.tools [aria-pressed="true"] { color: #241803; background: #f0b354; }
+button[aria-pressed="true"] { color: #241803; background: #f0b354; }
+
+/* Its button stays put as the legend comes and goes. */
+.inspector { flex: none; display: flex; flex-direction: row-reverse; align-items: start; padding: 5px; }
+.legend { display: grid; grid-auto-flow: column; grid-template-rows: repeat(3, auto); gap: 0 12px; padding: 0 10px 0 6px; list-style: none; font-size: 0.8rem; }
+.legend li { display: flex; gap: 5px; align-items: center; margin: 0; }
+.legend li::before { content: ""; flex: none; width: 1em; height: 1em; border-radius: 2px; }
+.legend .high::before { background: #e08a62; }
+.legend .low::before { background: #6f8fe0; }
+.legend .ready::before { background: repeating-linear-gradient(135deg, #6fe07c 0 2px, transparent 2px 4px); }
+.legend .joint::before { background: linear-gradient(white 0 0) center / 3px 100% no-repeat; }
+.legend .crack::before { background: repeating-linear-gradient(#ff3ce0 0 3px, transparent 3px 5px) center / 3px 100% no-repeat; }
 
 @media (max-width: 640px) {
   .tools button { flex-direction: column; gap: 2px; height: auto; padding: 5px 9px; font-size: 0.75rem; }

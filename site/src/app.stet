@@ -4,13 +4,17 @@ import widgets/shortcuts
 import widgets/tooltips
 import ./game
 import ./panels { Progress, Verdict }
-import ./toolbar { Toolbar }
+import ./toolbar { Inspector, Toolbar }
 
 view Page() {
   var listener = shortcuts.Listener()
 
   fn hear_key(event: KeyEvent) {
-    if @listener.press(event, toolbar.commands) is some(tool) { game.take_up(tool) }
+    match @listener.press(event, toolbar.commands) {
+      some(:take_up(tool)) => game.take_up(tool)
+      some(:inspect) if not event.repeat => game.toggle_inspection()
+      else => {}
+    }
 
     // The path takes the focus, so that Space presses the tool and not a button.
     if game.hold_arrow(event) {
@@ -37,7 +41,7 @@ view Page() {
     if game.has_gpu == false {
       <p class="panel sorry">"This page needs WebGPU."</p>
     } else {
-      <header><Progress report={game.latest}/></header>
+      <header><Progress report={game.latest}/><Inspector/></header>
       <footer>
         if game.latest.phase == :evening {
           <Verdict report={game.latest} on.again={game.pour_another()}/>

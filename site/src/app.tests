@@ -201,6 +201,7 @@ test "the day ends with a verdict, and another path can be poured" {
   liters = tab.texts(css("dt"))[2].split(' ').list()[3]
   mean = (gauge(tab, "Level") + gauge(tab, "Smooth") + gauge(tab, "Grip")) / 3
   expect tab.texts(css("dd")) == ["{mean}", "−20", "−{liters.replace(".", "")}"]
+  tab.click("Inspect")
   tab.click("Pour another")
   wait(300ms)
   expect tab.is_visible("3:00 pm") and gauge(tab, "Set") == 0
@@ -476,4 +477,71 @@ test "cracks appear with the shower, and wander across the path" {
   expect [10, 30, 140, 160].all(y => darkest(tab, 160, y).0 + 40 < brightness(tab, 130, y))
   places = [10, 30, 140, 160].map(y => darkest(tab, 160, y).1).sorted()
   expect places[3] - places[0] >= 5
+}
+
+test "Inspect starts off, and its key or its button turns it and its legend on and off" {
+  set_time_limit(12m)
+  tab = open_path()
+  expect tab.attribute("Inspect", "aria-pressed") == "false" and tab.count(css(".legend")) == 0
+  tab.press("i")
+  expect tab.texts(css("[aria-pressed=true]")) == ["Inspect", "Board"]
+  expect tab.texts(css(".legend li"))
+    == ["Too high", "Too low", "Ready to sweep", "Joint", "Would crack"]
+  tab.click("Inspect")
+  expect tab.texts(css("[aria-pressed=true]")) == ["Board"] and tab.count(css(".legend")) == 0
+}
+
+// How many of 20 pixels in a row have a color.
+fn count_along(tab: BrowserTab, x: Int, y: Int, matches: fn(TestColor) -> Bool) -> Int {
+  List.filled_by(20, step => color(tab, x + step, y)).count(seen => matches(seen))
+}
+
+fn is_green(seen: TestColor) -> Bool { seen.g > seen.r + 50 and seen.g > seen.b + 40 }
+fn is_blue(seen: TestColor) -> Bool { seen.b > seen.r + 50 and seen.b > seen.g + 40 }
+fn is_magenta(seen: TestColor) -> Bool { seen.r > seen.g + 100 and seen.b > seen.g + 100 }
+fn is_white(seen: TestColor) -> Bool { min(seen.r, min(seen.g, seen.b)) > 235 }
+
+test "Inspect shows what's high, low and ready, the joints, and where a crack would come" {
+  set_time_limit(12m)
+  tab = open_path()
+  tab.press("i")
+  draw(tab)
+  heights = World(1).slab.heights
+  by_height = List.filled_by(130, step => 345 + step).sorted_by(x => heights[70 * 480 + x])
+  expect is_blue(color(tab, by_height[0], 70)) and is_red(color(tab, by_height[129], 70))
+  expect count_along(tab, 20, 170, is_green) == 0
+  expect [153, 155, 157].any(y => count_along(tab, 150, y, is_magenta) > 0)
+
+  wait(74s)
+  tab.press("6")
+  for _ in 0..5 { drag(tab, [(160, -5), (160, 185)]) }
+  draw(tab)
+  expect count_along(tab, 20, 170, is_green) > 0 and count_along(tab, 390, 170, is_green) == 0
+  expect is_white(color(tab, 160, 155))
+  expect [153, 155, 157].all(y => count_along(tab, 150, y, is_magenta) == 0)
+  expect [153, 155, 157].any(y => count_along(tab, 310, y, is_magenta) > 0)
+}
+
+// The verdict on a short afternoon, and a line of its last picture.
+fn outcome(is_inspecting: Bool) -> (Text, List<Int>) {
+  tab = open_path()
+  if is_inspecting { tab.press("i") }
+  for key in ["1", "2", "6", "7"] {
+    tab.press(key)
+    drag(tab, [(100, -5), (300, 185)])
+    wait(1s)
+  }
+
+  tab.click("Call it a day")
+  wait(30s)
+  if is_inspecting { tab.press("i") }
+  draw(tab)
+  seen = (tab.screen(), List.filled_by(40, step => color(tab, 90 + step * 5, step * 4).g))
+  tab.close()
+  seen
+}
+
+test "the path and the verdict are the same with Inspect on" {
+  set_time_limit(12m)
+  expect outcome(true) == outcome(false)
 }

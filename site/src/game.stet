@@ -33,6 +33,7 @@ type Order = point(at: Vec2, is_pressed: Bool) | lift | take_up(Tool) | call_it_
 
 pub var has_gpu: Bool? = none
 pub var tool = Tool.board
+pub var is_inspecting = false
 pub var latest = Report {}
 var screen: HTMLCanvasElement? = none
 var orders: List<Order> = []
@@ -54,10 +55,13 @@ pub fn take_up(chosen: Tool) {
   @orders.push(:take_up(chosen))
 }
 
+pub fn toggle_inspection() { @is_inspecting = not @is_inspecting }
+
 pub fn call_it_a_day() { @orders.push(:call_it_a_day) }
 
 pub fn pour_another() {
   @seed += 1 + Random.below(1000)
+  @is_inspecting = false
   take_up(:board)
 }
 
@@ -190,6 +194,6 @@ task play {
     }
 
     graphics.resize_to_display(canvas, most_pixels: 2_600_000)
-    scene.draw(world, canvas)
+    scene.draw(world, canvas, @is_inspecting)
   }
 }

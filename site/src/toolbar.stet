@@ -1,24 +1,31 @@
-// The buttons and keys that choose a tool.
+// The buttons and keys that choose a tool, or turn the inspection on and off.
 import icons { Icon }
 import widgets/shortcuts
 import ./game
 import ./report { purpose }
 import ./worker { Tool }
 
-pub const commands: List<shortcuts.Command<Tool>> =
-  Tool.all.map(tool => shortcuts.Command { id: tool, label: tool.label, keys: "{Int(tool) + 1}" })
+pub type Choice = take_up(Tool) | inspect
+
+pub const commands: List<shortcuts.Command<Choice>> = Tool.all.map(tool => shortcuts.Command {
+  id: Choice.take_up(tool),
+  label: tool.label,
+  keys: key_of(tool),
+}) + [shortcuts.Command { id: Choice.inspect, label: "Inspect", keys: "i" }]
+
+fn key_of(tool: Tool) -> Text { "{Int(tool) + 1}" }
 
 pub view Toolbar() {
   <div class="panel tools" role="group" aria-label="Tools">
-    for command in commands key command.id {
+    for tool in Tool.all {
       <button
         class="ghost"
-        aria-pressed={game.tool == command.id}
-        data-tip={purpose(command.id)}
-        data-tip-keys={command.keys}
-        on.click={game.take_up(command.id)}
+        aria-pressed={game.tool == tool}
+        data-tip={purpose(tool)}
+        data-tip-keys={key_of(tool)}
+        on.click={game.take_up(tool)}
       >
-        <ToolIcon tool={command.id}/>{command.label}
+        <ToolIcon tool={tool}/>{tool.label}
       </button>
     }
     <button
@@ -28,6 +35,30 @@ pub view Toolbar() {
     >
       <Icon name={icons.cloud_rain}/>"Call it a day"
     </button>
+  </div>
+}
+
+// This is apart from the tools, so that it's still there beside the verdict.
+pub view Inspector() {
+  <div class="panel inspector">
+    <button
+      class="ghost"
+      aria-pressed={game.is_inspecting}
+      data-tip="See what's high, low or ready, and where it would crack."
+      data-tip-keys="I"
+      on.click={game.toggle_inspection()}
+    >
+      <Icon name={icons.scan_search}/>"Inspect"
+    </button>
+    if game.is_inspecting {
+      <ul class="legend" aria-label="Legend">
+        <li class="high">"Too high"</li>
+        <li class="low">"Too low"</li>
+        <li class="ready">"Ready to sweep"</li>
+        <li class="joint">"Joint"</li>
+        <li class="crack">"Would crack"</li>
+      </ul>
+    }
   </div>
 }
 

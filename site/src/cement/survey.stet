@@ -13,11 +13,18 @@ pub data Survey { level: Int = 0, smooth: Int = 0, grip: Int = 0, set: Int = 0 }
 
 pub fn Survey.of(slab: Slab, finish: Finish) -> Survey {
   Survey {
-    level: percent(cell => slab.excess(cell).abs() <= level_tolerance),
+    level: percent(cell => standing(slab, cell) == :level),
     smooth: percent(cell => finish.gravel[cell] <= most_gravel and is_even(slab, cell)),
     grip: percent(cell => finish.grip[cell]),
     set: percent(cell => slab.stiffness[cell] == fully_set),
   }
+}
+
+pub type Standing = too_low | level | too_high
+
+pub fn standing(slab: Slab, cell: Cell) -> Standing {
+  if slab.excess(cell) > level_tolerance { return :too_high }
+  if slab.excess(cell) < -level_tolerance { :too_low } else { :level }
 }
 
 pub fn percent(counts: fn(Cell) -> Bool) -> Int {

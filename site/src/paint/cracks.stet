@@ -11,7 +11,7 @@ const reach: F32 = 18
 
 pub fn draw(edit pass: RenderPass, columns: [Int], light: Light) {
   pass.draw_quads(
-    buffer(columns),
+    middles(columns),
     :multiply,
     x => quad(x),
     (pixel, x) => {
@@ -22,8 +22,8 @@ pub fn draw(edit pass: RenderPass, columns: [Int], light: Light) {
   )
 }
 
-// The middle of each crack's column.
-pub fn buffer(columns: [Int]) -> gpu.Buffer<F32> {
+// The middle of each column.
+pub fn middles(columns: [Int]) -> gpu.Buffer<F32> {
   gpu.Buffer.of(columns.map(column => F32(column) + 0.5))
 }
 

@@ -5,10 +5,12 @@ import gpu
 import graphics { Frame, RenderPass }
 import shading { Rgb, Vec2, black }
 import ../cement/grid
+import ../cement/inspection { Inspection }
 import ../figures/cast
 import ../figures/figure { Rod }
 import ../visitors/leaf { Leaf }
 import ../world { World }
+import ./chalk
 import ./cracks
 import ./framing { Framing }
 import ./ground
@@ -25,7 +27,7 @@ import ./tree
 // The things that are on the ground or over it.
 data Things { fallen: gpu.Buffer<Leaf>, figures: gpu.Buffer<Rod>, flying: gpu.Buffer<Leaf> }
 
-pub fn draw(world: World, canvas: HTMLCanvasElement) {
+pub fn draw(world: World, canvas: HTMLCanvasElement, is_inspecting: Bool) {
   var frame = Frame(canvas)
   framing = Framing(F32(frame.width), F32(frame.height))
   (width, height) = (max(frame.width, frame.height), min(frame.width, frame.height))
@@ -40,6 +42,10 @@ pub fn draw(world: World, canvas: HTMLCanvasElement) {
     pass.camera = framing.camera
     pass.fill(pixel => surface_at(pixel.position_2d(), relief, light, shadows))
     cracks.draw(edit pass, world.cracks, light)
+    if is_inspecting {
+      chalk.draw(edit pass, Inspection.of(world.slab, world.finish), light)
+    }
+
     lawn.draw(edit pass, light, shadows)
     things.draw(edit pass, light, shadows)
     tree.draw(edit pass, light)
