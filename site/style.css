@@ -50,12 +50,56 @@ button[aria-pressed="true"] { color: #241803; background: #f0b354; }
 .legend .joint::before { background: linear-gradient(white 0 0) center / 3px 100% no-repeat; }
 .legend .crack::before { background: repeating-linear-gradient(#ff3ce0 0 3px, transparent 3px 5px) center / 3px 100% no-repeat; }
 
-@media (max-width: 640px) {
-  .tools button { flex-direction: column; gap: 2px; height: auto; padding: 5px 9px; font-size: 0.75rem; }
+/* In a small window the bars shrink, to stay within the margins that framing.stet leaves. */
+@media (max-width: 800px) or (max-height: 620px) or ((aspect-ratio < 1) and (max-height: 920px)) {
+  header, footer { inset-inline: 4px; gap: 2px 4px; font-size: 0.75rem; line-height: 1.15; }
+  header { top: 4px; }
+  footer { bottom: 4px; flex-flow: row wrap; justify-content: center; row-gap: 1px; }
+  h1, h2 { font-size: 1rem; line-height: 1.1; white-space: nowrap; }
+  .panel { border-radius: 10px; }
+  .panel button { gap: 4px; height: auto; min-height: 0; padding: 6px 7px; border-radius: 8px; font-size: 0.75rem; line-height: 1.1; }
+
+  .progress { gap: 2px 10px; padding: 3px 10px 6px; }
+  .progress ul { grid-template-columns: repeat(4, auto); gap: 8px; font-size: 0.7rem; white-space: nowrap; }
+  .progress b { display: inline-block; min-width: 2.7em; }
+  .advice { padding: 1px 8px; }
+
+  /* The tools have a row to themselves, so that they stay put as the advice changes. */
+  footer:has(.tools)::after { content: ""; flex-basis: 100%; }
+  .tools { order: 1; }
+  .tools, .inspector { padding: 2px; }
+  .legend { gap: 1px 8px; padding: 2px 6px; font-size: 0.7rem; }
+  .verdict { flex-wrap: nowrap; gap: 14px; padding: 2px 10px 3px; }
+  .verdict dl { column-gap: 8px; font-size: 0.7rem; line-height: 1.15; }
 }
 
-/* On a phone that's held sideways, each bar is one row, so that it stays off the path. */
-@media (max-height: 500px) and (min-width: 641px) {
-  .progress { display: flex; padding-block: 5px 8px; }
-  footer { flex-direction: row; justify-content: center; font-size: 0.8rem; }
+@media (max-width: 600px) and (aspect-ratio >= 1) {
+  header { flex-wrap: wrap; }
+  footer { bottom: 2px; line-height: 1.1; }
+  .advice { padding-block: 0; }
+  .inspector { margin-inline-start: auto; }
+  .tools { flex: 1 0 100%; box-sizing: border-box; gap: 0; }
+  .tools button { flex: auto; min-height: 26px; flex-direction: column; gap: 0; padding: 0; font-size: 0.68rem; }
+}
+
+/* When the path runs down the screen there's little room at its ends, so the buttons go on the lawns. */
+@media (aspect-ratio < 1) and ((max-width: 800px) or (max-height: 920px)) {
+  main { --lawn: calc(50vw - min(13.44vh, 32.15vw)); --button: clamp(48px, var(--lawn) - 30px, 68px); }
+  header { justify-content: center; }
+  .panel button { flex-direction: column; gap: 1px; width: var(--button); padding: 7px 0; font-size: 0.7rem; white-space: normal; }
+
+  .tools { position: fixed; top: 50%; right: 3px; translate: 0 -50%; flex-direction: column; gap: 0; max-height: 70vh; }
+  .tools button { flex: 0 1 auto; padding-block: min(7px, 1.6vh - 5px); }
+  .inspector { position: fixed; top: 15vh; left: 3px; flex-direction: column; max-width: calc(var(--lawn) - 5px); }
+  .legend { grid-auto-flow: row; gap: 4px; padding: 5px 3px; }
+  .legend li { display: block; }
+  .legend li::before { display: inline-block; margin-right: 4px; vertical-align: -1px; }
+  .verdict button { position: fixed; bottom: 15vh; left: 5px; }
+}
+
+@media (aspect-ratio < 1) and (max-height: 470px) {
+  footer { bottom: 1px; }
+  .verdict { padding-block: 1px; }
+  .verdict h2 { font-size: 0.85rem; }
+  .verdict dl { line-height: 1.05; }
 }

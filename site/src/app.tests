@@ -1,4 +1,6 @@
+import shading { Vec2, vec2 }
 import test_tabs { BrowserTab, TestColor, css, open_blank_tab, open_tab, role, wait }
+import ./paint/framing { Framing }
 import ./world { World }
 
 with test_tabs
@@ -264,7 +266,8 @@ test "on a phone the path runs down the screen, and a second finger doesn't snat
   set_time_limit(12m)
   (tab, canvas) = (open_path(), css("canvas"))
   tab.resize(360, 670)  // A pixel is again a cell, and the path's corner is at (90, 95).
-  expect tab.bounding_box(css(".tools")).x >= 0 and tab.bounding_box(css(".tools")).y > 575
+  tools = tab.bounding_box(css(".tools"))
+  expect tools.x > 270 and tools.x + tools.width <= 360
   tab.click("Stick")
   tab.finger_down(canvas, 110, 115)
   tab.finger_down(canvas, 250, 500, finger: 2)
@@ -544,4 +547,55 @@ fn outcome(is_inspecting: Bool) -> (Text, List<Int>) {
 test "the path and the verdict are the same with Inspect on" {
   set_time_limit(12m)
   expect outcome(true) == outcome(false)
+}
+
+const windows = [
+  (320, 320), (320, 400), (320, 480), (320, 568), (320, 800), (390, 664), (536, 400), (568, 320),
+  (641, 360), (844, 390), (810, 900), (810, 930), (810, 630), (1280, 720),
+]
+
+// Lists each window in which one of these parts overhangs it, or overlaps the path or another part.
+fn misfits(tab: BrowserTab, parts: [Str]) -> List<Text> {
+  var found = List<Text>()
+  for (width, height) in windows {
+    tab.resize(width, height)
+    (window, framing) = (vec2(F32(width), F32(height)), Framing(F32(width), F32(height)))
+    margin = framing.turn(framing.camera.top_left / framing.camera.size) * window * -1
+    var taken: List<(Text, Vec2, Vec2)> = [("the path", margin, window - margin)]
+    for part in parts {
+      box = tab.bounding_box(css(part))
+      from = vec2(F32(box.x), F32(box.y))
+      to = from + vec2(F32(box.width), F32(box.height))
+      if from.min(Vec2.zero()) != Vec2.zero()
+          or to.max(window) != window
+          or tab.overflows_horizontally(css(part)) {
+        found.push("{width} by {height}: {part} overflows")
+      }
+
+      for (other, other_from, other_to) in taken {
+        overlap = to.min(other_to) - from.max(other_from)
+        if overlap.x > 0 and overlap.y > 0 {
+          found.push("{width} by {height}: {part} is on {other}")
+        }
+      }
+
+      taken.push((part, from, to))
+    }
+  }
+
+  tab.resize(536, 400)
+  found
+}
+
+test "the bars fit any window from 320 px wide, clear of the path and of each other" {
+  set_time_limit(12m)
+  tab = open_path()
+  tab.press("i")
+  tab.press("2")  // No advice is longer than the trowel's.
+  hold(tab, "right", 500ms)
+  expect misfits(tab, [".progress", ".inspector", ".tools", "#keys", "[role=status]"]) == []
+  tab.click("Call it a day")
+  wait(30s)
+  expect misfits(tab, [".progress", ".inspector", ".verdict > div", ".verdict button"]) == []
+  expect misfits(tab, [".verdict"]) == []
 }
