@@ -5,7 +5,8 @@
 html, body { margin: 0; height: 100%; overflow: hidden; }
 canvas { position: fixed; inset: 0; width: 100%; height: 100%; touch-action: none; cursor: crosshair; }
 canvas:focus-visible { outline-offset: -3px; }
-canvas:not(:focus-visible) ~ footer #keys { display: none; }
+main:not(.using-keys), main:not(.using-keys) canvas { outline: none; }
+main:not(.using-keys) #keys, canvas:not(:focus-visible) ~ footer #keys { display: none; }
 
 .panel { border-radius: 14px; background: rgb(22 20 14 / 0.8); box-shadow: 0 4px 18px rgb(0 0 0 / 0.3); }
 .sorry { position: fixed; margin: 1rem; padding: 1rem; }

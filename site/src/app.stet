@@ -9,7 +9,11 @@ import ./toolbar { Inspector, Toolbar }
 view Page() {
   var listener = shortcuts.Listener()
 
+  // A browser shows the focus after any key, even one that only chooses a tool.
+  var is_using_keys = false
+
   fn hear_key(event: KeyEvent) {
+    if event.key is " " | "Tab" { @is_using_keys = true }
     match @listener.press(event, toolbar.commands) {
       some(:take_up(tool)) => game.take_up(tool)
       some(:inspect) if not event.repeat => game.toggle_inspection()
@@ -18,12 +22,25 @@ view Page() {
 
     // The path takes the focus, so that Space presses the tool and not a button.
     if game.hold_arrow(event) {
+      @is_using_keys = true
       event.prevent_default()
       Window.focus("path")
     }
   }
 
-  <main class="dark" on.keydown={hear_key(event)} on.keyup={game.release_key(event)}>
+  // A Tab that comes in from the browser's own bars is only heard as it's released.
+  fn hear_release(event: KeyEvent) {
+    if event.key == "Tab" { @is_using_keys = true }
+    game.release_key(event)
+  }
+
+  <main
+    class="dark"
+    class.using-keys={@is_using_keys}
+    on.keydown={hear_key(event)}
+    on.keyup={hear_release(event)}
+    on.pointerdown={@is_using_keys = false}
+  >
     <canvas
       id="path"
       tabindex="0"

@@ -599,3 +599,34 @@ test "the bars fit any window from 320 px wide, clear of the path and of each ot
   expect misfits(tab, [".progress", ".inspector", ".verdict > div", ".verdict button"]) == []
   expect misfits(tab, [".verdict"]) == []
 }
+
+test "the arrows' hint waits for an arrow, Space or Tab, and a tool's number doesn't bring it" {
+  set_time_limit(12m)
+  (tab, hint) = (open_path(), "The arrows move the tool, and Space presses it.")
+  for keys in ["left", "space", "tab shift+tab"] {
+    drag(tab, [(60, 40)])
+    for key in ["2", "i"] { tab.press(key) }
+    expect tab.is_focused(css("canvas")) and not tab.is_visible(hint)
+    for key in keys.split(' ') { tab.press(key) }
+    expect tab.is_visible(hint)
+  }
+}
+
+test "a joint can be cut with the keyboard alone, or with a finger" {
+  set_time_limit(12m)
+  (tab, canvas) = (open_path(), css("canvas"))
+  for y in [44, 136] { drag(tab, [(-10, y), (490, y)]) }
+  wait(37s)
+  point(tab, 160, -10)
+  tab.press("6")
+  tab.key_down("space")
+  hold(tab, "down", 2s)
+  hold(tab, "right", 300ms)
+  tab.key_up("space")
+  tab.finger_down(canvas, 348, 300)
+  tab.finger_move(canvas, 380, 100)
+  tab.finger_up()
+  tab.click("Call it a day")
+  wait(30s)
+  expect tab.is_visible("No cracks.")
+}
