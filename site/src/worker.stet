@@ -2,7 +2,7 @@
 import shading { Vec2, direction, vec2 }
 import ./cement/board
 import ./cement/broom
-import ./cement/finish { Finish, Readiness, broom_pressure }
+import ./cement/finish { Finish, Readiness, broom_pressure, gained_no_grip, is_ready }
 import ./cement/footprint { Foot }
 import ./cement/grid
 import ./cement/jointer { Groove }
@@ -43,6 +43,21 @@ pub type Worker {
 
 pub fn Worker.new() -> Worker { Worker {} }
 
+// Only the broom gives grip, and only to cells that are ready. It moves no paste and no water.
+pub spec fn only_sweeping_gave_grip(
+  tool: Tool,
+  slab: Slab,
+  slab_after: Slab,
+  finish: Finish,
+  finish_after: Finish,
+) -> Bool {
+  if tool != :broom { return gained_no_grip(finish, finish_after) }
+  identical(slab_after, slab) and every cell in 0..grid.cell_count {
+    finish_after.water[cell] == finish.water[cell]
+      and (finish.grip[cell] or not finish_after.grip[cell] or is_ready(slab, finish, cell))
+  }
+}
+
 // However far the pointer has jumped, the tool goes over all the paste in between.
 pub fn Worker.follow(
   edit self,
@@ -54,6 +69,8 @@ pub fn Worker.follow(
   claim moved_only_where_beaten(old slab, slab, old @tool.pressure)
   claim @tool == old @tool and @is_pressing == is_pressed
 
+  claim only_sweeping_gave_grip(old @tool, old slab, slab, old finish, finish)
+
   // A tool that stays in the air touches nothing.
   claim if not is_pressed and not old @is_pressing {
     identical(slab, old slab) and identical(finish, old finish)
@@ -64,6 +81,8 @@ pub fn Worker.follow(
   } else {
     @groove = none
     while (pointer - @at).length() >= @tool.stride + slack {
+      invariant only_sweeping_gave_grip(old @tool, old slab, slab, old finish, finish)
+
       way = (pointer - @at).normalize_or_zero()
       @at += way * @tool.stride
       @turn_toward(way)
@@ -86,6 +105,8 @@ fn Worker.turn_toward(edit self, way: Vec2) {
 }
 
 fn Worker.apply(edit self, edit slab: Slab, edit finish: Finish) {
+  claim only_sweeping_gave_grip(old @tool, old slab, slab, old finish, finish)
+
   match @tool {
     :board => board.drag(edit slab, edit finish, @at, @heading)
     :trowel => trowel.rub(edit slab, edit finish, @at, @heading)

@@ -1,7 +1,7 @@
 // One afternoon's work. Nothing here needs a GPU, so the path outlasts losing one.
 import shading { Vec2 }
 import ./cement/curing
-import ./cement/finish { Finish }
+import ./cement/finish { Finish, gained_no_grip }
 import ./cement/footprint { Foot }
 import ./cement/grid { Cell }
 import ./cement/joints
@@ -12,7 +12,7 @@ import ./cement/slab {
 }
 import ./sky { Sky }
 import ./visitors/street { Street }
-import ./worker { Tool, Worker }
+import ./worker { Tool, Worker, only_sweeping_gave_grip }
 
 pub const step_seconds = 1.0 / 60.0
 
@@ -46,6 +46,8 @@ pub type World {
   claim every pub method except [point, step] {
     identical(@slab, old @slab) and identical(@finish, old @finish)
   }
+  // Time never gives a cell grip.
+  claim every pub method except [point] { gained_no_grip(old @finish, @finish) }
   // By the time that there are puddles, every cell has set.
   claim @puddles is none or every stiffness in @slab.stiffness { stiffness == fully_set }
   // The puddles are those of the path as it stands.
@@ -71,6 +73,8 @@ pub fn World.point(edit self, at: Vec2, is_pressed: Bool) {
   claim if not is_pressed and not old @worker.is_pressing {
     identical(@slab, old @slab) and identical(@finish, old @finish)
   }
+
+  claim only_sweeping_gave_grip(old @worker.tool, old @slab, @slab, old @finish, @finish)
 
   is_tossing = @worker.tool == :ball and is_pressed and not @worker.is_pressing
   @worker.follow(at, is_pressed, edit @slab, edit @finish)

@@ -21,6 +21,14 @@ pub fn sweep(slab: Slab, edit finish: Finish, at: Vec2, heading: Vec2) -> Readin
     }
   }
 
+  // The reason is true of some cell, and there is one whenever a cell is torn.
+  claim if result is some(reason) {
+    reason is :too_soft | :too_wet
+      and any cell in under { old finish.readiness(slab, cell) == reason }
+  } else {
+    every cell in under { old finish.readiness(slab, cell) is :ready | :too_hard }
+  }
+
   cells = grid.cells_in_rectangle(at, heading, vec2(stride, half_length))
   soft = cells.count(cell => finish.readiness(slab, cell) == :too_soft)
   wet = cells.count(cell => finish.readiness(slab, cell) == :too_wet)

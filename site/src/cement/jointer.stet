@@ -18,6 +18,11 @@ pub fn Groove.new(at: Vec2) -> Groove {
 pub fn Groove.cut_to(edit self, y: F32, edit slab: Slab, edit finish: Finish) {
   claim moved_only_where_beaten(old slab, slab, pressure)
 
+  // Each move is a footprint's, from under the keel to its rim.
+  claim before Slab.shift(_, from, to, _, force) {
+    any row: Int { keel(old @x, row).pushes(from, to, force) }
+  }
+
   (top, end) = (min(@top, row_at(y)), max(@end, row_at(y) + 1))
   for row in top..end {
     if not @top <= row < @end { keel(@x, row).tread(edit slab, edit finish) }

@@ -46,6 +46,15 @@ pub fn cracks_between(joints: [Bool]) -> List<Int> {
 
   var cracks = List<Int>(), start = 0
   for end in 0..=columns {
+    invariant every crack in cracks { 0 <= crack < columns and not joints[crack] }
+    invariant every column in start..min(end, columns) { not joints[column] }
+    invariant if end <= columns {
+      panel_up_to(joints, end) == end - start
+        and cracks_up_to(joints, end) == cracks.size + cracks_in_panel(end - start)
+    } else {
+      cracks_up_to(joints, columns) == cracks.size
+    }
+
     if end < columns and not joints[end] { continue }
     length = end - start
     count = cracks_in_panel(length)
@@ -76,4 +85,28 @@ spec fn cracks_up_to(joints: [Bool], end: Int) -> Int {
   if end <= 0 { return 0 }
   length = panel_up_to(joints, end)
   cracks_up_to(joints, end - 1) + (if length == 201 or length == 401 { 1 } else { 0 })
+}
+
+// However the joints lie, more of them never make more cracks.
+pub proof fn another_joint_never_adds_a_crack(fewer: [Bool], more: [Bool]) {
+  require fewer.size == columns and more.size == columns
+  require every column in 0..columns { more[column] or not fewer[column] }
+  claim cracks_between(more).size <= cracks_between(fewer).size
+
+  stays_behind(fewer, more, columns)
+}
+
+// Up to any column, the path with more joints has no more cracks, and is no nearer its next one.
+proof fn stays_behind(fewer: [Bool], more: [Bool], end: Int) {
+  require fewer.size == columns and more.size == columns and 0 <= end <= columns
+  require every column in 0..columns { more[column] or not fewer[column] }
+
+  spec (long, short) = (panel_up_to(fewer, end), panel_up_to(more, end))
+  spec spared = cracks_up_to(fewer, end) - cracks_up_to(more, end)
+  claim 0 <= short <= long <= end and spared >= 0
+  claim spared > 0 or short - 200 * cracks_in_panel(short) <= long - 200 * cracks_in_panel(long)
+
+  decreases end
+
+  if end > 0 { stays_behind(fewer, more, end - 1) }
 }
