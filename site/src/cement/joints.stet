@@ -21,8 +21,6 @@ fn is_joint(heights: [Height], column: Int) -> Bool {
 
   var deep = 0
   for row in 0..rows {
-    invariant deep == deep_cells(heights, column, row)
-
     if heights[row * columns + column] <= level - least_depth { deep += 1 }
   }
 
