@@ -28,3 +28,14 @@ test "at any hour, every cell stiffens, and none faster than a sunnier one" (sec
   for index in 1..columns { expect by_shade[index - 1] >= by_shade[index] }
   expect by_shade[0] > by_shade[columns - 1] > 8000
 }
+
+test "nothing is ready at the start, and a sunny patch is ready before a shaded one" {
+  var slab = Slab(), finish = Finish(), seen = List<(Bool, Bool)>()
+  for second in 0..200 {
+    ends = (finish.readiness(slab, sunny) == :ready, finish.readiness(slab, shaded) == :ready)
+    if seen.last() != ends { seen.push(ends) }
+    cure_row(edit slab, edit finish, 90, Sky.at(F32(second)), 1)
+  }
+
+  expect seen == [(false, false), (true, false), (true, true), (false, true), (false, false)]
+}

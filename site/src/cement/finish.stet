@@ -1,6 +1,6 @@
 // The skin of the slab: its gravel, its water, its grip and the marks of tools.
 import ./grid { Cell, cell_count }
-import ./slab { Pressure, Slab, fully_set }
+import ./slab { Pressure, Slab, Stiffness, fully_set }
 
 pub const whole = 10_000
 pub type Share = i32 where 0 <= it <= whole
@@ -87,9 +87,14 @@ pub fn Finish.readiness(self, slab: Slab, cell: Cell) -> Readiness {
   claim (result == :too_soft) == (100 * slab.stiffness[cell] < 60 * fully_set)
   claim (result == :too_hard) == (100 * slab.stiffness[cell] >= 95 * fully_set)
 
-  if not slab.yields(cell, broom_pressure) { return :too_hard }
-  if slab.stiffness[cell] < stiff_enough { return :too_soft }
-  if @water[cell] > dry_enough { :too_wet } else { :ready }
+  readiness_of(slab.stiffness[cell], @water[cell])
+}
+
+// Inspect's shader calls this too, so it marks just the cells that the broom would find ready.
+pub fn readiness_of(stiffness: Stiffness, water: Share) -> Readiness {
+  if stiffness >= broom_pressure { return :too_hard }
+  if stiffness < stiff_enough { return :too_soft }
+  if water > dry_enough { :too_wet } else { :ready }
 }
 
 // A ready cell gains grip, a hard one is unchanged, and any other is torn.

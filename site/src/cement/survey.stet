@@ -1,7 +1,7 @@
 // How the job is going.
 import ./finish { Finish }
 import ./grid { Cell, cell_count }
-import ./slab { Slab, fully_set }
+import ./slab { Height, Slab, fully_set, level }
 
 // The most that a good cell may be off the forms' level or its neighbor's, in micrometers.
 const level_tolerance = 1500
@@ -13,7 +13,7 @@ pub data Survey { level: Int = 0, smooth: Int = 0, grip: Int = 0, set: Int = 0 }
 
 pub fn Survey.of(slab: Slab, finish: Finish) -> Survey {
   Survey {
-    level: percent(cell => standing(slab, cell) == :level),
+    level: percent(cell => standing_of(slab.heights[cell]) == :level),
     smooth: percent(cell => finish.gravel[cell] <= most_gravel and is_even(slab, cell)),
     grip: percent(cell => finish.grip[cell]),
     set: percent(cell => slab.stiffness[cell] == fully_set),
@@ -22,9 +22,10 @@ pub fn Survey.of(slab: Slab, finish: Finish) -> Survey {
 
 pub type Standing = too_low | level | too_high
 
-pub fn standing(slab: Slab, cell: Cell) -> Standing {
-  if slab.excess(cell) > level_tolerance { return :too_high }
-  if slab.excess(cell) < -level_tolerance { :too_low } else { :level }
+// The Level gauge and Inspect's shader share this.
+pub fn standing_of(height: Height) -> Standing {
+  if height > level + level_tolerance { return :too_high }
+  if height < level - level_tolerance { :too_low } else { :level }
 }
 
 pub fn percent(counts: fn(Cell) -> Bool) -> Int {

@@ -32,3 +32,6 @@ test "ridges spoil the smoothness whichever way they run, once they're over the 
 
   expect Survey.of(slab, finish).smooth == smooth
 }
+
+expect [38_499, 38_500, 41_500, 41_501].map(height => standing_of(i32(height)))
+  == [:too_low, :level, :level, :too_high]

@@ -5,7 +5,6 @@ import gpu
 import graphics { Frame, RenderPass }
 import shading { Rgb, Vec2, black }
 import ../cement/grid
-import ../cement/inspection { Inspection }
 import ../figures/cast
 import ../figures/figure { Rod }
 import ../visitors/leaf { Leaf }
@@ -42,9 +41,7 @@ pub fn draw(world: World, canvas: HTMLCanvasElement, is_inspecting: Bool) {
     pass.camera = framing.camera
     pass.fill(pixel => surface_at(pixel.position_2d(), relief, light, shadows))
     cracks.draw(edit pass, world.cracks, light)
-    if is_inspecting {
-      chalk.draw(edit pass, Inspection.of(world.slab, world.finish), light)
-    }
+    if is_inspecting { chalk.draw(edit pass, world.slab, world.finish, light) }
 
     lawn.draw(edit pass, light, shadows)
     things.draw(edit pass, light, shadows)
