@@ -55,7 +55,7 @@ fn Player.sweep(edit self) {
     var gains = 0, tears = 0
     for cell in grid.cells_in_rectangle(vec2(F32(x), 90), vec2(1, 0), vec2(46, 90)) {
       readiness = @world.finish.readiness(@world.slab, cell)
-      if readiness == :ready and not @world.finish.grip[cell] { gains += 1 }
+      if readiness == :ready and not @world.finish.has_grip(cell) { gains += 1 }
       if readiness is :too_soft | :too_wet { tears += 1 }
     }
 

@@ -95,7 +95,9 @@ fn next_job(world: World) -> (Tool, Str)? {
 }
 
 fn percent_unswept(world: World, state: Readiness) -> Int {
-  percent(cell => not world.finish.grip[cell] and world.finish.readiness(world.slab, cell) == state)
+  percent(
+    cell => not world.finish.has_grip(cell) and world.finish.readiness(world.slab, cell) == state
+  )
 }
 
 pub table purpose(tool: Tool) -> Str {

@@ -54,7 +54,7 @@ pub spec fn only_sweeping_gave_grip(
   if tool != :broom { return gained_no_grip(finish, finish_after) }
   identical(slab_after, slab) and every cell in 0..grid.cell_count {
     finish_after.water[cell] == finish.water[cell]
-      and (finish.grip[cell] or not finish_after.grip[cell] or is_ready(slab, finish, cell))
+      and (finish.has_grip(cell) or not finish_after.has_grip(cell) or is_ready(slab, finish, cell))
   }
 }
 

@@ -201,9 +201,9 @@ test "the broom sweeps all along its stroke, and moves no paste" {
   for cell in 0..grid.cell_count { slab.stiffen(cell, i32(stiffness) - slab.stiffness[cell]) }
   drag(:broom, [vec2(-10, 44), vec2(500, 44)], edit slab, edit finish)
   expect slab.heights == pour.pour(1).heights
-  for cell, has_grip in finish.grip {
+  for cell in 0..grid.cell_count {
     if cell % grid.columns >= 30 {
-      expect has_grip == (stiffness == 70_000 and cell / grid.columns < 90)
+      expect finish.has_grip(cell) == (stiffness == 70_000 and cell / grid.columns < 90)
     }
   }
 }
@@ -212,8 +212,8 @@ test "a patch that's been worked wet is torn by the next sweep, and the rest kee
   var slab = level_paste(70_000), finish = Finish()
   (cell, stroke) = (90 * grid.columns + 200, [vec2(100, 90), vec2(300, 90)])
   drag(:broom, stroke, edit slab, edit finish)
-  expect finish.grip[cell]
+  expect finish.has_grip(cell)
   finish.work(slab, cell, 9000, 97_000)
   drag(:broom, stroke, edit slab, edit finish)
-  expect not finish.grip[cell] and finish.gravel[cell] > 3000 and finish.grip[cell + 1]
+  expect not finish.has_grip(cell) and finish.gravel[cell] > 3000 and finish.has_grip(cell + 1)
 }

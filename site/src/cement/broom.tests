@@ -50,7 +50,7 @@ test "the broom gives grip to ready paste, tears soft or wet paste, and leaves h
   var (slab, finish) = troweled(stiffness, water: water)
   before = copy finish
   expect sweep(slab, edit finish, grid.center(heel), vec2(1, 0)) == tear
-  expect finish.grip[heel] == has_grip and finish.water == before.water
+  expect finish.has_grip(heel) == has_grip and finish.water == before.water
   expect (finish.gravel[heel] > 3000) == (tear is not none)
   expect stiffness < 95_000 or finish == before
 }
@@ -59,7 +59,7 @@ test "the broom is as wide as the board" {
   var (slab, finish) = troweled(70_000)
   _ = sweep(slab, edit finish, vec2(200, 90), vec2(1, 0))
   for cell in 0..cell_count {
-    expect finish.grip[cell] == (198 <= cell % columns < 202 and 44 <= cell / columns < 136)
+    expect finish.has_grip(cell) == (198 <= cell % columns < 202 and 44 <= cell / columns < 136)
   }
 }
 
@@ -75,10 +75,10 @@ test "a paw takes the grip from under it and not from its rim, and a sweep gives
   before = copy finish.grip
   paw = Foot { outline: :paw, at: spot, depth: each(F32(6000), 4800), pressure: 82_000 }
   paw.tread(edit slab, edit finish)
-  expect not finish.grip[heel] and slab.heights.any(height => height > 40_000)
+  expect not finish.has_grip(heel) and slab.heights.any(height => height > 40_000)
   for cell in 0..cell_count {
-    if slab.excess(cell) < 0 { expect before[cell] and not finish.grip[cell] }
-    if slab.excess(cell) > 0 { expect finish.grip[cell] }
+    if slab.excess(cell) < 0 { expect before[cell] == 1 and not finish.has_grip(cell) }
+    if slab.excess(cell) > 0 { expect finish.has_grip(cell) }
   }
 
   sweep_past_spot(slab, edit finish)
@@ -89,21 +89,21 @@ test "paste that bears a paw keeps its grip" {
   var (slab, finish) = swept(82_000)
   before = copy finish.grip
   Foot { outline: :paw, at: spot, depth: 6000, pressure: 82_000 }.tread(edit slab, edit finish)
-  expect finish.grip == before and before[heel]
+  expect finish.grip == before and finish.has_grip(heel)
 }
 
 test "the trowel takes the grip from paste that's too hard to be swept again" {
   (stiffness, keeps_grip) = each((96_000, false), (97_000, true))
   var (slab, finish) = swept(stiffness)
   trowel.rub(edit slab, edit finish, spot, vec2(1, 0))
-  expect finish.grip[heel] == keeps_grip and finish.grip[heel + 30]
+  expect finish.has_grip(heel) == keeps_grip and finish.has_grip(heel + 30)
   sweep_past_spot(slab, edit finish)
-  expect finish.grip[heel] == keeps_grip
+  expect finish.has_grip(heel) == keeps_grip
 }
 
 test "the board takes the grip from paste that yields to it" {
   (stiffness, keeps_grip) = each((71_000, false), (72_000, true))
   var (slab, finish) = swept(stiffness)
   board.drag(edit slab, edit finish, grid.center(heel), vec2(1, 0))
-  expect finish.grip[heel] == keeps_grip and finish.grip[heel + 8]
+  expect finish.has_grip(heel) == keeps_grip and finish.has_grip(heel + 8)
 }

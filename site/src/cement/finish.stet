@@ -5,6 +5,9 @@ import ./slab { Pressure, Slab, Stiffness, fully_set }
 pub const whole = 10_000
 pub type Share = i32 where 0 <= it <= whole
 
+// A Bool, as 0 or 1. A list of real Bools takes ten times as long to send to the GPU.
+pub type Flag = i32 where 0 <= it <= 1
+
 pub const broom_pressure: Pressure = 95_000
 
 // What a broom would find. Paste is ready once it's this stiff, if it has no more than this water.
@@ -18,7 +21,7 @@ pub type Finish {
   pub readonly gravel: List<Share>,
   pub readonly water: List<Share>,
   pub readonly streaks: List<F32>,
-  pub readonly grip: List<Bool>,
+  pub readonly grip: List<Flag>,
   pub readonly bristles: List<F32>,
 }
   where gravel.size == cell_count
@@ -30,7 +33,7 @@ pub type Finish {
   claim every method except [sweep] { gained_no_grip(old self, self) }
 
 pub spec fn gained_no_grip(before: Finish, after: Finish) -> Bool {
-  every cell in 0..cell_count { before.grip[cell] or not after.grip[cell] }
+  every cell in 0..cell_count { before.has_grip(cell) or not after.has_grip(cell) }
 }
 
 pub spec fn same_skin(before: Finish, after: Finish, cell: Cell) -> Bool {
@@ -44,13 +47,13 @@ spec fn changed_only(before: Finish, after: Finish, cell: Cell) -> Bool {
 }
 
 pub fn Finish.new() -> Finish {
-  claim every has_grip in result.grip { not has_grip }
+  claim every cell in 0..cell_count { not result.has_grip(cell) }
 
   Finish {
     gravel: List.filled(cell_count, whole),
     water: List.filled(cell_count, 0),
     streaks: List.filled(cell_count, 0),
-    grip: List.filled(cell_count, false),
+    grip: List.filled(cell_count, 0),
     bristles: List.filled(cell_count, 0),
   }
 }
@@ -60,7 +63,7 @@ pub fn Finish.new() -> Finish {
 pub spec fn was_worked(before: Finish, after: Finish, cell: Cell, effort: Share) -> Bool {
   after.gravel[cell] == max(before.gravel[cell] - effort, 0)
     and after.water[cell] == min(before.water[cell] + effort / 3, whole)
-    and not after.grip[cell]
+    and not after.has_grip(cell)
 }
 
 pub fn Finish.work(edit self, slab: Slab, cell: Cell, effort: Share, pressure: Pressure) {
@@ -75,7 +78,7 @@ pub fn Finish.work(edit self, slab: Slab, cell: Cell, effort: Share, pressure: P
   if not slab.yields(cell, pressure) { return }
   @gravel[cell] = max(@gravel[cell] - effort, 0)
   @water[cell] = min(@water[cell] + effort / 3, whole)
-  @grip[cell] = false
+  @grip[cell] = 0
 }
 
 pub spec fn is_ready(slab: Slab, finish: Finish, cell: Cell) -> Bool {
@@ -101,11 +104,11 @@ pub fn readiness_of(stiffness: Stiffness, water: Share) -> Readiness {
 pub spec fn was_swept(slab: Slab, before: Finish, after: Finish, cell: Cell) -> Bool {
   after.water[cell] == before.water[cell]
     and if is_ready(slab, before, cell) {
-      after.grip[cell] and after.gravel[cell] == before.gravel[cell]
+      after.has_grip(cell) and after.gravel[cell] == before.gravel[cell]
     } else if 100 * slab.stiffness[cell] >= 95 * fully_set {
       same_skin(before, after, cell)
     } else {
-      not after.grip[cell] and after.gravel[cell] >= before.gravel[cell]
+      not after.has_grip(cell) and after.gravel[cell] >= before.gravel[cell]
     }
 }
 
@@ -113,7 +116,7 @@ pub fn Finish.sweep(edit self, slab: Slab, cell: Cell, bristle: F32) {
   claim was_swept(slab, old self, self, cell) and changed_only(old self, self, cell)
 
   match @readiness(slab, cell) {
-    :ready => @grip[cell] = true
+    :ready => @grip[cell] = 1
     :too_soft | :too_wet => {
       @flatten(slab, cell, broom_pressure)
       @scuff(slab, cell, broom_pressure)
@@ -126,10 +129,10 @@ pub fn Finish.sweep(edit self, slab: Slab, cell: Cell, bristle: F32) {
 
 // Even a foot that hardly sinks presses the broom's ridges flat.
 pub fn Finish.flatten(edit self, slab: Slab, cell: Cell, pressure: Pressure) {
-  claim @grip[cell] == (old @grip[cell] and pressure <= slab.stiffness[cell])
+  claim @has_grip(cell) == (old @has_grip(cell) and pressure <= slab.stiffness[cell])
   claim changed_only(old self, self, cell) and @gravel == old @gravel and @water == old @water
 
-  if slab.yields(cell, pressure) { @grip[cell] = false }
+  if slab.yields(cell, pressure) { @grip[cell] = 0 }
 }
 
 // A foot breaks through the smooth skin, and bares some of the gravel.
@@ -158,6 +161,8 @@ pub fn Finish.dry(edit self, cell: Cell, amount: Share) {
 
   @water[cell] = max(@water[cell] - amount, 0)
 }
+
+pub fn Finish.has_grip(self, cell: Cell) -> Bool { @grip[cell] == 1 }
 
 pub fn Finish.wetness(self, cell: Cell) -> F32 { F32(@water[cell]) / F32(whole) }
 

@@ -97,7 +97,7 @@ pub fn Foot.tread(self, edit slab: Slab, edit finish: Finish) {
   }
 
   claim every cell in 0..cell_count {
-    finish.grip[cell] == ((old finish.grip)[cell] and not @presses_on(slab, cell))
+    finish.has_grip(cell) == ((old finish).has_grip(cell) and not @presses_on(slab, cell))
   }
 
   @press(edit slab)

@@ -15,7 +15,7 @@ pub fn Survey.of(slab: Slab, finish: Finish) -> Survey {
   Survey {
     level: percent(cell => standing_of(slab.heights[cell]) == :level),
     smooth: percent(cell => finish.gravel[cell] <= most_gravel and is_even(slab, cell)),
-    grip: percent(cell => finish.grip[cell]),
+    grip: percent(cell => finish.has_grip(cell)),
     set: percent(cell => slab.stiffness[cell] == fully_set),
   }
 }

@@ -48,7 +48,7 @@ fn marks_of(edit frame: Frame, world: World) -> Texture {
     (grip, bristles) = (gpu.Buffer.of(world.finish.grip), gpu.Buffer.of(world.finish.bristles))
     pass.fill_with_alpha(:sum, pixel => {
       cell = cell_of(pixel)
-      rgba(streaks.items()[cell], 0, if grip.items()[cell] { 1 } else { 0 }, bristles.items()[cell])
+      rgba(streaks.items()[cell], 0, F32(grip.items()[cell]), bristles.items()[cell])
     })
 
     if world.puddles is some(puddles) {
