@@ -59,6 +59,8 @@ pub type World {
 
 // A few seconds have already passed, so that the first picture has a dog and its prints.
 pub fn World.new(seed: Int) -> World {
+  claim every cell in 0..grid.cell_count { not result.finish.has_grip(cell) }
+
   var world = World { slab: pour.pour(seed), finish: Finish(), street: Street(seed) }
   for _ in 0..180 { world.step() }
   world
@@ -133,6 +135,7 @@ pub fn World.step(edit self) {
 
 // Nobody comes out in the rain, but they're back in the evening, when they leave no mark.
 fn World.receive_visitors(edit self) {
+  claim gained_no_grip(old @finish, @finish)
   claim after Street.step(_, _) returned feet {
     every foot in feet { Foot.tread(foot) called }
   }
@@ -167,6 +170,8 @@ fn World.settle(edit self) {
 }
 
 fn World.tick(edit self) {
+  claim @finish.grip == old @finish.grip
+
   // No row misses its turn to cure.
   claim @ticks == old @ticks + 1
   claim every row in 0..grid.rows {
@@ -179,6 +184,7 @@ fn World.tick(edit self) {
   for row in @ticks % curing_turns..grid.rows by curing_turns {
     // These invariants spare the prover a long search.
     invariant never_softens(old @slab, @slab) and @slab.heights == old @slab.heights
+    invariant @finish.grip == old @finish.grip
     invariant every earlier in 0..min(row, grid.rows) {
       if earlier % curing_turns == @ticks % curing_turns { curing.cure_row(row: earlier) called }
     }

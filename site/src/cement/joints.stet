@@ -35,7 +35,15 @@ spec fn deep_cells(heights: [Height], column: Int, end: Int) -> Int {
 }
 
 // The columns where a path of these heights cracks, from left to right.
-pub fn cracks_in(heights: [Height]) -> List<Int> { cracks_between(joints_in(heights)) }
+pub fn cracks_in(heights: [Height]) -> List<Int> {
+  require heights.size == cell_count
+  claim result.size == cracks_up_to(joints_in(heights), columns)
+  claim every crack in result {
+    0 <= crack < columns and deep_cells(heights, crack, rows) < 162
+  }
+
+  cracks_between(joints_in(heights))
+}
 
 pub fn cracks_between(joints: [Bool]) -> List<Int> {
   require joints.size == columns
