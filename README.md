@@ -1,10 +1,10 @@
 # Paws in Wet Cement
 
-You have one afternoon, a little over three minutes, to finish a freshly poured path in low autumn light. Dogs, bicycles, pigeons and falling leaves keep pressing their shapes into it. The sunny end sets first, and the end under the tree last. Then a shower shows where the puddles lie.
+You have one afternoon, a little over three minutes, to finish a freshly poured path in low autumn light. Dogs, bicycles, pigeons and falling leaves keep pressing their shapes into it. The sunny end sets first, and the end under the tree last. Level it, smooth it, cut its joints and sweep it, each while the paste allows. Then a shower shows where it cracks and where the puddles lie.
 
     stet run     # serves it at http://127.0.0.1:8080, for a browser that has WebGPU
     stet prove
-    stet test    # takes a few minutes, since the page's tests draw in software
+    stet test    # takes about ten minutes, since the page's tests draw in software
 
 ## What you can do
 
@@ -19,7 +19,7 @@ You have one afternoon, a little over three minutes, to finish a freshly poured 
 | 7 | Broom | Sweep paste that's stiff and dry to give it grip. Any sooner, and it tears. |
 | I | Inspect | See what's too high, too low or ready for the broom, the joints, and where cracks would come. It changes nothing, and starts off with each pour. |
 
-Without a mouse, the arrow keys move the tool and Space presses it. Any tool shoos a pigeon. **Call it a day** hurries on to the shower. A tool lifts by itself if you leave the window, open the browser's menu or lose the picture. The first afternoon is always the same, and each later pour is different. Nothing outlasts a reload or **Pour another**.
+Without a mouse, the arrow keys move the tool and Space presses it. The window's frame and the hint about those keys show once an arrow, Space or Tab is used, until the next click. Any tool shoos a pigeon. **Call it a day** hurries on to the shower. A tool lifts by itself if you leave the window, open the browser's menu or lose the picture. The first afternoon is always the same, and each later pour is different. Nothing outlasts a reload or **Pour another**.
 
 ## How a path is judged
 
@@ -41,7 +41,7 @@ Each rule has what's **proved** of it, and then where that proof stops and it's 
 - Proved: none is ever made or lost, and there's always exactly enough to fill the forms. It's poured fresh and never softens. A fully set cell never changes height again, whatever the player or a visitor does.
 - Only tested: a pour has heaps and hollows.
 
-**Footprints,** which include those of tires, leaves, the ball, the stick and the hand
+**Footprints,** which include those of tires, leaves, the ball, the stick, the hand and the jointer
 - Proved: a footprint displaces exactly as much paste as appears around it. Only cells under the foot sink, and only cells in its rim rise. It bares gravel only where it covers paste that yields to it.
 - Proved: a foot leaves its whole shape. Each cell of its sole has a portion to lose, and each cell of its rim has one to gain. As much moves as both allow, and every cell of the sole loses the same fraction of its portion, to within a micrometer. The rim is as even. So a print whose rim is short of room is shallower, and never cut off.
 - Only tested: the shapes, which cells are near a foot, and how large each portion is. The claims share those formulas with the code, so it's the tests that show that a dent has any depth, and less in stiffer paste, and that a deep one does bare gravel.
@@ -53,10 +53,26 @@ Each rule has what's **proved** of it, and then where that proof stops and it's 
 - Only tested: the numbers, such as how hard a leaf presses and how steep a wall fresh paste holds, and that a pressed tool acts all along its stroke.
 
 **Working the surface**
-- Proved: each push of the board or rub of the trowel works every cell under it that yields, just once. That sinks its gravel and brings up its water by a fixed rule. No other cell's gravel or water changes.
+- Proved: each push of the board or rub of the trowel works every cell under it that yields, just once. That sinks its gravel and brings up its water by a fixed rule. No other cell's gravel, water or grip changes.
 - Proved: each move that they make has one end under the tool, or in the roll in front of the board.
 - Proved: the advice to try the trowel is given only where the board can't move the paste and the trowel can.
-- Only tested: that it's given at all, how far a move reaches, which cells are under a tool, how much effort each one gets, and the streaks. So is leveling: the board carries heaps into hollows, and the trowel rubs out prints.
+- Only tested: that it's given at all, how far a move reaches, which cells are under a tool, how much effort each one gets, and the streaks. So is leveling: the board carries heaps into hollows and leaves no comb above the forms, and the trowel rubs out prints.
+
+**Grip**
+- Proved: a fresh pour has none, and time gives none. A cell gains it only from the broom, and only if it's ready. The broom moves no paste or water.
+- Proved: under the broom, every ready cell gains grip, every one that's too soft or wet loses it, and a hard one keeps its grip and gravel as they are. If any cell tears, a reason is reported that's true of one of them.
+- Proved: a cell loses its grip if it yields to the board or trowel over it, or to a sole that covers it, however lightly. Other cells keep theirs, including those of a rim.
+- Only tested: which cells are under a broom or a sole, that a tear bares gravel, and that the reason reaches the advice.
+
+**Joints and cracks**
+- Proved: each move that the jointer makes is a footprint's, from under its keel to its rim, and only where the paste yields to it.
+- Proved: a column is a joint just when 162 of its cells lie 5 mm or more below the forms. The number of cracks is what the panels' lengths call for, none is in a joint, and another joint never adds one.
+- Proved: there's no crack before the shower. From then on, the cracks are worked out from the finished heights alone.
+- Only tested: a groove's depth and width, that it keeps to its column, and that cracks are evenly spaced in their panel.
+
+**The score**
+- Proved: it follows the rule above from the gauges, cracks and tenths of a liter that it's given. A path with no grip can't reach 85.
+- Only tested: that those are the figures on the page, the remarks, and that a whole afternoon at 200 cells a second can end with no crack and 65 or more.
 
 **Time**
 - Proved: in each step, every foot that came down treads, and every row whose turn it is slumps or cures. Curing a row changes no height or gravel, adds no water, and leaves the other rows alone.
@@ -67,12 +83,15 @@ Each rule has what's **proved** of it, and then where that proof stops and it's 
 - Proved: the puddles are found as soon as the afternoon is over, and no sooner. By then every cell has set, and they're worked out from the heights that the path keeps. No puddle's surface is below the path's.
 - Only tested: when the afternoon ends, and that puddles fill to where they would spill, which is compared with a slow model.
 
-A proof is about the calls that return. None says that the code always ends or never panics, and any index or range that the compiler can't prove is **checked at run time**. The proofs stop at `World`, so all of these are **only tested**:
+A proof is about the calls that return. None says that the code always ends or never panics, and any index or range that the compiler can't prove is **checked at run time**. Apart from the score and the advice about the trowel, the proofs stop at `World`, so all of these are **only tested**:
 - The gauges, the verdict and the number of puddles count what they say.
+- The advice leads to the jointer and then the broom, in time to use each.
+- Inspect marks what it says, and the path and the verdict are the same with it on.
+- The bars fit the window and keep clear of the path, in fourteen sizes from 320 px wide. They need a height of 320 px, or 400 px if the window is taller than it's wide.
 - Visitors come, leave their tracks and go, and dogs fetch the ball. Only the ball brings anyone out in the rain. Dogs come and go out of sight, in windows up to about twice as long as they're wide.
-- The picture shows the paste, its shadows, water and puddles, the rain, the lawn, the tree, the board, the trowel, the ball and each kind of visitor. The page's text, keys and touch work, puddles wait for the rain, and the path outlasts a lost GPU.
+- The picture shows the paste, its shadows, water and puddles, the joints, cracks and broom's ridges, the rain, the lawn, the tree, the board, the trowel, the ball and each kind of visitor. The page's text, keys and touch work, puddles wait for the rain, and the path outlasts a lost GPU.
 
-The ripples, the gravel and other fine details of the picture have only been looked at. It has only been run on a software GPU.
+The jointer and broom themselves, the frame around the window, the ripples, the gravel and other fine details of the picture have only been looked at. It has only been run on a software GPU.
 
 ## The code
 
@@ -82,6 +101,7 @@ It's all in site/src. Start with cement/slab.stet, the only module that can chan
 - **visitors/** moves the dogs and the rest. They never touch the slab, and only report where their feet came down.
 - **figures/** builds each visitor and tool from rods, which give both its picture and its long shadow.
 - **paint/** has the shaders. There are no images or meshes. Slopes are drawn steeper, and figures' shadows shorter, than they really would be.
+- score.stet and report.stet have the score and the advice, and afternoon.tests plays a whole game.
 - game.stet runs the world and passes it the pointer and the keys, and app.stet, toolbar.stet and panels.stet are the page.
 
-The page uses Stet's look, icons, tooltips and shortcuts. It leaves out the dialog, since a modal verdict would cover the puddles that it's about, and toasts, since the advice is one standing line that follows the state of the work.
+The page uses Stet's look, icons, tooltips and shortcuts. It leaves out the dialog, since a modal verdict would cover the puddles that it's about, and toasts, since the advice is one standing line that follows the state of the work. The verdict's three lines are a sum with nothing to sort or select, so they're a plain list and not a data table.
