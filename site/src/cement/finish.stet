@@ -116,15 +116,13 @@ pub fn Finish.sweep(edit self, slab: Slab, cell: Cell, bristle: F32) {
   claim was_swept(slab, old self, self, cell) and changed_only(old self, self, cell)
 
   match @readiness(slab, cell) {
-    :ready => @grip[cell] = 1
+    :ready => (@grip[cell], @bristles[cell]) = (1, bristle)
     :too_soft | :too_wet => {
       @flatten(slab, cell, broom_pressure)
       @scuff(slab, cell, broom_pressure)
     }
-    :too_hard => return
+    :too_hard => {}
   }
-
-  @bristles[cell] = bristle
 }
 
 // Even a foot that hardly sinks presses the broom's ridges flat.

@@ -1,5 +1,5 @@
 // What the slab looks like: dark and glistening while it's wet, and pale once it has set.
-import shading { Rgb, Vec2, direction, gray, mix, noise, rgb, saturate, smoothstep, vec2 }
+import shading { Rgb, Rgba, Vec2, direction, gray, mix, noise, rgb, saturate, smoothstep, vec2 }
 import ../cement/grid
 import ./light { Light, tilted }
 import ./patterns { mottle, stone_at }
@@ -57,14 +57,20 @@ fn tool_marks(relief: Relief, point: Vec2) -> Skin {
   below = relief.marks.sample((point + vec2(0, 1)) / grid.size)
   streaks = vec2(right.r - here.r, below.r - here.r) * 0.22
 
-  (grip, bristle) = (here.b, here.a)
-  across = vec2(right.a - bristle, below.a - bristle).normalize_or_zero()
+  (grip, bristle) = (here.b, bristle_in(here, 0))
+  across =
+    (vec2(bristle_in(right, bristle), bristle_in(below, bristle)) - bristle).normalize_or_zero()
   wave = direction(bristle * 2.3 + noise(vec2(bristle * 0.4, 0.5)) * 3)
   ridge = wave * (0.5 + noise(point / 9 + bristle * 0.7))
   Skin {
     color: gray(1 + 0.16 * ridge.y * grip),
     slope: streaks.mix(across * (0.06 * ridge.x), grip),
   }
+}
+
+// A sample blends four cells, of which only those with grip have a bristle.
+fn bristle_in(marks: Rgba, otherwise: F32) -> F32 {
+  if marks.b > 0.05 { marks.a / marks.b } else { otherwise }
 }
 
 // As the gravel sinks, less and less of each stone stands out of the paste.

@@ -13,7 +13,8 @@ const cell_width: F32 = F32(cell_millimeters) * 0.6
 // `state` has the height above the forms in millimeters, and the stiffness, gravel and water from 0
 // to 1. `shape` has the slope along x and y, the tangent of the horizon toward the sun, and how
 // many millimeters the cell lies below those around it. `marks` has the tools' streaks, the
-// depth of a full puddle in millimeters, the grip as 0 or 1, and the broom's bristle.
+// depth of a full puddle in millimeters, the grip as 0 or 1, and the broom's bristle times the
+// grip.
 pub data Relief { state: Texture, shape: Texture, marks: Texture }
 
 pub fn Relief.of(edit frame: Frame, world: World) -> Relief {
@@ -48,7 +49,8 @@ fn marks_of(edit frame: Frame, world: World) -> Texture {
     (grip, bristles) = (gpu.Buffer.of(world.finish.grip), gpu.Buffer.of(world.finish.bristles))
     pass.fill_with_alpha(:sum, pixel => {
       cell = cell_of(pixel)
-      rgba(streaks.items()[cell], 0, F32(grip.items()[cell]), bristles.items()[cell])
+      has_grip = F32(grip.items()[cell])
+      rgba(streaks.items()[cell], 0, has_grip, bristles.items()[cell] * has_grip)
     })
 
     if world.puddles is some(puddles) {
