@@ -6,6 +6,10 @@ You have one afternoon, a little over three minutes, to finish a freshly poured 
     stet prove
     stet test    # takes about ten minutes, since the page's tests draw in software
 
+## A question for the owner
+
+- **Should Undo reach paste that has set?** The ticket says that there's no hurry, but the spec says that a fully set cell never changes height again, and the spec wins. So Undo presses harder than any tool, and works until a cell that it would have to move has fully set. From then on it leaves the whole mark, and not half of it, and the advice says why.
+
 ## What you can do
 
 | Key | Tool | |
@@ -18,8 +22,20 @@ You have one afternoon, a little over three minutes, to finish a freshly poured 
 | 6 | Jointer | Drag it across the path to cut a straight groove down the column where you pressed it. Two joints, well placed, keep the path from cracking. |
 | 7 | Broom | Sweep paste that's stiff and dry to give it grip. Any sooner, and it tears. |
 | I | Inspect | See what's too high, too low or ready for the broom, the joints, and where cracks would come. It changes nothing, and starts off with each pour. |
+| Z or Ctrl+Z | Undo | Take back the last mark of the stick, the hand or the jointer. |
 
 Without a mouse, the arrow keys move the tool and Space presses it. The window's frame and the hint about those keys show once an arrow, Space or Tab is used, until the next click. Any tool shoos a pigeon. **Call it a day** hurries on to the shower. A tool lifts by itself if you leave the window, open the browser's menu or lose the picture. The first afternoon is always the same, and each later pour is different. Nothing outlasts a reload or **Pour another**.
+
+## Undo
+
+A **mark** is what the stick, the hand or the jointer does from one press to its lift. A press that changes no height isn't one. Undo puts the paste of the last mark's rims back into its dent.
+
+- **There's no hurry** until the paste sets, but pressing the board or the trowel, even on the lawn, ends the chance. So does **Pour another**. Only the last mark can be undone, just once, and there's no redo.
+- **Only heights go back,** and only in cells that the mark changed. Bared gravel and lost grip still need the trowel and the broom. The gauges and Inspect follow the result, and it costs no points.
+- **The afternoon isn't rewound.** Prints that visitors or the ball have left since stay, even on top of the mark, as deep as they were made or down to the ground.
+- **Slumping within the mark goes back too.** Paste that has slumped across its edge stays there, so in a very soft pour a faint trace can remain, spread evenly over the dent or the rims.
+- **The tool in hand stays the same,** and while it's pressed, Undo is ignored. Changing tools in the middle of a press doesn't begin a new mark.
+- **If there's no mark that can be taken back,** nothing changes, and the advice says so for three seconds or until the next press. Beside the verdict there's no advice and no Undo button.
 
 ## How a path is judged
 
