@@ -8,8 +8,9 @@ import ./cement/joints
 import ./cement/pour
 import ./cement/puddles { Puddles }
 import ./cement/slab {
-  Pressure, Slab, fully_set, keeps_what_has_set, moved_only_where_beaten, never_softens,
+  Height, Pressure, Slab, fully_set, keeps_what_has_set, moved_only_where_beaten, never_softens,
 }
+import ./last_mark { LastMark }
 import ./sky { Sky }
 import ./visitors/street { Street }
 import ./worker { Tool, Worker, only_sweeping_gave_grip }
@@ -30,6 +31,7 @@ pub type World {
   pub readonly finish: Finish,
   pub readonly street: Street,
   pub readonly worker: Worker = Worker(),
+  pub readonly last_mark: LastMark = LastMark(),
   pub readonly puddles: Puddles? = none,
   pub readonly cracks: List<Int> = [],
   pub readonly time: F32 = 0,
@@ -42,10 +44,9 @@ pub type World {
   claim every method {
     never_softens(old @slab, @slab) and keeps_what_has_set(old @slab, @slab)
   }
-  // Only the pointer and the passing of time change the paste.
-  claim every pub method except [point, step] {
-    identical(@slab, old @slab) and identical(@finish, old @finish)
-  }
+  // Only the pointer and the passing of time change the paste, and Undo its heights.
+  claim every pub method except [point, step, undo] { identical(@slab, old @slab) }
+  claim every pub method except [point, step] { identical(@finish, old @finish) }
   // Time never gives a cell grip.
   claim every pub method except [point] { gained_no_grip(old @finish, @finish) }
   // By the time that there are puddles, every cell has set.
@@ -78,9 +79,25 @@ pub fn World.point(edit self, at: Vec2, is_pressed: Bool) {
 
   claim only_sweeping_gave_grip(old @worker.tool, old @slab, @slab, old @finish, @finish)
 
-  is_tossing = @worker.tool == :ball and is_pressed and not @worker.is_pressing
+  is_new_press = is_pressed and not @worker.is_pressing
+  is_down = is_pressed or @worker.is_pressing
+  if is_new_press { @last_mark.begin_press() }
+  if is_down and @worker.tool is :board | :trowel { @last_mark.forget() }
+
+  is_marking = is_down and @worker.tool is :stick | :hand | :jointer
+  heights = @heights_if(is_marking)
   @worker.follow(at, is_pressed, edit @slab, edit @finish)
-  if is_tossing { @street.toss_ball(at, @worker.heading) }
+  if heights is some(before) { @last_mark.record(before, @slab.heights) }
+  if is_new_press and @worker.tool == :ball { @street.toss_ball(at, @worker.heading) }
+}
+
+// The heights are only copied when there's a mark that needs to know how they change.
+fn World.heights_if(self, is_needed: Bool) -> List<Height>? {
+  if is_needed { @slab.heights } else { none }
+}
+
+pub fn World.undo(edit self) {
+  if not @worker.is_pressing { @last_mark.take_back(edit @slab) }
 }
 
 pub fn World.call_it_a_day(edit self) { @has_called_it_a_day = true }
@@ -143,11 +160,14 @@ fn World.receive_visitors(edit self) {
   if not @is_hurried() and @sky().cloud < 0.5 { @street.admit_visitors(step_seconds, @worker) }
   @street.make_way(@worker)
   feet = @street.step(step_seconds)
+  heights = @heights_if(@last_mark.mark is not none and not feet.is_empty())
   for index, foot in feet {
     invariant every earlier in 0..index { Foot.tread(feet[earlier]) called }
 
     foot.tread(edit @slab, edit @finish)
   }
+
+  if heights is some(before) { @last_mark.keep_prints(before, @slab.heights) }
 }
 
 fn World.settle(edit self) {

@@ -2,6 +2,7 @@ import random
 import shading { vec2 }
 import ./cement/board
 import ./cement/survey { Survey }
+import ./visitors/dog { Dog }
 
 fn World.wait(edit self, seconds: Int) {
   for _ in 0..seconds * 60 { @step() }
@@ -56,6 +57,16 @@ test "wild work on a half-set path loses no paste, and moves none that has set" 
 fn world_on(take slab: Slab, stiffness: Int) -> World {
   for cell in 0..grid.cell_count { slab.stiffen(cell, i32(stiffness) - slab.stiffness[cell]) }
   World { slab, finish: Finish(), street: Street(1) }
+}
+
+// The same, where nobody comes but these dogs.
+pub fn quiet_world(
+  take slab: Slab,
+  stiffness: Int,
+  take finish: Finish = Finish(),
+  take dogs: List<Dog> = [],
+) -> World {
+  World { ..world_on(slab, stiffness), finish, street: street.quiet(dogs) }
 }
 
 test "the first leaf dents soft paste, but not paste that only the dog is heavy enough for" {
@@ -183,4 +194,18 @@ test "the path cracks as the shower begins, which changes no height and no puddl
 
   expect world.cracks == [160, 320]
   expect world.slab.heights == heights and world.puddles == Puddles.on(heights)
+}
+
+test "keeping a mark for Undo changes nothing else in the afternoon" {
+  var world = World(1)
+  for tool in [Tool.stick, :hand, :jointer] {
+    world.take_up(tool)
+    world.stroke(vec2(200, 100), vec2(300, 70))
+    var unkept = World { ..world, last_mark: LastMark() }
+    world.wait(1)
+    unkept.wait(1)
+    expect world.last_mark.mark is not none
+    expect world.slab == unkept.slab and world.finish == unkept.finish
+    expect world.street.dogs == unkept.street.dogs and world.worker == unkept.worker
+  }
 }

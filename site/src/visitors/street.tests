@@ -7,6 +7,19 @@ fn Street.wait(edit self, seconds: Int) -> List<Foot> {
   footfalls
 }
 
+// A street where nobody comes all afternoon but these dogs.
+pub fn quiet(take dogs: List<Dog>) -> Street {
+  Street {
+    dogs,
+    leaves: [],
+    rng: random.new(1),
+    until_dog: 999,
+    until_bicycle: 999,
+    until_pigeon: 999,
+    until_leaf: 999,
+  }
+}
+
 fn paws_on_path(footfalls: [Foot]) -> Int {
   footfalls.count(foot => foot.outline == :paw and grid.cell_under(foot.at) is not none)
 }

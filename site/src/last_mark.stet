@@ -1,0 +1,32 @@
+// Keeps the last mark, for as long as there's a chance to undo it.
+import ./cement/grid { cell_count }
+import ./cement/mark { Mark }
+import ./cement/slab { Height, Slab }
+
+// `is_growing` says that the mark is from the latest press, which adds to it until it lifts.
+pub type LastMark { pub readonly mark: Mark? = none, pub readonly is_growing: Bool = false }
+
+pub fn LastMark.new() -> LastMark { LastMark {} }
+
+pub fn LastMark.begin_press(edit self) { @is_growing = false }
+
+pub fn LastMark.forget(edit self) { (@mark, @is_growing) = (none, false) }
+
+// A press only takes the last mark's place once it has changed a height.
+pub fn LastMark.record(edit self, before: [Height], after: [Height]) {
+  require before.size == cell_count and after.size == cell_count
+
+  if after == before { return }
+  if not @is_growing { (@mark, @is_growing) = (Mark(before), true) }
+  if edit @mark is some(mark) { mark.extend(before, after) }
+}
+
+pub fn LastMark.keep_prints(edit self, before: [Height], after: [Height]) {
+  require before.size == cell_count and after.size == cell_count
+
+  if edit @mark is some(mark) { mark.keep_prints(before, after) }
+}
+
+pub fn LastMark.take_back(edit self, edit slab: Slab) {
+  if @mark is some(mark) and mark.take_back(edit slab) { @forget() }
+}

@@ -1,0 +1,236 @@
+// Undo, as it's played in a world.
+import shading { Vec2, vec2 }
+import ./cement/finish { Finish, whole }
+import ./cement/grid { cell_count, columns }
+import ./cement/joints
+import ./cement/pour
+import ./cement/slab { Height, Slab, fully_set, level }
+import ./visitors/dog { Dog }
+import ./worker { Tool }
+import ./world { World, quiet_world }
+
+fn level_world(stiffness: Int = 30_000) -> World { quiet_world(Slab(), stiffness) }
+
+fn is_level(world: World) -> Bool { world.slab.heights.all(height => height == level) }
+
+fn wait(edit world: World, steps: Int) {
+  for _ in 0..steps { world.step() }
+}
+
+fn press(edit world: World, tool: Tool, x: F32, y: F32 = 90) {
+  world.take_up(tool)
+  world.point(vec2(x, y), true)
+  world.point(vec2(x, y), false)
+}
+
+// A stroke that takes half a second.
+fn drag(edit world: World, tool: Tool, from: Vec2, to: Vec2) {
+  world.take_up(tool)
+  for step in 0..30 {
+    world.point(from.mix(to, F32(step) / 30), true)
+    world.step()
+  }
+
+  world.point(to, false)
+}
+
+// Returns whether that changed any height.
+fn undo(edit world: World) -> Bool {
+  before = copy world.slab.heights
+  world.undo()
+  world.slab.heights != before
+}
+
+test "a handprint or a stroke of the stick goes back to the micrometer" {
+  var world = level_world()
+  press(edit world, :hand, 240)
+  expect undo(edit world) and is_level(world)
+  drag(edit world, :stick, vec2(100, 90), vec2(140, 90))
+  expect undo(edit world) and is_level(world)
+}
+
+test "an undone joint is gone, its crack is back, and the jointer is still in hand" {
+  var world = level_world()
+  drag(edit world, :jointer, vec2(100, -4), vec2(100, 190))
+  expect joints.joints_in(world.slab.heights)[100]
+  expect joints.cracks_in(world.slab.heights).size == 1
+  expect undo(edit world) and is_level(world)
+  expect not joints.joints_in(world.slab.heights).has(true)
+  expect joints.cracks_in(world.slab.heights).size == 2 and world.worker.tool == :jointer
+}
+
+test "only the last mark goes back, only once, and a press on the lawn isn't one" {
+  var world = level_world()
+  press(edit world, :hand, 100)
+  first = copy world.slab.heights
+  press(edit world, :hand, 300)
+  press(edit world, :hand, 200, y: -60)
+  expect undo(edit world) and world.slab.heights == first
+  expect not undo(edit world)
+}
+
+test "a dog's prints stay, beside the mark or on it, and neither the dog nor the clock goes back" {
+  (x, is_on_it) = each((F32(400), false), (F32(100), true))
+  var world = quiet_world(Slab(), 30_000, dogs: [Dog(:retriever, vec2(x, -40), [vec2(x, 400)])])
+  press(edit world, :hand, 100)
+  handprint = copy world.slab.heights
+  wait(edit world, 180)
+  world.take_up(:broom)
+  before = copy world
+  expect undo(edit world) and not is_level(world)
+
+  var cells_with_both = 0
+  for cell, height in world.slab.heights {
+    expect height - level == before.slab.heights[cell] - handprint[cell]
+    if height != level and handprint[cell] != level { cells_with_both += 1 }
+  }
+
+  expect (cells_with_both > 0) == is_on_it
+  expect world.street.dogs == before.street.dogs and world.sky() == before.sky()
+}
+
+// A dry skin whose gravel has all been sunk.
+fn troweled() -> Finish {
+  var finish = Finish()
+  slab = Slab()
+  for cell in 0..cell_count {
+    finish.work(slab, cell, whole, fully_set)
+    finish.dry(cell, whole)
+  }
+
+  finish
+}
+
+test "bared gravel and lost grip don't go back, and another sweep gives grip" {
+  var world = quiet_world(Slab(), 70_000, finish: troweled())
+  palm = 95 * columns + 240
+  drag(edit world, :broom, vec2(150, 90), vec2(330, 90))
+  expect world.finish.has_grip(palm)
+  press(edit world, :hand, 240)
+  pressed = copy world.finish
+  expect undo(edit world) and is_level(world) and world.finish == pressed
+  expect not world.finish.has_grip(palm) and world.finish.gravel[palm] > 0
+  drag(edit world, :broom, vec2(150, 90), vec2(330, 90))
+  expect world.finish.has_grip(palm)
+}
+
+test "there's nothing to undo on a fresh pour" {
+  var world = World(1)
+  expect not undo(edit world)
+}
+
+test "pressing the board or the trowel ends the chance, even on the lawn, and nothing else does" {
+  (tool, y) = each(
+    (Tool.board, F32(90)),
+    (Tool.board, F32(-90)),
+    (Tool.trowel, F32(90)),
+    (Tool.trowel, F32(-90)),
+    (Tool.broom, F32(90)),
+    (Tool.ball, F32(90)),
+    (Tool.stick, F32(-90)),
+    (Tool.jointer, F32(-90)),
+  )
+  var world = level_world()
+  press(edit world, :hand, 100)
+  world.take_up(:trowel)
+  world.point(vec2(120, 90), false)
+  press(edit world, tool, 400, y: y)
+  wait(edit world, 60)
+  expect undo(edit world) == (tool is not :board | :trowel)
+}
+
+test "the ball's dent stays" {
+  var world = level_world()
+  press(edit world, :hand, 100)
+  press(edit world, :ball, 400)
+  wait(edit world, 60)
+  expect undo(edit world) and not is_level(world)
+  for cell, height in world.slab.heights { expect height == level or cell % columns > 350 }
+}
+
+test "Undo is ignored halfway through a stroke, and takes back all of it after the lift" {
+  var world = level_world()
+  world.take_up(:stick)
+  for x in [F32(100), 150] { world.point(vec2(x, 90), true) }
+  expect not undo(edit world)
+  world.point(vec2(200, 90), false)
+  expect world.slab.excess(90 * columns + 180) < -3000
+  expect undo(edit world) and is_level(world)
+}
+
+test "a press is one mark even if the tool changes, unless it changes to the trowel" {
+  tool = each(Tool.jointer, Tool.broom, Tool.trowel)
+  var world = level_world()
+  world.take_up(:stick)
+  for x in [F32(100), 150] { world.point(vec2(x, 90), true) }
+  world.take_up(tool)
+  world.point(vec2(150, 170), false)
+  expect undo(edit world) == (tool != :trowel) and is_level(world) == (tool != :trowel)
+}
+
+test "a mark that has slumped within its own edges leaves no ghost" {
+  (tool, top, bottom) = each((Tool.stick, 60, 120), (Tool.hand, 60, 120), (Tool.jointer, -4, 190))
+  var world = level_world(8000)
+  drag(edit world, tool, vec2(100, F32(top)), vec2(140, F32(bottom)))
+  made = copy world.slab.heights
+  wait(edit world, 300)
+  slumps = List.filled_by(cell_count, cell => world.slab.heights[cell] - made[cell])
+  expect slumps.any(slump => slump > 1000)
+  expect undo(edit world) and is_level(world)
+}
+
+test "cells that have slumped into a groove's ends aren't the mark's, so Undo leaves them alone" {
+  var world = level_world(8000)
+  world.take_up(:jointer)
+  world.point(vec2(100, 60), true)
+  world.point(vec2(100, 120), false)
+  made = copy world.slab.heights
+  wait(edit world, 300)
+  slumped = copy world.slab.heights
+  expect undo(edit world) and world.slab.excess(59 * columns + 100) < -1000
+  for cell, height in world.slab.heights {
+    expect if made[cell] == level { height == slumped[cell] } else { (height - level).abs() <= 100 }
+  }
+}
+
+test "a mark goes back after it's too stiff for its tool, but not once any of it has set" {
+  set_time_limit(3m)
+  var world = level_world(80_000)
+  drag(edit world, :stick, vec2(100, 90), vec2(400, 90))
+  (sunny, shaded) = (90 * columns + 110, 90 * columns + 390)
+  while world.slab.stiffness[sunny] < 99_000 { world.step() }
+  var sooner = copy world
+  expect undo(edit sooner) and is_level(sooner)
+  while world.slab.stiffness[sunny] < fully_set { world.step() }
+  expect world.slab.yields(shaded, Tool.trowel.pressure) and not undo(edit world)
+}
+
+type Action = take_up(Tool) | point(x: u8, y: u8, is_pressed: Bool) | undo
+type Actions = List<Action> where it.size <= 24
+
+// With no time passing, Undo is just a return to a copy of the heights.
+test "Undo agrees with a plain model, whatever the player does" (start: Tool, actions: Actions) {
+  set_time_limit(3m)
+  var world = quiet_world(pour.pour(1), 30_000)
+  var saved: List<Height>? = none, at_press = List<Height>()
+  world.take_up(start)
+  for action in actions + [Action.point(90, 90, false), Action.undo, Action.undo] {
+    (before, was_pressing) = (copy world.slab.heights, world.worker.is_pressing)
+    match action {
+      :take_up(tool) => world.take_up(tool)
+      :point(x, y, is_pressed) => {
+        if not was_pressing { at_press = before }
+        world.point(vec2(F32(x) - 20, F32(y) - 20), is_pressed)
+        if (is_pressed or was_pressing) and world.worker.tool is :board | :trowel {
+          (saved, at_press) = (none, world.slab.heights)
+        } else if world.slab.heights != before {
+          saved = at_press
+        }
+      }
+      :undo => {
+        world.undo()
+        expect world.slab.heights == if was_pressing { before } else { saved.take() else before }
+      }
+    }
+  }
+}
