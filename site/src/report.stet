@@ -14,6 +14,8 @@ const try_the_broom = "Some paste is ready. Sweep it with the broom for grip."
 const dry_for_the_broom = "Let the water dry, and then sweep with the broom for grip."
 const torn_soft = "The broom tore paste that's too soft. Let it stiffen."
 const torn_wet = "The broom tore paste that's too wet. Let it dry."
+const no_mark_to_undo = "There's nothing to undo."
+const too_late_to_undo = "That mark has set, so there's nothing to undo."
 
 // The jointer is suggested once there's been time to level, and while one pass still makes a joint.
 const lateness_for_joints: F32 = 0.16
@@ -50,6 +52,10 @@ fn advice(world: World, survey: Survey) -> Text {
   claim if result == try_the_trowel {
     grid.cell_under(world.worker.at) is some(cell)
       and Tool.board.pressure <= world.slab.stiffness[cell] < Tool.trowel.pressure
+  }
+
+  if world.last_mark.refusal is some(reason) {
+    return if reason == :has_set { too_late_to_undo } else { no_mark_to_undo }
   }
 
   tool = world.worker.tool

@@ -132,3 +132,54 @@ test "someone who keeps the paste wet hears of the broom too" {
 
   expect Report.on(world).advice == dry_for_the_broom
 }
+
+fn leave_handprint(edit world: World) {
+  world.take_up(:hand)
+  for is_pressed in [true, false] { world.point(vec2(60, 40), is_pressed) }
+}
+
+test "the advice says for three seconds that there's nothing to undo" {
+  var world = World(1)
+  leave_handprint(edit world)
+  world.undo()
+  expect Report.on(world).advice == purpose(:hand)
+  world.undo()
+  for _ in 0..180 { world.step() }
+  expect Report.on(world).advice == "There's nothing to undo."
+  world.step()
+  expect Report.on(world).advice == purpose(:hand)
+}
+
+test "a new press ends that advice, and an Undo that's ignored doesn't bring it" {
+  var world = World(1)
+  world.undo()
+  expect Report.on(world).advice == "There's nothing to undo."
+  world.point(vec2(60, 40), true)
+  world.undo()
+  expect Report.on(world).advice == purpose(:board)
+}
+
+test "the advice says when a mark has set, even in the rain" {
+  var world = World(1)
+  leave_handprint(edit world)
+  world.call_it_a_day()
+  while world.puddles is none { world.step() }
+  before = copy world
+  world.undo()
+  expect Report.on(world).advice == "That mark has set, so there's nothing to undo."
+  expect world.slab == before.slab and world.puddles == before.puddles
+}
+
+test "the gauges follow an Undo, which costs no points" {
+  var world = World(1)
+  world.take_up(:stick)
+  before = Report.on(world)
+  for y in 0..9 {
+    for x in [F32(0), 480] { world.point(vec2(x, F32(y * 20)), true) }
+  }
+
+  world.point(vec2(480, 180), false)
+  expect Report.on(world).survey.level < before.survey.level
+  world.undo()
+  expect Report.on(world) == before
+}

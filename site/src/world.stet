@@ -136,6 +136,7 @@ pub fn World.step(edit self) {
   @time += step_seconds
 
   @worker.step()
+  @last_mark.step()
   @receive_visitors()
   @settle()
   @tick()
