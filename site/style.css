@@ -51,6 +51,10 @@ button[aria-pressed="true"] { color: #241803; background: #f0b354; }
 .legend .joint::before { background: linear-gradient(white 0 0) center / 3px 100% no-repeat; }
 .legend .crack::before { background: repeating-linear-gradient(#ff3ce0 0 3px, transparent 3px 5px) center / 3px 100% no-repeat; }
 
+@media (max-width: 900px) {
+  .tools button { padding-inline: 9px; }
+}
+
 /* In a small window the bars shrink, to stay within the margins that framing.stet leaves. */
 @media (max-width: 800px) or (max-height: 620px) or ((aspect-ratio < 1) and (max-height: 920px)) {
   header, footer { inset-inline: 4px; gap: 2px 4px; font-size: 0.75rem; line-height: 1.15; }
@@ -74,13 +78,13 @@ button[aria-pressed="true"] { color: #241803; background: #f0b354; }
   .verdict dl { column-gap: 8px; font-size: 0.7rem; line-height: 1.15; }
 }
 
-@media (max-width: 600px) and (aspect-ratio >= 1) {
+@media (max-width: 640px) and (aspect-ratio >= 1) {
   header { flex-wrap: wrap; }
   footer { bottom: 2px; line-height: 1.1; }
   .advice { padding-block: 0; }
   .inspector { margin-inline-start: auto; }
   .tools { flex: 1 0 100%; box-sizing: border-box; gap: 0; }
-  .tools button { flex: auto; min-height: 26px; flex-direction: column; gap: 0; padding: 0; font-size: 0.68rem; }
+  .tools button { flex: auto; min-height: 26px; flex-direction: column; gap: 0; padding: 0; font-size: min(0.68rem, 3.1vw); }
 }
 
 /* When the path runs down the screen there's little room at its ends, so the buttons go on the lawns. */

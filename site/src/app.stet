@@ -17,6 +17,7 @@ view Page() {
     match @listener.press(event, toolbar.commands) {
       some(:take_up(tool)) => game.take_up(tool)
       some(:inspect) if not event.repeat => game.toggle_inspection()
+      some(:undo) if not event.repeat => game.undo()
       else => {}
     }
 

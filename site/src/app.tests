@@ -551,7 +551,8 @@ test "the path and the verdict are the same with Inspect on" {
 
 const windows = [
   (320, 320), (320, 400), (320, 480), (320, 568), (320, 800), (390, 664), (536, 400), (568, 320),
-  (641, 360), (844, 390), (810, 900), (810, 930), (810, 630), (1280, 720),
+  (601, 320), (641, 320), (641, 360), (844, 390), (801, 621), (810, 900), (810, 930), (810, 630),
+  (1280, 720),
 ]
 
 // Lists each window in which one of these parts overhangs it, or overlaps the path or another part.
@@ -629,4 +630,111 @@ test "a joint can be cut with the keyboard alone, or with a finger" {
   tab.click("Call it a day")
   wait(30s)
   expect tab.is_visible("No cracks.")
+}
+
+const nothing_to_undo = "There's nothing to undo."
+
+test "Z, Ctrl+Z or the button takes a groove out of the picture, just once" {
+  set_time_limit(12m)
+  tab = open_path()
+  tab.click("Stick")
+  for way in ["z", "ctrl+z", "button"] {
+    drag(tab, [(20, 20), (100, 20)])
+    draw(tab)
+    expect [30, 60, 90].all(x => color(tab, x, 18).r + 80 < color(tab, x, 22).r)
+    for is_second in [false, true] {
+      if way == "button" { tab.click("Undo") } else { tab.press(way) }
+      wait(500ms)
+      expect tab.is_visible(nothing_to_undo) == is_second
+    }
+
+    draw(tab)
+    expect not [30, 60, 90].any(x => color(tab, x, 18).r + 80 < color(tab, x, 22).r)
+    expect tab.texts(css("[aria-pressed=true]")) == ["Stick"]
+  }
+
+  wait(3s)
+  expect not tab.is_visible(nothing_to_undo)
+}
+
+// Presses Z, and returns whether the advice then says that there was nothing to undo.
+fn is_undo_refused(tab: BrowserTab) -> Bool {
+  tab.press("z")
+  wait(500ms)
+  tab.is_visible(nothing_to_undo)
+}
+
+test "Z waits for the lift even if it's held, and Pour another ends the chance" {
+  set_time_limit(12m)
+  tab = open_path()
+  tab.click("Stick")
+  point(tab, 20, 20)
+  tab.pointer_down()
+  point(tab, 60, 20)
+  tab.key_down("z")
+  point(tab, 100, 20)
+  tab.pointer_up()
+  tab.key_repeat("z")
+  tab.key_up("z")
+  expect not is_undo_refused(tab) and is_undo_refused(tab)
+
+  drag(tab, [(20, 20), (100, 20)])
+  tab.click("Call it a day")
+  wait(30s)
+  tab.click("Pour another")
+  wait(300ms)
+  expect is_undo_refused(tab)
+}
+
+test "Inspect loses an undone joint, and shows two cracks again" {
+  set_time_limit(12m)
+  tab = open_path()
+  for y in [44, 136] { drag(tab, [(-10, y), (490, y)]) }
+  wait(37s)
+  for key in ["i", "6"] { tab.press(key) }
+  drag(tab, [(100, -5), (100, 185)])
+  for is_undone in [false, true] {
+    if is_undone { tab.press("z") }
+    draw(tab)
+    expect is_white(color(tab, 100, 155)) == not is_undone
+    cracks =
+      [150, 280, 310].map(x => [153, 155, 157].any(y => count_along(tab, x, y, is_magenta) > 0))
+    expect cracks == [is_undone, not is_undone, is_undone]
+  }
+}
+
+// The greens of the pixels around a place in the window.
+fn patch(tab: BrowserTab, at: Vec2) -> List<Int> {
+  List.filled_by(49, step => {
+    (right, down) = (F64(step % 7 * 2 - 6), F64(step / 7 * 2 - 6))
+    tab.color_at(css("canvas"), F64(at.x) + right, F64(at.y) + down).g
+  })
+}
+
+fn difference(one: [Int], other: [Int]) -> Int {
+  List.filled_by(one.size, index => (one[index] - other[index]).abs()).sum() / one.size
+}
+
+test "on a small phone, either way up, a tap on Undo takes back a handprint" {
+  set_time_limit(12m)
+  (tab, canvas) = (open_path(), css("canvas"))
+  (width, height, at) = each((320, 568, vec2(110, 135)), (568, 320, vec2(100, 100)))
+  expect misfits(tab, [".tools button:first-child"]) == []
+  tab.resize(width, height)
+  tab.tap("Hand")
+  var seen = List<List<Int>>()
+  for step in 0..3 {
+    if step == 1 {
+      tab.finger_down(canvas, F64(at.x), F64(at.y))
+      tab.finger_up()
+    }
+
+    if step == 2 { tab.tap("Undo") }
+    tab.point_at(canvas, 10, 250)
+    wait(200ms)
+    draw(tab)
+    seen.push(patch(tab, at))
+  }
+
+  expect difference(seen[0], seen[1]) > 15 and difference(seen[0], seen[2]) < 3
 }

@@ -29,7 +29,7 @@ type Presser = pointer(id: Int, is_finger: Bool) | space_bar
 fn presser_of(event: PointerEvent) -> Presser { :pointer(event.id, event.touch) }
 
 // Orders wait in a queue, so that a click that's over within one frame still counts.
-type Order = point(at: Vec2, is_pressed: Bool) | lift | take_up(Tool) | call_it_a_day
+type Order = point(at: Vec2, is_pressed: Bool) | lift | take_up(Tool) | undo | call_it_a_day
 
 pub var has_gpu: Bool? = none
 pub var tool = Tool.board
@@ -56,6 +56,8 @@ pub fn take_up(chosen: Tool) {
 }
 
 pub fn toggle_inspection() { @is_inspecting = not @is_inspecting }
+
+pub fn undo() { @orders.push(:undo) }
 
 pub fn call_it_a_day() { @orders.push(:call_it_a_day) }
 
@@ -148,6 +150,7 @@ fn obey(edit world: World, order: Order) {
     :point(at, is_pressed) => world.point(at, is_pressed)
     :lift => world.point(world.worker.at, false)
     :take_up(chosen) => world.take_up(chosen)
+    :undo => world.undo()
     :call_it_a_day => world.call_it_a_day()
   }
 }

@@ -1,22 +1,35 @@
-// The buttons and keys that choose a tool, or turn the inspection on and off.
+// The buttons and keys that choose a tool, undo a mark, or turn the inspection on and off.
 import icons { Icon }
 import widgets/shortcuts
 import ./game
 import ./report { purpose }
 import ./worker { Tool }
 
-pub type Choice = take_up(Tool) | inspect
+pub type Choice = take_up(Tool) | inspect | undo
 
 pub const commands: List<shortcuts.Command<Choice>> = Tool.all.map(tool => shortcuts.Command {
   id: Choice.take_up(tool),
   label: tool.label,
   keys: key_of(tool),
-}) + [shortcuts.Command { id: Choice.inspect, label: "Inspect", keys: "i" }]
+}) + [
+  shortcuts.Command { id: Choice.inspect, label: "Inspect", keys: "i" },
+  shortcuts.Command { id: Choice.undo, label: "Undo", keys: "z" },
+  shortcuts.Command { id: Choice.undo, label: "Undo", keys: "mod+z" },
+]
 
 fn key_of(tool: Tool) -> Text { "{Int(tool) + 1}" }
 
 pub view Toolbar() {
   <div class="panel tools" role="group" aria-label="Tools">
+    // This comes first, so that a hasty press for it can't land on "Call it a day".
+    <button
+      class="ghost"
+      data-tip="Take back the last mark of the stick, the hand or the jointer."
+      data-tip-keys="Z"
+      on.click={game.undo()}
+    >
+      <Icon name={icons.undo_2}/>"Undo"
+    </button>
     for tool in Tool.all {
       <button
         class="ghost"
