@@ -1,4 +1,5 @@
 // Keeps the last mark, for as long as there's a chance to undo it.
+import ./cement/footprint { Portion }
 import ./cement/grid { cell_count }
 import ./cement/mark { Mark }
 import ./cement/slab { Height, Slab }
@@ -30,10 +31,8 @@ pub fn LastMark.record(edit self, before: [Height], after: [Height]) {
   if edit @mark is some(mark) { mark.extend(before, after) }
 }
 
-pub fn LastMark.keep_prints(edit self, before: [Height], after: [Height]) {
-  require before.size == cell_count and after.size == cell_count
-
-  if edit @mark is some(mark) { mark.keep_prints(before, after) }
+pub fn LastMark.keep_print(edit self, before: [Portion], slab: Slab) {
+  if edit @mark is some(mark) { mark.keep_print(before, slab) }
 }
 
 pub fn LastMark.take_back(edit self, edit slab: Slab) {

@@ -84,16 +84,12 @@ pub fn World.point(edit self, at: Vec2, is_pressed: Bool) {
   if is_new_press { @last_mark.begin_press() }
   if is_down and @worker.tool is :board | :trowel { @last_mark.forget() }
 
+  // The heights are only copied for a tool that can leave a mark.
   is_marking = is_down and @worker.tool is :stick | :hand | :jointer
-  heights = @heights_if(is_marking)
+  heights: List<Height>? = if is_marking { @slab.heights } else { none }
   @worker.follow(at, is_pressed, edit @slab, edit @finish)
   if heights is some(before) { @last_mark.record(before, @slab.heights) }
   if is_new_press and @worker.tool == :ball { @street.toss_ball(at, @worker.heading) }
-}
-
-// The heights are only copied when there's a mark that needs to know how they change.
-fn World.heights_if(self, is_needed: Bool) -> List<Height>? {
-  if is_needed { @slab.heights } else { none }
 }
 
 pub fn World.undo(edit self) {
@@ -161,14 +157,13 @@ fn World.receive_visitors(edit self) {
   if not @is_hurried() and @sky().cloud < 0.5 { @street.admit_visitors(step_seconds, @worker) }
   @street.make_way(@worker)
   feet = @street.step(step_seconds)
-  heights = @heights_if(@last_mark.mark is not none and not feet.is_empty())
   for index, foot in feet {
     invariant every earlier in 0..index { Foot.tread(feet[earlier]) called }
 
+    before = foot.paste_nearby(@slab)
     foot.tread(edit @slab, edit @finish)
+    @last_mark.keep_print(before, @slab)
   }
-
-  if heights is some(before) { @last_mark.keep_prints(before, @slab.heights) }
 }
 
 fn World.settle(edit self) {

@@ -108,6 +108,11 @@ pub fn Foot.tread(self, edit slab: Slab, edit finish: Finish) {
   }
 }
 
+// All the paste that's in each cell that this foot can change.
+pub fn Foot.paste_nearby(self, slab: Slab) -> List<Portion> {
+  @nearby_cells().map(cell => Portion { cell, amount: slab.heights[cell] })
+}
+
 fn Foot.nearby_cells(self) -> List<Cell> {
   grid.cells_near(@at, @outline.reach * @scale + @rim_width)
 }

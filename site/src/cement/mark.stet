@@ -24,13 +24,12 @@ pub fn Mark.extend(edit self, before: [Height], after: [Height]) {
   }
 }
 
-// Visitors have changed the paste, and their prints are to stay. One that was trodden into a tall
-// rim may be deeper than the paste beneath it, and then it stops at the ground.
-pub fn Mark.keep_prints(edit self, before: [Height], after: [Height]) {
-  require before.size == cell_count and after.size == cell_count
-
-  for cell in 0..cell_count {
-    @heights[cell] = (@heights[cell] + after[cell] - before[cell]).clamp(0, highest)
+// A visitor has trodden on the paste that was there `before`, and its print is to stay. One in a
+// tall rim may be deeper than the paste beneath that, and then it stops at the ground.
+pub fn Mark.keep_print(edit self, before: [Portion], slab: Slab) {
+  for was in before {
+    rise = slab.heights[was.cell] - was.amount
+    @heights[was.cell] = (@heights[was.cell] + rise).clamp(0, highest)
   }
 }
 

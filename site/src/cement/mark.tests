@@ -12,9 +12,9 @@ fn marked(edit slab: Slab) -> Mark {
 }
 
 fn tread(edit mark: Mark, edit slab: Slab, from: Cell, to: Cell, amount: Height) {
-  before = copy slab.heights
+  before = [from, to].map(cell => Portion { cell, amount: slab.heights[cell] })
   slab.shift(from, to, amount, fully_set)
-  mark.keep_prints(before, slab.heights)
+  mark.keep_print(before, slab)
 }
 
 fn first_excesses(slab: Slab) -> List<Int> { slab.heights[..6].map(height => Int(height) - level) }
