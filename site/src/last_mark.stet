@@ -15,6 +15,7 @@ pub type LastMark {
   pub readonly refusal: Refusal? = none,
   refusal_steps_left: Int = 0,
 }
+  claim @mark is not none or not @is_growing
 
 pub fn LastMark.new() -> LastMark { LastMark {} }
 

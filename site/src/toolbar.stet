@@ -11,11 +11,12 @@ pub const commands: List<shortcuts.Command<Choice>> = Tool.all.map(tool => short
   id: Choice.take_up(tool),
   label: tool.label,
   keys: key_of(tool),
-}) + [
-  shortcuts.Command { id: Choice.inspect, label: "Inspect", keys: "i" },
-  shortcuts.Command { id: Choice.undo, label: "Undo", keys: "z" },
-  shortcuts.Command { id: Choice.undo, label: "Undo", keys: "mod+z" },
-]
+})
+  + [
+    shortcuts.Command { id: Choice.inspect, label: "Inspect", keys: "i" },
+    shortcuts.Command { id: Choice.undo, label: "Undo", keys: "z" },
+    shortcuts.Command { id: Choice.undo, label: "Undo", keys: "mod+z" },
+  ]
 
 fn key_of(tool: Tool) -> Text { "{Int(tool) + 1}" }
 

@@ -71,6 +71,9 @@ pub fn Worker.follow(
 
   claim only_sweeping_gave_grip(old @tool, old slab, slab, old finish, finish)
 
+  // The ball only dents the paste later, as a visitor would.
+  claim if old @tool == :ball { identical(slab, old slab) }
+
   // A tool that stays in the air touches nothing.
   claim if not is_pressed and not old @is_pressing {
     identical(slab, old slab) and identical(finish, old finish)
@@ -106,6 +109,7 @@ fn Worker.turn_toward(edit self, way: Vec2) {
 
 fn Worker.apply(edit self, edit slab: Slab, edit finish: Finish) {
   claim only_sweeping_gave_grip(old @tool, old slab, slab, old finish, finish)
+  claim if old @tool == :ball { identical(slab, old slab) }
 
   match @tool {
     :board => board.drag(edit slab, edit finish, @at, @heading)

@@ -49,6 +49,10 @@ pub type World {
   claim every pub method except [point, step] { identical(@finish, old @finish) }
   // Time never gives a cell grip.
   claim every pub method except [point] { gained_no_grip(old @finish, @finish) }
+  // Only the pointer makes a mark or adds to it, and only it and Undo can end the chance.
+  claim every pub method except [point, undo] {
+    @last_mark.mark?.cells == old @last_mark.mark?.cells
+  }
   // By the time that there are puddles, every cell has set.
   claim @puddles is none or every stiffness in @slab.stiffness { stiffness == fully_set }
   // The puddles are those of the path as it stands.
@@ -79,6 +83,18 @@ pub fn World.point(edit self, at: Vec2, is_pressed: Bool) {
 
   claim only_sweeping_gave_grip(old @worker.tool, old @slab, @slab, old @finish, @finish)
 
+  // The board and the trowel end the chance to undo. Otherwise the last mark stays until a height
+  // changes, and then the mark has just the cells that this press has changed.
+  spec continues = old @worker.is_pressing and old @last_mark.is_growing
+  claim if (is_pressed or old @worker.is_pressing) and old @worker.tool is :board | :trowel {
+    @last_mark.mark is none
+  } else if @slab.heights == old @slab.heights {
+    identical(@last_mark.mark, old @last_mark.mark)
+  } else {
+    @last_mark.mark is some(mark)
+      and mark.grew_from(if continues { old @last_mark.mark } else { none }, old @slab, @slab)
+  }
+
   is_new_press = is_pressed and not @worker.is_pressing
   is_down = is_pressed or @worker.is_pressing
   if is_new_press { @last_mark.begin_press() }
@@ -93,6 +109,25 @@ pub fn World.point(edit self, at: Vec2, is_pressed: Bool) {
 }
 
 pub fn World.undo(edit self) {
+  // Nothing is rewound but heights, and those only in the mark's own cells.
+  claim identical(self, World { ..old self, slab: @slab, last_mark: @last_mark })
+  claim moved_only_where_beaten(old @slab, @slab, fully_set)
+  claim every cell in 0..grid.cell_count {
+    @slab.heights[cell] == (old @slab.heights)[cell]
+      or (old @last_mark.mark is some(mark) and mark.cells[cell])
+  }
+
+  // A mark is taken back once at most.
+  claim @last_mark.mark is none or identical(@slab, old @slab)
+
+  claim if old @worker.is_pressing {
+    identical(self, old self)
+  } else if old @last_mark.mark is some(mark) and not mark.has_set(old @slab) {
+    mark.went_back(old @slab, @slab) and @last_mark.mark is none
+  } else {
+    identical(@slab, old @slab) and @last_mark.refusal is not none
+  }
+
   if not @worker.is_pressing { @last_mark.take_back(edit @slab) }
 }
 

@@ -304,7 +304,7 @@ spec fn has_paste_and_room(slab: Slab, sole: [Portion], rim: [Portion]) -> Bool 
     and every mound in rim { mound.amount <= highest - slab.heights[mound.cell] }
 }
 
-spec fn are_in_order(portions: [Portion]) -> Bool {
+pub spec fn are_in_order(portions: [Portion]) -> Bool {
   every later in 0..portions.size {
     every earlier in 0..later { portions[earlier].cell < portions[later].cell }
   }
@@ -332,7 +332,7 @@ spec fn is_fair(part: Int, amount: Int, moved: Int, whole: Int) -> Bool {
 }
 
 // Claims use this in place of `paste_in`, since a spec's sum can't overflow.
-spec fn total(portions: [Portion]) -> Int { portions.sum(portion => Int(portion.amount)) }
+pub spec fn total(portions: [Portion]) -> Int { portions.sum(portion => Int(portion.amount)) }
 
 spec fn is_emptied(before: Slab, after: Slab, sole: [Portion]) -> Bool {
   every dent in sole {
