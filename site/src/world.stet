@@ -185,6 +185,7 @@ pub fn World.step(edit self) {
 // Nobody comes out in the rain, but they're back in the evening, when they leave no mark.
 fn World.receive_visitors(edit self) {
   claim gained_no_grip(old @finish, @finish)
+  claim before Slab.shift(_, from, to, _, pressure) { is_under_a_visitor(from, to, pressure) }
   claim after Street.step(_, _) returned feet {
     every foot in feet { Foot.tread(foot) called }
   }
@@ -202,6 +203,10 @@ fn World.receive_visitors(edit self) {
 }
 
 fn World.settle(edit self) {
+  claim before Slab.shift(slab, from, to, amount, pressure) {
+    pour.is_slumping(slab, from, to, amount, pressure)
+  }
+
   // No row misses its turn to slump.
   claim every row in 0..grid.rows {
     if row % slumping_turns == @steps % slumping_turns { pour.slump_row(row: row) called }
