@@ -234,3 +234,16 @@ test "Undo agrees with a plain model, whatever the player does" (start: Tool, ac
     }
   }
 }
+
+test "a mark that covers the whole path goes back too" {
+  set_time_limit(3m)
+  var world = quiet_world(pour.pour(1), 30_000)
+  world.take_up(:stick)
+  for y in 0..=45 {
+    for x in [F32(-10), 490] { world.point(vec2(x, F32(y * 4)), true) }
+  }
+
+  world.point(vec2(490, 180), false)
+  expect world.last_mark.mark?.cells.count(is_marked => is_marked) == cell_count
+  expect undo(edit world) and world.slab.heights == pour.pour(1).heights
+}
