@@ -32,8 +32,8 @@ A **mark** is what the stick, the hand or the jointer does from one press to its
 
 - **There's no hurry** until the paste sets, but pressing the board or the trowel, even on the lawn, ends the chance. So does **Pour another**. Only the last mark can be undone, just once, and there's no redo.
 - **Only heights go back,** and only in cells that the mark changed. Bared gravel and lost grip still need the trowel and the broom. The gauges and Inspect follow the result, and it costs no points.
-- **The afternoon isn't rewound.** Prints that visitors or the ball have left since stay, even on top of the mark, as deep as they were made or down to the ground.
-- **Slumping within the mark goes back too.** Paste that has slumped across its edge stays there, so in a very soft pour a faint trace can remain, spread evenly over the dent or the rims.
+- **The afternoon isn't rewound.** Prints that visitors or the ball have left since stay, even on top of the mark, as deep as they were made, though never below the ground.
+- **Slumping within the mark goes back too.** Paste that has slumped across its edge stays there, and the difference is spread evenly over the dent or the rims. So in a very soft pour a trace can remain, as at the end of a groove.
 - **The tool in hand stays the same,** and while it's pressed, Undo is ignored. Changing tools in the middle of a press doesn't begin a new mark.
 - **If there's no mark that can be taken back,** nothing changes, and the advice says so for three seconds or until the next press. Beside the verdict there's no advice and no Undo button.
 
@@ -86,6 +86,12 @@ Each rule has what's **proved** of it, and then where that proof stops and it's 
 - Proved: there's no crack before the shower. From then on, the cracks are worked out from the finished heights alone.
 - Only tested: a groove's depth and width, that it keeps to its column, and that cracks are evenly spaced in their panel.
 
+**Undo**
+- Proved: it changes nothing in the afternoon but heights, and only in cells that the mark changed. A mark is taken back once at most. While a tool is pressed, Undo changes nothing.
+- Proved: pressing the board or the trowel ends the chance. Any other press leaves the last mark until it changes a height, and then the mark has just the cells that it changed. Time and choosing a tool neither add to a mark nor forget it.
+- Proved: a mark is taken back unless a cell that would have to move has fully set, and then none of it is. If its rims hold just what its dent lacks, every cell goes exactly to the height that's kept for it, which begins as its height before the mark. Otherwise none moves the wrong way or too far.
+- Only tested: that the kept heights follow visitors' prints and nothing else, how much goes back once paste has slumped across a mark's edge, the advice, and that keeping a mark changes nothing else in the afternoon.
+
 **The score**
 - Proved: it follows the rule above from the gauges, cracks and tenths of a liter that it's given. A path with no grip can't reach 85.
 - Only tested: that those are the figures on the page, the remarks, and that a whole afternoon at 200 cells a second can end with no crack and 65 or more.
@@ -103,7 +109,7 @@ A proof is about the calls that return. None says that the code always ends or n
 - The gauges, the verdict and the number of puddles count what they say.
 - The advice leads to the jointer and then the broom, in time to use each.
 - Inspect marks what it says, and the path and the verdict are the same with it on.
-- The bars fit the window and keep clear of the path, in fourteen sizes from 320 px wide. They need a height of 320 px, or 400 px if the window is taller than it's wide.
+- The bars fit the window and keep clear of the path, in seventeen sizes from 320 px wide. They need a height of 320 px, or 400 px if the window is taller than it's wide.
 - Visitors come, leave their tracks and go, and dogs fetch the ball. Only the ball brings anyone out in the rain. Dogs come and go out of sight, in windows up to about twice as long as they're wide.
 - The picture shows the paste, its shadows, water and puddles, the joints, cracks and broom's ridges, the rain, the lawn, the tree, the board, the trowel, the ball and each kind of visitor. The page's text, keys and touch work, puddles wait for the rain, and the path outlasts a lost GPU.
 
@@ -117,6 +123,7 @@ It's all in site/src. Start with cement/slab.stet, the only module that can chan
 - **visitors/** moves the dogs and the rest. They never touch the slab, and only report where their feet came down.
 - **figures/** builds each visitor and tool from rods, which give both its picture and its long shadow.
 - **paint/** has the shaders. There are no images or meshes. Slopes are drawn steeper, and figures' shadows shorter, than they really would be.
+- last_mark.stet keeps the mark that Undo can take back, and undo.tests plays it in a world.
 - score.stet and report.stet have the score and the advice, and afternoon.tests plays a whole game.
 - game.stet runs the world and passes it the pointer and the keys, and app.stet, toolbar.stet and panels.stet are the page.
 
