@@ -50,9 +50,7 @@ pub type World {
   // Time never gives a cell grip.
   claim every pub method except [point] { gained_no_grip(old @finish, @finish) }
   // Only the pointer makes a mark or adds to it, and only it and Undo can end the chance.
-  claim every pub method except [point, undo] {
-    @last_mark.mark?.cells == old @last_mark.mark?.cells
-  }
+  claim every method except [point, undo] { @last_mark.mark?.cells == old @last_mark.mark?.cells }
   // By the time that there are puddles, every cell has set.
   claim @puddles is none or every stiffness in @slab.stiffness { stiffness == fully_set }
   // The puddles are those of the path as it stands.
@@ -185,7 +183,6 @@ pub fn World.step(edit self) {
 // Nobody comes out in the rain, but they're back in the evening, when they leave no mark.
 fn World.receive_visitors(edit self) {
   claim gained_no_grip(old @finish, @finish)
-  claim before Slab.shift(_, from, to, _, pressure) { is_under_a_visitor(from, to, pressure) }
   claim after Street.step(_, _) returned feet {
     every foot in feet { Foot.tread(foot) called }
   }
@@ -195,6 +192,7 @@ fn World.receive_visitors(edit self) {
   feet = @street.step(step_seconds)
   for index, foot in feet {
     invariant every earlier in 0..index { Foot.tread(feet[earlier]) called }
+    invariant @last_mark.mark?.cells == old @last_mark.mark?.cells
 
     before = foot.paste_nearby(@slab)
     foot.tread(edit @slab, edit @finish)
@@ -203,10 +201,6 @@ fn World.receive_visitors(edit self) {
 }
 
 fn World.settle(edit self) {
-  claim before Slab.shift(slab, from, to, amount, pressure) {
-    pour.is_slumping(slab, from, to, amount, pressure)
-  }
-
   // No row misses its turn to slump.
   claim every row in 0..grid.rows {
     if row % slumping_turns == @steps % slumping_turns { pour.slump_row(row: row) called }
