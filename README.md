@@ -53,60 +53,66 @@ Stiffness is a percentage of fully set, and a column is the 180 cells across the
 
 Each rule has what's **proved** of it, and then where that proof stops and it's **only tested**.
 
+Two gaps are shared by all the tools and feet. It's only tested which cells are under each one. It's also only tested that the tool in hand does its own job, all along its stroke: what one rub of the trowel does is proved, for example, but not that dragging the trowel rubs.
+
 **The paste**
 - Proved: none is ever made or lost, and there's always exactly enough to fill the forms. It's poured fresh and never softens. A fully set cell never changes height again, whatever the player or a visitor does.
 - Only tested: a pour has heaps and hollows.
 
 **Footprints,** which include those of tires, leaves, the ball, the stick, the hand and the jointer
 - Proved: a footprint displaces exactly as much paste as appears around it. Only cells under the foot sink, and only cells in its rim rise. It bares gravel only where it covers paste that yields to it.
-- Proved: a foot leaves its whole shape. Each cell of its sole has a portion to lose, and each cell of its rim has one to gain. As much moves as both allow, and every cell of the sole loses the same fraction of its portion, to within a micrometer. The rim is as even. So a print whose rim is short of room is shallower, and never cut off.
-- Only tested: the shapes, which cells are near a foot, and how large each portion is. The claims share those formulas with the code, so it's the tests that show that a dent has any depth, and less in stiffer paste, and that a deep one does bare gravel.
+- Proved: a print whose rim is short of room is made shallower all over, and isn't cut off. If the rim has room, the print gets all the depth that was worked out for it.
+- Only tested: the shapes, and working out that depth. So it's only tested that a foot leaves any dent, that it sinks less in stiffer paste, and that a deep print does bare gravel.
 
 **Pressure and stiffness**
-- Proved: `Slab.shift`, which makes every move, moves paste between two cells only if the pressure beats the present stiffness of both. If it does, all that was asked for moves, up to what one cell has and the other has room for.
-- Proved: the pointer changes no height unless the pressure of the tool in hand beats that cell's stiffness. A tool that stays in the air doesn't change the paste, and nor does choosing one.
-- Proved: as time passes, each move is one of two kinds. It goes from under a foot that has just come down to its rim, by that visitor's own pressure. Or it runs downhill to the next cell, by no more than the weight of the step between them, and never overshoots.
-- Only tested: the numbers, such as how hard a leaf presses and how steep a wall fresh paste holds, and that a pressed tool acts all along its stroke.
+- Proved: paste moves between two cells only if the pressure beats the present stiffness of both. If it does, all that was pushed moves, up to what one cell has and the other has room for.
+- Proved: a tool changes no height unless its pressure beats that cell's stiffness. A tool that stays in the air doesn't change the paste, and nor does choosing one. Undo presses harder than any tool.
+- Proved: left alone, paste moves in just two ways. A visitor's foot pushes it into a rim, with that visitor's pressure. Or it slumps down to the next cell under its own weight, and never overshoots.
+- Only tested: the numbers, such as how hard a leaf presses and how steep a wall fresh paste holds.
 
 **Working the surface**
 - Proved: each push of the board or rub of the trowel works every cell under it that yields, just once. That sinks its gravel and brings up its water by a fixed rule. No other cell's gravel, water or grip changes.
-- Proved: each move that they make has one end under the tool, or in the roll in front of the board.
-- Proved: the advice to try the trowel is given only where the board can't move the paste and the trowel can.
-- Only tested: that it's given at all, how far a move reaches, which cells are under a tool, how much effort each one gets, and the streaks. So is leveling: the board carries heaps into hollows and leaves no comb above the forms, and the trowel rubs out prints.
+- Proved: they only move paste to or from a cell that's under the tool, or in the roll in front of the board.
+- Proved: the advice to try the trowel is given only when the paste at the tool's middle is too stiff for the board, and soft enough for the trowel.
+- Only tested: the board carries heaps into hollows and leaves no comb above the forms, and the trowel rubs out prints. So are how far they move paste, how hard they work each cell, the streaks, and that the advice is given at all.
 
 **Grip**
 - Proved: a fresh pour has none, and time gives none. A cell gains it only from the broom, and only if it's ready. The broom moves no paste or water.
-- Proved: under the broom, every ready cell gains grip, every one that's too soft or wet loses it, and a hard one keeps its grip and gravel as they are. If any cell tears, a reason is reported that's true of one of them.
-- Proved: a cell loses its grip if it yields to the board or trowel over it, or to a sole that covers it, however lightly. Other cells keep theirs, including those of a rim.
-- Only tested: which cells are under a broom or a sole, that a tear bares gravel, and that the reason reaches the advice.
+- Proved: under the broom, every ready cell gains grip, every one that's too soft or wet loses it, and a hard one keeps its grip and gravel as they are.
+- Proved: a cell loses its grip if it yields to the board or trowel over it, or to a sole that covers it, however lightly. They take it from no other cell, not even in a rim.
+- Proved: if the broom tears any cell, its reason is true of one of them.
+- Only tested: that the reason reaches the advice, and that a tear bares gravel.
 
 **Joints and cracks**
-- Proved: each move that the jointer makes is a footprint's, from under its keel to its rim, and only where the paste yields to it.
-- Proved: a column is a joint just when 162 of its cells lie 5 mm or more below the forms. The number of cracks is what the panels' lengths call for, none is in a joint, and another joint never adds one.
+- Proved: the jointer only pushes paste from under its keel to its rims, and only where the paste yields to it.
+- Proved: a column is a joint just when at least 162 of its cells lie 5 mm or more below the forms. The number of cracks is what the panels' lengths call for, none is in a joint, and another joint never adds one.
 - Proved: there's no crack before the shower. From then on, the cracks are worked out from the finished heights alone.
 - Only tested: a groove's depth and width, that it keeps to its column, and that cracks are evenly spaced in their panel.
 
 **Undo**
 - Proved: it changes nothing in the afternoon but heights, and only in cells that the mark changed. A mark is taken back once at most. While a tool is pressed, Undo changes nothing.
-- Proved: pressing the board or the trowel ends the chance. Any other press leaves the last mark until it changes a height, and then the mark has just the cells that it changed. Time and choosing a tool neither add to a mark nor forget it.
-- Proved: a mark is taken back unless a cell that would have to move has fully set, and then none of it is. If its rims hold just what its dent lacks, every cell goes exactly to the height that's kept for it, which begins as its height before the mark. Otherwise none moves the wrong way or too far.
-- Only tested: that the kept heights follow visitors' prints and nothing else, how much goes back once paste has slumped across a mark's edge, the advice, and that keeping a mark changes nothing else in the afternoon.
+- Proved: pressing the board or the trowel ends the chance. Waiting doesn't, and nor does choosing a tool, or any other press that changes no height.
+- Proved: Undo refuses a mark only if a cell that it would have to move has fully set, and then it moves none.
+- Proved: Undo remembers each cell's height from before the mark, and never moves a cell away from its remembered height or past it. If the rims hold just what the dent lacks, every cell goes exactly there.
+- Only tested: a mark is one whole press, so Undo takes back all of the last stroke and none of the one before.
+- Only tested: the remembered heights stay right as time passes, so that the mark goes and visitors' prints stay. So is how much goes back once paste has slumped across a mark's edge.
+- Only tested: the advice, that **Pour another** ends the chance, and that remembering a mark changes nothing else in the afternoon.
 
 **The score**
-- Proved: it follows the rule above from the gauges, cracks and tenths of a liter that it's given. A path with no grip can't reach 85.
-- Only tested: that those are the figures on the page, the remarks, and that a whole afternoon at 200 cells a second can end with no crack and 65 or more.
+- Proved: the sum is the one in "How a path is judged". A path whose Grip is 0 can't reach 85.
+- Only tested: that the sum is given the gauges, cracks and liters that the page shows. So are the remarks, and that a whole afternoon at 200 cells a second can end with no crack and 65 or more.
 
 **Time**
-- Proved: in each step, every foot that came down treads, and every row whose turn it is slumps or cures. Curing a row changes no height or gravel, adds no water, and leaves the other rows alone.
-- Proved: only the afternoon can be hurried, and even then a row cures by less than a second at a time.
-- Only tested: a row's turn reaches all of its cells, sunny paste sets before shaded paste, and water slows it. At any hour, a hurried path is as stiff as one that was waited for.
+- Proved: no visitor's step is skipped, and no row of cells misses its turn to slump or to cure. Curing a row changes no height or gravel, adds no water, and leaves the other rows alone.
+- Proved: once the shower has begun, **Call it a day** hurries nothing. Even in a hurry, a row cures by less than a second at a time.
+- Only tested: that every cell does stiffen in its row's turn, sooner in the sun than in the shade, and more slowly under water. At any hour, a hurried path is as stiff as one that was waited for.
 
 **The shower**
-- Proved: the puddles are found as soon as the afternoon is over, and no sooner. By then every cell has set, and they're worked out from the heights that the path keeps. No puddle's surface is below the path's.
-- Only tested: when the afternoon ends, and that puddles fill to where they would spill, which is compared with a slow model.
+- Proved: the puddles are found as soon as the afternoon is over, and no sooner. By then every cell has set, and they're worked out from the finished heights. No puddle's surface is below the path's.
+- Only tested: when the afternoon ends, and that each hollow fills to where it would spill, which is compared with a slow model.
 
-A proof is about the calls that return. None says that the code always ends or never panics, and any index or range that the compiler can't prove is **checked at run time**. Apart from the score and the advice about the trowel, the proofs stop at `World`, so all of these are **only tested**:
-- The gauges, the verdict and the number of puddles count what they say.
+No proof says that the game never hangs or crashes, and any index or range that the compiler can't prove is **checked at run time**. Nor do the proofs reach the picture or the controls. All of these are **only tested**:
+- The gauges and the verdict count what they say, including the puddles and their liters.
 - The advice leads to the jointer and then the broom, in time to use each.
 - Inspect marks what it says, and the path and the verdict are the same with it on.
 - The bars fit the window and keep clear of the path, in seventeen sizes from 320 px wide. They need a height of 320 px, or 400 px if the window is taller than it's wide.
