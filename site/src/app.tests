@@ -738,3 +738,92 @@ test "on a small phone, either way up, a tap on Undo takes back a handprint" {
 
   expect difference(seen[0], seen[1]) > 15 and difference(seen[0], seen[2]) < 3
 }
+
+const wide_phone: Vec2 = vec2(844, 390)
+const upright_phone: Vec2 = vec2(390, 844)
+
+fn resize(tab: BrowserTab, window: Vec2) {
+  tab.resize(window.x.to_int_clamped(), window.y.to_int_clamped())
+  wait(100ms)
+}
+
+// Where a window should show a point of the world. A tall one is turned a quarter clockwise.
+fn place_of(window: Vec2, x: F32, y: F32) -> Vec2 {
+  offset = if window.y > window.x {
+    vec2(90 - y, x - 240) * min(window.y / 670, window.x / 280)
+  } else {
+    vec2(x - 240, y - 90) * min(window.x / 536, window.y / 310)
+  }
+
+  window / 2 + offset
+}
+
+fn point_to(tab: BrowserTab, place: Vec2) {
+  tab.point_at(css("canvas"), F64(place.x), F64(place.y))
+}
+
+fn color_of(tab: BrowserTab, place: Vec2) -> TestColor {
+  tab.color_at(css("canvas"), F64(place.x), F64(place.y))
+}
+
+// Draws the world in a window, and returns the patch around each of some of its points.
+fn patches(tab: BrowserTab, window: Vec2, points: [Vec2]) -> List<List<Int>> {
+  resize(tab, window)
+  draw(tab)
+  points.map(at => patch(tab, place_of(window, at.x, at.y)))
+}
+
+fn which_changed(before: [List<Int>], after: [List<Int>]) -> List<Bool> {
+  List.filled_by(before.size, index => difference(before[index], after[index]) > 7)
+}
+
+test "turning a phone turns an L and the tree a quarter clockwise, and turning it back undoes that" {
+  set_time_limit(12m)
+  tab = open_path()
+  tab.press("3")
+  wait(6s)
+
+  // These are on the long stroke, on the short one, and where a mirror would show the short one.
+  points = [vec2(200, 50), vec2(200, 125), vec2(230, 140), vec2(230, 40), vec2(170, 140)]
+  blank = [upright_phone, wide_phone].map(window => patches(tab, window, points))
+  for index, corner in [vec2(200, 40), vec2(200, 140), vec2(260, 140)] {
+    point_to(tab, place_of(wide_phone, corner.x, corner.y))
+    if index == 0 { tab.pointer_down() }
+  }
+
+  tab.pointer_up()
+  point_to(tab, place_of(wide_phone, 500, 90))
+  for index, window in [upright_phone, wide_phone] {
+    written = patches(tab, window, points)
+    expect which_changed(blank[index], written) == [true, true, true, false, false]
+    leaves = [-55, 235].map(
+      y => List
+        .filled_by(20, step => 340 + step * 5)
+        .count(x => is_autumnal(color_of(tab, place_of(window, F32(x), F32(y)))))
+    )
+    expect leaves[0] >= 8 and leaves[1] <= 2
+  }
+}
+
+fn touch(tab: BrowserTab, places: [Vec2]) {
+  tab.finger_down(css("canvas"), F64(places[0].x), F64(places[0].y))
+  for place in places[1..] { tab.finger_move(css("canvas"), F64(place.x), F64(place.y)) }
+  tab.finger_up()
+}
+
+test "on an upright phone, the path's top right corner is its first cell, and a joint runs across" {
+  set_time_limit(12m)
+  tab = open_path()
+  tab.press("4")
+  point(tab, 500, 90)
+  points = [vec2(14, 16), vec2(14, 164), vec2(70, 25), vec2(70, 165)]
+  blank = patches(tab, wide_phone, points)
+
+  // The path's corners are at (82, 120) and (308, 724).
+  resize(tab, upright_phone)
+  touch(tab, [vec2(290, 138)])
+  tab.press("6")
+  touch(tab, [vec2(310, 208), vec2(230, 208)])
+  point_to(tab, vec2(195, 740))
+  expect which_changed(blank, patches(tab, wide_phone, points)) == [true, false, true, false]
+}
