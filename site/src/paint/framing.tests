@@ -8,3 +8,17 @@ test "the whole path shows in any window, and isn't stretched" (width: u16, heig
   down = (framing.point_at(vec2(0, 1)) - first).length() / high
   expect (across / down).is_near(1, 0.001)
 }
+
+test "no window mirrors the path, and its sunny end is at the left or the top" (
+  width: u16,
+  height: u16,
+) {
+  framing = Framing(F32(width) + 1, F32(height) + 1)
+  corner = framing.point_at(vec2(0, 0))
+  (right, down) = (framing.point_at(vec2(1, 0)) - corner, framing.point_at(vec2(0, 1)) - corner)
+
+  // From right to down is clockwise on the screen, as from x to y is in the world.
+  expect right.cross(down) > 0
+  along = if height > width { down } else { right }
+  expect along.x > 0 and along.y == 0
+}
