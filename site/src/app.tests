@@ -265,19 +265,19 @@ test "hard troweling brings up a film of water, which mirrors the sky" {
 test "on a phone the path runs down the screen, and a second finger doesn't snatch the tool" {
   set_time_limit(12m)
   (tab, canvas) = (open_path(), css("canvas"))
-  tab.resize(360, 670)  // A pixel is again a cell, and the path's corner is at (90, 95).
+  tab.resize(360, 670)  // A pixel is again a cell, and the path's corner is at (270, 95).
   tools = tab.bounding_box(css(".tools"))
   expect tools.x > 270 and tools.x + tools.width <= 360
   tab.click("Stick")
-  tab.finger_down(canvas, 110, 115)
-  tab.finger_down(canvas, 250, 500, finger: 2)
-  tab.finger_move(canvas, 250, 400, finger: 2)
+  tab.finger_down(canvas, 250, 115)
+  tab.finger_down(canvas, 110, 500, finger: 2)
+  tab.finger_move(canvas, 110, 400, finger: 2)
   tab.finger_up(finger: 2)
-  tab.finger_move(canvas, 110, 215)
+  tab.finger_move(canvas, 250, 215)
   tab.finger_up()
   draw(tab)
   for y in [125.0, 155.0, 185.0] {
-    expect tab.color_at(canvas, 108, y).r + 80 < tab.color_at(canvas, 112, y).r
+    expect tab.color_at(canvas, 251, y).r + 80 < tab.color_at(canvas, 247, y).r
   }
 }
 
@@ -404,7 +404,7 @@ test "the arrows take a tool wherever they point on the screen, whichever way th
   tab = open_path()
 
   // A pixel is a cell in both windows. The trowel's handle is drawn two cells beyond its blade.
-  (width, height, handle) = each((536, 400, (180.0, 198.0)), (360, 670, (178.0, 200.0)))
+  (width, height, handle) = each((536, 400, (180.0, 198.0)), (360, 670, (182.0, 200.0)))
   tab.resize(width, height)
   tab.press_in("Trowel", "space")
   tab.point_at(css("canvas"), 180, 200)
@@ -561,7 +561,7 @@ fn misfits(tab: BrowserTab, parts: [Str]) -> List<Text> {
   for (width, height) in windows {
     tab.resize(width, height)
     (window, framing) = (vec2(F32(width), F32(height)), Framing(F32(width), F32(height)))
-    margin = framing.turn(framing.camera.top_left / framing.camera.size) * window * -1
+    margin = framing.turn(framing.camera.top_left / framing.camera.size).abs() * window
     var taken: List<(Text, Vec2, Vec2)> = [("the path", margin, window - margin)]
     for part in parts {
       box = tab.bounding_box(css(part))
@@ -718,7 +718,7 @@ fn difference(one: [Int], other: [Int]) -> Int {
 test "on a small phone, either way up, a tap on Undo takes back a handprint" {
   set_time_limit(12m)
   (tab, canvas) = (open_path(), css("canvas"))
-  (width, height, at) = each((320, 568, vec2(110, 135)), (568, 320, vec2(100, 100)))
+  (width, height, at) = each((320, 568, vec2(210, 135)), (568, 320, vec2(100, 100)))
   expect misfits(tab, [".tools button:first-child"]) == []
   tab.resize(width, height)
   tab.tap("Hand")
@@ -781,7 +781,7 @@ test "turning a phone turns an L and the tree a quarter clockwise, and turning i
   set_time_limit(12m)
   tab = open_path()
   tab.press("3")
-  wait(6s)
+  wait(8s)  // The retriever is as golden as a leaf, so it has to leave first.
 
   // These are on the long stroke, on the short one, and where a mirror would show the short one.
   points = [vec2(200, 50), vec2(200, 125), vec2(230, 140), vec2(230, 40), vec2(170, 140)]

@@ -1,4 +1,4 @@
-// Fits the path to the window. In a tall window x and y are swapped, so that the path runs down it.
+// Fits the path to the window. A tall window shows it turned a quarter clockwise, to run down it.
 import shading { Camera2d, Vec2, vec2 }
 import ../cement/grid
 
@@ -18,10 +18,15 @@ pub fn Framing.new(width: F32, height: F32) -> Framing {
   }
 }
 
+// Converts a direction on the screen to one in the world.
+pub fn Framing.turn(self, way: Vec2) -> Vec2 {
+  if @is_upright { vec2(way.y, -way.x) } else { way }
+}
+
 // Converts a place in the window to one in the scene's picture. Both run from (0, 0) to (1, 1).
-pub fn Framing.turn(self, uv: Vec2) -> Vec2 {
-  if @is_upright { vec2(uv.y, uv.x) } else { uv }
+pub fn Framing.in_scene(self, uv: Vec2) -> Vec2 {
+  if @is_upright { vec2(uv.y, 1 - uv.x) } else { uv }
 }
 
 // The point of the world that's shown at a place in the window.
-pub fn Framing.point_at(self, uv: Vec2) -> Vec2 { @camera.top_left + @turn(uv) * @camera.size }
+pub fn Framing.point_at(self, uv: Vec2) -> Vec2 { @camera.top_left + @in_scene(uv) * @camera.size }

@@ -52,7 +52,7 @@ pub fn draw(world: World, canvas: HTMLCanvasElement, is_inspecting: Bool) {
     pass.fill(pixel => {
       vignette = 1.06 - 0.6 * (pixel.uv - 0.5).length_squared()
       drops = rain.streaks(framing.point_at(pixel.uv), light)
-      develop((scene.sample(framing.turn(pixel.uv)).rgb() + drops) * vignette)
+      develop((scene.sample(framing.in_scene(pixel.uv)).rgb() + drops) * vignette)
     })
   })
 }
