@@ -827,3 +827,49 @@ test "on an upright phone, the path's top right corner is its first cell, and a 
   point_to(tab, vec2(195, 740))
   expect which_changed(blank, patches(tab, wide_phone, points)) == [true, false, true, false]
 }
+
+fn pour_another_by_keys(tab: BrowserTab) {
+  tab.press_in("Call it a day", "enter")
+  wait(30s)
+  tab.press_in("Pour another", "enter")
+  wait(300ms)
+}
+
+// The middle of the glove that's drawn near the sunny end.
+fn glove(tab: BrowserTab) -> Vec2 {
+  draw(tab)
+  var sum = Vec2.zero(), count: F32 = 0
+  for x in 4..48 by 2 {
+    for y in 20..100 by 2 {
+      seen = color(tab, x, y)
+      if seen.r > seen.b + 110 { (sum, count) = (sum + vec2(F32(x), F32(y)), count + 1) }
+    }
+  }
+
+  expect count > 50
+  sum / count
+}
+
+// Moves the hand aside, and returns whether Z then changes the picture at a point of the world.
+fn does_undo_change(tab: BrowserTab, at: Vec2) -> Bool {
+  hold(tab, "right", 1s)
+  before = patches(tab, vec2(536, 400), [at])
+  tab.press("z")
+  which_changed(before, patches(tab, vec2(536, 400), [at]))[0]
+}
+
+test "after Pour another, Space presses the hand where it's drawn, and the arrows go on from there" {
+  set_time_limit(12m)
+  (tab, rows) = (open_path(), each(0.0, 12.0))
+  hold(tab, "right", 3s)
+  pour_another_by_keys(tab)
+  tab.press("4")
+  start = glove(tab)
+  expect (start - vec2(24, 52)).length() < 10
+  if rows > 0 { hold(tab, "down", 100ms) }
+  expect (glove(tab) - start - vec2(0, F32(rows))).length() < 2
+  tab.press_in(css("canvas"), "space")
+  wait(500ms)
+  expect (glove(tab) - start - vec2(0, F32(rows))).length() < 2
+  expect does_undo_change(tab, vec2(24, 52 + F32(rows)))
+}
