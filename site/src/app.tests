@@ -1,3 +1,4 @@
+import random
 import shading { Vec2, vec2 }
 import test_tabs { BrowserTab, TestColor, css, open_blank_tab, open_tab, role, wait }
 import ./paint/framing { Framing }
@@ -739,6 +740,7 @@ test "on a small phone, either way up, a tap on Undo takes back a handprint" {
   expect difference(seen[0], seen[1]) > 15 and difference(seen[0], seen[2]) < 3
 }
 
+const test_window: Vec2 = vec2(536, 400)
 const wide_phone: Vec2 = vec2(844, 390)
 const upright_phone: Vec2 = vec2(390, 844)
 
@@ -853,9 +855,9 @@ fn glove(tab: BrowserTab) -> Vec2 {
 // Moves the hand aside, and returns whether Z then changes the picture at a point of the world.
 fn does_undo_change(tab: BrowserTab, at: Vec2) -> Bool {
   hold(tab, "right", 1s)
-  before = patches(tab, vec2(536, 400), [at])
+  before = patches(tab, test_window, [at])
   tab.press("z")
-  which_changed(before, patches(tab, vec2(536, 400), [at]))[0]
+  which_changed(before, patches(tab, test_window, [at]))[0]
 }
 
 test "after Pour another, Space presses the hand where it's drawn, and the arrows go on from there" {
@@ -872,4 +874,62 @@ test "after Pour another, Space presses the hand where it's drawn, and the arrow
   wait(500ms)
   expect (glove(tab) - start - vec2(0, F32(rows))).length() < 2
   expect does_undo_change(tab, vec2(24, 52 + F32(rows)))
+}
+
+// The things that move a tool, or that might make the page lose track of it.
+type Move = by_pointer | by_finger | by_arrow | stroke | wandering_groove | away | turn | new_pour
+
+// Makes a move with the trowel, and returns where it leaves a tool that was `at` a point.
+fn make(tab: BrowserTab, move: Move, at: Vec2, edit rng: random.Rng) -> Vec2 {
+  target = vec2(F32(20 + rng.below(100)), F32(10 + rng.below(40)))
+  (key, way) = if at.x < 80 { ("right", vec2(1, 0)) } else { ("left", vec2(-1, 0)) }
+  match move {
+    :by_pointer => point_to(tab, place_of(test_window, target.x, target.y))
+    :by_finger => touch(tab, [at, target].map(end => place_of(test_window, end.x, end.y)))
+    :by_arrow => hold(tab, key, 300ms)
+    :stroke | :wandering_groove => {
+      if move == :wandering_groove { tab.press("6") }
+      tab.key_down("space")
+      hold(tab, key, 300ms)
+      tab.key_up("space")
+    }
+    :away => {
+      tab.hide()
+      tab.show()
+    }
+    :turn => for size in [upright_phone, test_window] { resize(tab, size) }
+    :new_pour => pour_another_by_keys(tab)
+  }
+
+  tab.press_in(css("canvas"), "2")
+  match move {
+    :by_pointer | :by_finger => target
+    :by_arrow | :stroke => at + way * 36
+    :wandering_groove | :away | :turn => at
+    :new_pour => vec2(24, 52)
+  }
+}
+
+test "whatever came before, Space brings a tool down just where it's drawn" {
+  set_time_limit(12m)
+  tab = open_path()
+  tab.press_in(css("canvas"), "2")
+  var rng = random.new(1), at = vec2(24, 52), strays = List<Text>()
+  for last in Move.all {
+    for move in [Move.all[rng.below(4)], last] { at = make(tab, move, at, edit rng) }
+
+    // The trowel's handle is seen farther up the picture while it's in the air.
+    for (state, rise) in [("lifted", F32(4.7)), ("pressed", F32(2.2))] {
+      if state == "pressed" { tab.key_down("space") }
+      wait(300ms)
+      draw(tab)
+      if not is_red(color_of(tab, place_of(test_window, at.x, at.y - rise))) {
+        strays.push("{state} after {last.name}")
+      }
+    }
+
+    tab.key_up("space")
+  }
+
+  expect strays == []
 }
