@@ -7,7 +7,7 @@ import ./cement/grid
 import ./paint/framing { Framing }
 import ./paint/scene
 import ./report { Report }
-import ./worker { Tool, Worker }
+import ./worker { Tool }
 import ./world { World, step_seconds }
 
 const report_milliseconds = 400.0
@@ -29,7 +29,7 @@ type Presser = pointer(id: Int, is_finger: Bool) | space_bar
 fn presser_of(event: PointerEvent) -> Presser { :pointer(event.id, event.touch) }
 
 // Orders wait in a queue, so that a click that's over within one frame still counts.
-type Order = point(at: Vec2, is_pressed: Bool) | lift | take_up(Tool) | undo | call_it_a_day
+type Order = point(at: Vec2, is_pressed: Bool) | lower | lift | take_up(Tool) | undo | call_it_a_day
 
 pub var has_gpu: Bool? = none
 pub var tool = Tool.board
@@ -44,8 +44,6 @@ var seed = 1
 // What's pressing the tool. Any other finger or key is ignored until that one lifts.
 var presser: Presser? = none
 
-// Where the pointer or the arrows last sent the tool.
-var aim = Worker().at
 var held_arrows = Map<Text, Vec2>()
 
 pub fn show_on(canvas: HTMLCanvasElement) { @screen = canvas }
@@ -80,7 +78,8 @@ pub fn release(event: PointerEvent) {
 pub fn move(event: PointerEvent) {
   if @presser is some(holder) and holder != presser_of(event) { return }
   size = vec2(F32(event.width), F32(event.height)).max(vec2(1, 1))
-  aim_at(Framing(size.x, size.y).point_at(vec2(F32(event.x), F32(event.y)) / size))
+  at = Framing(size.x, size.y).point_at(vec2(F32(event.x), F32(event.y)) / size)
+  @orders.push(:point(at, @presser is not none))
 }
 
 // A canceled touch has no place of its own, so the tool is lifted where it is.
@@ -98,7 +97,7 @@ pub fn hold_arrow(event: KeyEvent) -> Bool {
 
 pub fn hold_space_bar() {
   bear_down(:space_bar)
-  aim_at(@aim)
+  if @presser == Presser.space_bar { @orders.push(:lower) }
 }
 
 pub fn release_key(event: KeyEvent) {
@@ -112,13 +111,8 @@ fn steer(edit world: World, framing: Framing) {
   var way = vec2(0, 0)
   for _, arrow in @held_arrows { way += arrow }
   stride = framing.turn(way).normalize_or_zero() * (arrow_speed * step_seconds)
-  @aim = (@aim + stride).max(arrow_reach * -1).min(grid.size + arrow_reach)
-  world.point(@aim, @presser is not none)
-}
-
-fn aim_at(at: Vec2) {
-  @aim = at
-  @orders.push(:point(at, @presser is not none))
+  aim = (world.worker.aim + stride).max(arrow_reach * -1).min(grid.size + arrow_reach)
+  world.point(aim, @presser is not none)
 }
 
 fn bear_down(by: Presser) {
@@ -148,7 +142,8 @@ task lift_on_leaving {
 fn obey(edit world: World, order: Order) {
   match order {
     :point(at, is_pressed) => world.point(at, is_pressed)
-    :lift => world.point(world.worker.at, false)
+    :lower => world.point(world.worker.aim, true)
+    :lift => world.point(world.worker.aim, false)
     :take_up(chosen) => world.take_up(chosen)
     :undo => world.undo()
     :call_it_a_day => world.call_it_a_day()

@@ -29,10 +29,14 @@ pub const hand_scale: F32 = 1.3
 // A quick stroke is over before the advice can be read, so a tear is kept for this many steps.
 const tear_steps = 180
 
-// `lift` eases from 0, on the paste, to 1, in the air. `tear` is why the broom has just torn it.
+const start: Vec2 = vec2(24, 52)
+
+// `aim` is where the tool was last sent, and `at` trails it. `lift` eases from 0, on the paste, to
+// 1, in the air. `tear` is why the broom has just torn it.
 pub type Worker {
   pub tool: Tool = :board,
-  pub readonly at: Vec2 = vec2(24, 52),
+  pub readonly aim: Vec2 = start,
+  pub readonly at: Vec2 = start,
   pub readonly heading: Vec2 = direction(-0.2),
   pub readonly is_pressing: Bool = false,
   pub readonly lift: F32 = 1,
@@ -42,6 +46,9 @@ pub type Worker {
 }
 
 pub fn Worker.new() -> Worker { Worker {} }
+
+// A tool in the air is drawn just where a press would bring it down.
+pub fn Worker.drawn_at(self) -> Vec2 { if @is_pressing { @at } else { @aim } }
 
 // Only the broom gives grip, and only to cells that are ready. It moves no paste and no water.
 pub spec fn only_sweeping_gave_grip(
@@ -82,7 +89,7 @@ pub fn Worker.follow(
   if @is_pressing and @tool == :jointer {
     @cut_to(pointer.y, edit slab, edit finish)
   } else {
-    @groove = none
+    (@aim, @groove) = (pointer, none)
     while (pointer - @at).length() >= @tool.stride + slack {
       invariant only_sweeping_gave_grip(old @tool, old slab, slab, old finish, finish)
 
@@ -128,7 +135,8 @@ fn Worker.apply(edit self, edit slab: Slab, edit finish: Finish) {
 fn Worker.cut_to(edit self, y: F32, edit slab: Slab, edit finish: Finish) {
   var groove = @groove else Groove(@at)
   groove.cut_to(y, edit slab, edit finish)
-  (@at, @groove) = (vec2(groove.x, y), groove)
+  @at = vec2(groove.x, y)
+  (@aim, @groove) = (@at, groove)
 }
 
 fn Worker.stick_tip(self) -> Foot {
