@@ -602,9 +602,11 @@ test "the bars fit any window from 320 px wide, clear of the path and of each ot
   expect misfits(tab, [".verdict"]) == []
 }
 
+const hint = "The arrows move the tool, and Space presses it."
+
 test "the arrows' hint waits for an arrow, Space or Tab, and a tool's number doesn't bring it" {
   set_time_limit(12m)
-  (tab, hint) = (open_path(), "The arrows move the tool, and Space presses it.")
+  tab = open_path()
   for keys in ["left", "space", "tab shift+tab"] {
     drag(tab, [(60, 40)])
     for key in ["2", "i"] { tab.press(key) }
@@ -870,7 +872,7 @@ test "after Pour another, Space presses the hand where it's drawn, and the arrow
   expect (start - vec2(24, 52)).length() < 10
   if rows > 0 { hold(tab, "down", 100ms) }
   expect (glove(tab) - start - vec2(0, F32(rows))).length() < 2
-  tab.press_in(css("canvas"), "space")
+  tab.press("space")
   wait(500ms)
   expect (glove(tab) - start - vec2(0, F32(rows))).length() < 2
   expect does_undo_change(tab, vec2(24, 52 + F32(rows)))
@@ -932,4 +934,19 @@ test "whatever came before, Space brings a tool down just where it's drawn" {
   }
 
   expect strays == []
+}
+
+test "on a fresh page Space presses the tool and shows the hint, but on a button it presses that" {
+  set_time_limit(12m)
+  tab = open_path()
+  for key in ["4", "space"] { tab.press(key) }
+  expect tab.is_visible(hint)
+  expect does_undo_change(tab, vec2(24, 52))
+
+  // A press of the trowel would end the chance to undo this print.
+  tab.press("space")
+  for _ in ["Inspect", "Undo", "Board", "Trowel"] { tab.press("tab") }
+  tab.press("space")
+  expect tab.texts(css("[aria-pressed=true]")) == ["Trowel"] and tab.is_focused("Trowel")
+  expect not is_undo_refused(tab)
 }
