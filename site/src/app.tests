@@ -950,3 +950,29 @@ test "on a fresh page Space presses the tool and shows the hint, but on a button
   expect tab.texts(css("[aria-pressed=true]")) == ["Trowel"] and tab.is_focused("Trowel")
   expect not is_undo_refused(tab)
 }
+
+// What has the focus. A button that's gone, such as Pour another, leaves it with the whole page.
+type Focus = nothing | path | button | button_gone_by_key | button_gone_by_click
+
+test "wherever the focus is, Space presses either the tool or a button, and never both" {
+  set_time_limit(12m)
+  (tab, focus) = (open_path(), each(Focus.all))
+  match focus {
+    :nothing => {}
+    :path => drag(tab, [(60, 220)])
+    :button => tab.focus("Inspect")
+    :button_gone_by_key => pour_another_by_keys(tab)
+    :button_gone_by_click => {
+      tab.click("Call it a day")
+      wait(30s)
+      tab.click("Pour another")
+      wait(300ms)
+    }
+  }
+
+  point(tab, 60, 40)
+  for key in ["4", "space"] { tab.press(key) }
+  (is_on_button, is_inspecting) = (focus == :button, tab.count(css(".legend")) == 1)
+  expect (is_inspecting, tab.is_visible(hint), is_undo_refused(tab))
+    == (is_on_button, not is_on_button, is_on_button)
+}
