@@ -24,7 +24,7 @@ You have one afternoon, a little over three minutes, to finish a freshly poured 
 | I | Inspect | See what's too high, too low or ready for the broom, the joints, and where cracks would come. It changes nothing, and starts off with each pour. |
 | Z or Ctrl+Z | Undo | Take back the last mark of the stick, the hand or the jointer. |
 
-Without a mouse, the arrow keys move the tool and Space presses it, just where it's drawn. The window's frame and the hint about those keys show once an arrow, Space or Tab is used, until the next click. Any tool shoos a pigeon. **Call it a day** hurries on to the shower. A tool lifts by itself if you leave the window, open the browser's menu or lose the picture. The first afternoon is always the same, and each later pour is different. Nothing outlasts a reload or **Pour another**.
+Without a mouse, the arrow keys move the tool and Space presses it, just where it's drawn. While a button has the focus, Space presses that button instead. The window's frame and the hint about those keys show once an arrow, Space or Tab is used, until the next click. Any tool shoos a pigeon. **Call it a day** hurries on to the shower. A tool lifts by itself if you leave the window, open the browser's menu or lose the picture. The first afternoon is always the same, and each later pour is different. Nothing outlasts a reload or **Pour another**.
 
 A window that's taller than it's wide shows the same scene turned a quarter clockwise, with the sunny end at the top and the tree on the right. It's never mirrored, and the pointer and the arrows take a tool where they point on the screen.
 

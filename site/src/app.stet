@@ -21,8 +21,12 @@ view Page() {
       else => {}
     }
 
+    // Neither the path nor a button has the focus on a fresh page, or once that button has gone.
+    is_stray_space = event.key == " " and event.target_is_self
+    if is_stray_space { game.hold_space_bar() }
+
     // The path takes the focus, so that Space presses the tool and not a button.
-    if game.hold_arrow(event) {
+    if is_stray_space or game.hold_arrow(event) {
       @is_using_keys = true
       event.prevent_default()
       Window.focus("path")

@@ -903,7 +903,7 @@ fn make(tab: BrowserTab, move: Move, at: Vec2, edit rng: random.Rng) -> Vec2 {
     :new_pour => pour_another_by_keys(tab)
   }
 
-  tab.press_in(css("canvas"), "2")
+  tab.press("2")
   match move {
     :by_pointer | :by_finger => target
     :by_arrow | :stroke => at + way * 36
@@ -915,7 +915,6 @@ fn make(tab: BrowserTab, move: Move, at: Vec2, edit rng: random.Rng) -> Vec2 {
 test "whatever came before, Space brings a tool down just where it's drawn" {
   set_time_limit(12m)
   tab = open_path()
-  tab.press_in(css("canvas"), "2")
   var rng = random.new(1), at = vec2(24, 52), strays = List<Text>()
   for last in Move.all {
     for move in [Move.all[rng.below(4)], last] { at = make(tab, move, at, edit rng) }
