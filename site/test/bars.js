@@ -1,0 +1,99 @@
+// Measures the bars for bars.py. The game is opened in a frame, since that's quick to resize. This
+// runs in both the frame and the page around it.
+
+// The game gets a frame only when `play` gives it one, and nothing is drawn, which would be slow.
+let now = 0;
+let waiting = [];
+if (window !== top) {
+  window.requestAnimationFrame = callback => waiting.push(callback);
+  window.giveFrame = () => {
+    now += 100;
+    for (const callback of waiting.splice(0)) callback(now);
+  };
+
+  GPURenderPassEncoder.prototype.draw = GPURenderPassEncoder.prototype.drawIndexed = () => {};
+}
+
+let frame;
+const all = selector => [...frame.contentDocument.querySelectorAll(selector)];
+const advice = () => all(".advice[role=status]")[0]?.textContent;
+
+async function play(seconds) {
+  for (let frames = 0; frames < seconds * 10; frames++) {
+    frame.contentWindow.giveFrame();
+    await new Promise(resolve => setTimeout(resolve));
+  }
+}
+
+async function openGame() {
+  if (document.readyState != "complete") await new Promise(resolve => onload = resolve);
+  frame = Object.assign(document.createElement("iframe"), { src: "/" });
+  frame.style = "position: fixed; top: 0; left: 0; border: 0";
+  document.body.append(frame);
+  await new Promise(resolve => frame.onload = resolve);
+  const deadline = Date.now() + 120_000;
+  while (!advice()) {
+    if (Date.now() > deadline) throw Error("the game didn't start");
+    await play(0.1);
+  }
+}
+
+function resize(width, height) {
+  Object.assign(frame.style, { width: `${width}px`, height: `${height}px` });
+  frame.getBoundingClientRect();
+}
+
+function middleOf(label) {
+  const box = all("button").find(button => button.textContent == label).getBoundingClientRect();
+  return [box.x + box.width / 2, box.y + box.height / 2];
+}
+
+function wordSizes(width, height) {
+  resize(width, height);
+  return all("button, h1, h2, p, li, dt").map(words => parseFloat(getComputedStyle(words).fontSize));
+}
+
+// Where framing.stet puts the path's 480 by 180 cells.
+function pathIn(width, height) {
+  const [across, down, scale] = height > width
+    ? [180, 480, Math.min(width / 280, height / 670)]
+    : [480, 180, Math.min(width / 536, height / 310)];
+  return new DOMRect((width - across * scale) / 2, (height - down * scale) / 2, across * scale, down * scale);
+}
+
+// Layout is rounded to a 64th of a pixel.
+const rounding = 0.02;
+
+const overlap = (one, other) =>
+  Math.min(one.right, other.right) - Math.max(one.left, other.left) > rounding
+  && Math.min(one.bottom, other.bottom) - Math.max(one.top, other.top) > rounding;
+
+const holds = (outer, inner) => Math.min(
+  inner.left - outer.left, outer.right - inner.right, inner.top - outer.top, outer.bottom - inner.bottom,
+) > -rounding;
+
+const nameOf = part => part.id || part.classList[1] || `"${part.textContent}"`;
+
+// Lists each part that overhangs the window, spills its words, or is on the path or another part.
+function misfits(width, height) {
+  resize(width, height);
+  const found = [];
+  const taken = [];
+  for (const part of all(".panel, button, li")) {
+    if (!part.checkVisibility()) continue;
+    const box = part.getBoundingClientRect();
+    const report = fault => found.push(`${width} by ${height}: ${nameOf(part)} ${fault}`);
+    if (!holds(new DOMRect(0, 0, width, height), box)) report("overhangs the window");
+    if (part.scrollWidth > part.clientWidth || part.scrollHeight > part.clientHeight + 1) report("spills");
+    if (overlap(box, pathIn(width, height))) report("is on the path");
+    for (const [other, otherBox] of taken) {
+      if (overlap(box, otherBox) && !other.contains(part)) report(`is on ${nameOf(other)}`);
+    }
+
+    taken.push([part, box]);
+  }
+
+  return found;
+}
+
+const misfitsIn = windows => windows.flatMap(([width, height]) => misfits(width, height));

@@ -1,0 +1,134 @@
+#!/usr/bin/env python3
+"""Checks the bars of the built page under each default font, which a page test can't choose.
+
+This file drives Chromium, and bars.js does the measuring in it.
+"""
+import functools
+import http.server
+import json
+import os
+import pathlib
+import shutil
+import subprocess
+import sys
+import tempfile
+import threading
+
+HERE = pathlib.Path(__file__).parent
+BUTTON_WINDOWS = [(960, 1000), (901, 625), (820, 1106), (667, 375), (320, 568)]
+
+
+class Site(http.server.SimpleHTTPRequestHandler):
+    def do_GET(self):
+        if self.path != "/blank":
+            return super().do_GET()
+        self.send_response(200)
+        self.send_header("Content-Type", "text/html")
+        self.end_headers()
+
+    def log_message(self, *_):
+        pass
+
+
+class Browser:
+    """One tab of a headless Chromium, spoken to by its DevTools protocol."""
+
+    def __init__(self, profile):
+        chromium = os.environ.get("CHROME_PATH") or shutil.which("chromium") or "google-chrome"
+        flags = [
+            "--headless", "--no-sandbox", "--remote-debugging-pipe", f"--user-data-dir={profile}",
+            "--enable-unsafe-webgpu", "--use-webgpu-adapter=swiftshader", "--enable-features=Vulkan",
+            "--use-vulkan=swiftshader", "--use-angle=swiftshader", "--window-size=1000,1300",
+        ]
+
+        # Chromium reads its commands from descriptor 3, and answers on 4.
+        self.process = subprocess.Popen(
+            ["sh", "-c", 'exec "$@" 3<&0 4>&1 >/dev/null 2>&1', "sh", chromium, *flags],
+            stdin=subprocess.PIPE, stdout=subprocess.PIPE,
+        )
+        self.unread, self.session = b"", {}
+        tab = self.call("Target.createTarget", url="about:blank")
+        self.session = self.call("Target.attachToTarget", **tab, flatten=True)
+
+    def call(self, method, **params):
+        command = {"id": 1, "method": method, "params": params, **self.session}
+        self.process.stdin.write(json.dumps(command).encode() + b"\0")
+        self.process.stdin.flush()
+        while True:
+            while b"\0" not in self.unread:
+                self.unread += self.process.stdout.read1() or sys.exit("Chromium has gone")
+            message, self.unread = self.unread.split(b"\0", 1)
+            reply = json.loads(message)
+            if "id" in reply:
+                return reply["result"] if "result" in reply else sys.exit(f"{method}: {reply}")
+
+    def evaluate(self, code):
+        reply = self.call("Runtime.evaluate", expression=code, awaitPromise=True, returnByValue=True)
+        if "exceptionDetails" in reply:
+            sys.exit(str(reply["exceptionDetails"]))
+        return reply["result"].get("value")
+
+    def run(self, function, *arguments):
+        return self.evaluate(f"{function}(...{json.dumps(arguments)})")
+
+    def set_font(self, pixels):
+        self.call("Page.setFontSizes", fontSizes={"standard": pixels})
+
+    def click(self, x, y):
+        for kind in ["mousePressed", "mouseReleased"]:
+            self.call("Input.dispatchMouseEvent", type=kind, x=x, y=y, button="left", clickCount=1)
+        self.run("play", 0.6)
+
+    def click_button(self, label):
+        self.click(*self.run("middleOf", label))
+
+    def close(self):
+        self.process.stdin.close()  # Chromium quits when its pipe closes.
+        self.process.wait()
+
+
+def check_buttons(browser):
+    """With a larger font every button is in view, Undo works, and the words grow if they can."""
+    for font in [20, 24]:
+        browser.set_font(font)
+        for width, height in BUTTON_WINDOWS:
+            faults = browser.run("misfitsIn", [[width, height]])
+            browser.click_button("Hand")
+            browser.click(width / 2, height / 2)
+            refusals = []
+            for _ in range(2):
+                browser.click_button("Undo")
+                refusals.append(browser.run("advice") == "There's nothing to undo.")
+            if refusals != [False, True]:
+                faults.append(f"{width} by {height}: Undo doesn't take back a handprint")
+            yield from (f"font {font}, {fault}" for fault in faults)
+
+    sizes = {}
+    for font in [16, 24]:
+        browser.set_font(font)
+        sizes[font] = browser.run("wordSizes", 1920, 1080)
+    if not all(large > small for small, large in zip(sizes[16], sizes[24])):
+        yield f"1920 by 1080: the words don't grow with the font: {sizes}"
+
+
+def main():
+    site = functools.partial(Site, directory=os.environ["SITE"])
+    server = http.server.ThreadingHTTPServer(("127.0.0.1", 0), site)
+    threading.Thread(target=server.serve_forever, daemon=True).start()
+    with tempfile.TemporaryDirectory(ignore_cleanup_errors=True) as profile:
+        browser = Browser(profile)
+        try:
+            browser.call("Page.enable")
+            browser.call("Page.addScriptToEvaluateOnNewDocument", source=(HERE / "bars.js").read_text())
+            browser.call("Page.navigate", url=f"http://127.0.0.1:{server.server_port}/blank")
+            browser.run("openGame")
+            faults = list(check_buttons(browser))
+        finally:
+            browser.close()
+
+    print(*faults, f"{len(faults)} faults", sep="\n")
+    return 1 if faults else 0
+
+
+if __name__ == "__main__":
+    sys.exit(main())
