@@ -553,7 +553,7 @@ test "the path and the verdict are the same with Inspect on" {
 const windows = [
   (320, 320), (320, 400), (320, 480), (320, 568), (320, 800), (390, 664), (536, 400), (568, 320),
   (601, 320), (641, 320), (641, 360), (844, 390), (801, 621), (810, 900), (810, 930), (810, 630),
-  (1280, 720),
+  (1280, 720), (400, 320), (480, 320), (533, 320), (533, 360), (533, 375),
 ]
 
 // Lists each window in which one of these parts overhangs it, or overlaps the path or another part.
