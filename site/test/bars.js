@@ -38,6 +38,13 @@ async function openGame() {
   }
 }
 
+async function playToVerdict() {
+  all("button").find(button => button.textContent == "Call it a day").click();
+  await play(30);
+}
+
+const countShown = selector => all(selector).filter(part => part.checkVisibility()).length;
+
 function resize(width, height) {
   Object.assign(frame.style, { width: `${width}px`, height: `${height}px` });
   frame.getBoundingClientRect();
@@ -97,3 +104,22 @@ function misfits(width, height) {
 }
 
 const misfitsIn = windows => windows.flatMap(([width, height]) => misfits(width, height));
+
+// Puts the widest of each selector's choices in its elements, for as long as they're measured.
+function misfitsSaying(words, windows) {
+  const pen = document.createElement("canvas").getContext("2d");
+  const replaced = [];
+  for (const [selector, choices] of Object.entries(words)) {
+    if (countShown(selector) == 0) throw Error(`${selector} isn't shown`);
+    for (const element of all(selector)) {
+      pen.font = `16px ${getComputedStyle(element).fontFamily}`;
+      choices.sort((one, other) => pen.measureText(other).width - pen.measureText(one).width);
+      replaced.push([element, [...element.childNodes]]);
+      element.replaceChildren(choices[0]);
+    }
+  }
+
+  const found = misfitsIn(windows);
+  for (const [element, children] of replaced) element.replaceChildren(...children);
+  return found;
+}

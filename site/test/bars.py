@@ -8,6 +8,7 @@ import http.server
 import json
 import os
 import pathlib
+import re
 import shutil
 import subprocess
 import sys
@@ -16,6 +17,9 @@ import threading
 
 HERE = pathlib.Path(__file__).parent
 BUTTON_WINDOWS = [(960, 1000), (901, 625), (820, 1106), (667, 375), (320, 568)]
+
+# For a closer search, pass the number of sizes from 320 to 2560 px, and then the fonts.
+STEPS, *FONTS = map(int, sys.argv[1:] or [12, 16, 20, 24])
 
 
 class Site(http.server.SimpleHTTPRequestHandler):
@@ -82,6 +86,11 @@ class Browser:
     def click_button(self, label):
         self.click(*self.run("middleOf", label))
 
+    def press(self, key):
+        for kind in ["keyDown", "keyUp"]:
+            self.call("Input.dispatchKeyEvent", type=kind, key=key)
+        self.run("play", 0.6)
+
     def close(self):
         self.process.stdin.close()  # Chromium quits when its pipe closes.
         self.process.wait()
@@ -111,6 +120,50 @@ def check_buttons(browser):
         yield f"1920 by 1080: the words don't grow with the font: {sizes}"
 
 
+def allowed_windows():
+    """Windows of every shape that README.md allows, and those on each side of a media query."""
+    queries = re.findall(r"@media (.*)\{", (HERE / "../style.css").read_text())
+    limits = {int(limit) for query in queries for limit in re.findall(r"(\d+)px", query)} | {399}
+    sides = {round(320 * 8 ** (step / STEPS)) for step in range(STEPS + 1)}
+    sides = sorted(sides | limits | {limit + 1 for limit in limits})
+    return [
+        (width, height) for width in sides for height in [*sides, width + 1]
+        if height <= width or height >= 400
+    ]
+
+
+def sentences_in(module):
+    return re.findall(r'"([A-Z][^"{]*)"', (HERE / "../src" / module).read_text())
+
+
+def check_every_window(browser, words):
+    """The bars fit with their longest words, with a mouse and with a touch screen's larger buttons."""
+    for has_touch in [False, True]:
+        browser.call("Emulation.setTouchEmulationEnabled", enabled=has_touch)
+        for font in FONTS:
+            browser.set_font(font)
+            faults = browser.run("misfitsSaying", words, allowed_windows())
+            yield from (f"font {font}{', touch' * has_touch}, {fault}" for fault in faults)
+
+
+def check_bars(browser):
+    yield from check_buttons(browser)
+    gauges = {".clock": ["6:55 pm"], ".progress b": ["100%"]}
+    for key in ["i", "ArrowLeft"]:
+        browser.press(key)
+    assert browser.run("countShown", "#keys, .legend li") == 6
+    yield from check_every_window(browser, {**gauges, ".advice[role=status]": sentences_in("report.stet")})
+
+    browser.run("playToVerdict")
+    yield from check_every_window(browser, {
+        **gauges,
+        ".verdict h2": sentences_in("score.stet"),
+        ".verdict b": ["100"],
+        ".verdict dt:last-of-type": ["999 puddles, holding less than 0.1 liters of rain."],
+        ".verdict dd": ["−999"],
+    })
+
+
 def main():
     site = functools.partial(Site, directory=os.environ["SITE"])
     server = http.server.ThreadingHTTPServer(("127.0.0.1", 0), site)
@@ -119,10 +172,11 @@ def main():
         browser = Browser(profile)
         try:
             browser.call("Page.enable")
+            browser.call("Emulation.setFocusEmulationEnabled", enabled=True)
             browser.call("Page.addScriptToEvaluateOnNewDocument", source=(HERE / "bars.js").read_text())
             browser.call("Page.navigate", url=f"http://127.0.0.1:{server.server_port}/blank")
             browser.run("openGame")
-            faults = list(check_buttons(browser))
+            faults = list(check_bars(browser))
         finally:
             browser.close()
 
