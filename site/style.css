@@ -55,6 +55,12 @@ button[aria-pressed="true"] { color: #241803; background: #f0b354; }
   .tools button { padding-inline: 9px; }
 }
 
+/* The look gives a touch screen larger words and buttons, so there's less room around them. */
+@media (pointer: coarse) {
+  footer { bottom: 6px; gap: 3px; }
+  .tools { gap: 0; }
+}
+
 /* In a small window the bars shrink, to stay within the margins that framing.stet leaves. */
 @media (max-width: 800px) or (max-height: 620px) or ((aspect-ratio < 1) and (max-height: 920px)) {
   header, footer { inset-inline: 4px; gap: 2px 4px; font-size: 0.75rem; line-height: 1.15; }
@@ -85,6 +91,22 @@ button[aria-pressed="true"] { color: #241803; background: #f0b354; }
   .inspector { margin-inline-start: auto; }
   .tools { flex: 1 0 100%; box-sizing: border-box; gap: 0; }
   .tools button { flex: auto; min-height: 26px; flex-direction: column; gap: 0; padding: 0; font-size: min(0.68rem, 3.1vw); }
+}
+
+/* There's no room for the legend's three rows beside the gauges, or under them, so it's a strip. */
+@media (max-width: 600px) and (aspect-ratio >= 1) {
+  header { top: 2px; }
+  .inspector { max-width: 100%; }
+  .legend { display: flex; flex-wrap: wrap; }
+}
+
+@media (400px <= width <= 600px) and (aspect-ratio >= 1) {
+  .legend { position: absolute; top: calc(100% + 1px); right: 0; padding-block: 1px; border-radius: 8px; background: inherit; }
+}
+
+@media (max-width: 360px) and (aspect-ratio >= 1) {
+  .verdict { gap: 6px; padding-inline: 6px; }
+  .verdict hgroup { gap: 8px; }
 }
 
 /* When the path runs down the screen there's little room at its ends, so the buttons go on the lawns. */

@@ -596,10 +596,11 @@ test "the bars fit any window from 320 px wide, clear of the path and of each ot
   tab.press("2")  // No advice is longer than the trowel's.
   hold(tab, "right", 500ms)
   expect misfits(tab, [".progress", ".inspector", ".tools", "#keys", "[role=status]"]) == []
+  expect misfits(tab, [".progress", ".legend", ".inspector button"]) == []
   tab.click("Call it a day")
   wait(30s)
   expect misfits(tab, [".progress", ".inspector", ".verdict > div", ".verdict button"]) == []
-  expect misfits(tab, [".verdict"]) == []
+  expect misfits(tab, [".progress", ".legend", ".inspector button", ".verdict"]) == []
 }
 
 const hint = "The arrows move the tool, and Space presses it."

@@ -79,14 +79,14 @@ const holds = (outer, inner) => Math.min(
   inner.left - outer.left, outer.right - inner.right, inner.top - outer.top, outer.bottom - inner.bottom,
 ) > -rounding;
 
-const nameOf = part => part.id || part.classList[1] || `"${part.textContent}"`;
+const nameOf = part => part.id || (part.matches("button, li") ? `"${part.textContent}"` : [...part.classList].pop());
 
 // Lists each part that overhangs the window, spills its words, or is on the path or another part.
 function misfits(width, height) {
   resize(width, height);
   const found = [];
   const taken = [];
-  for (const part of all(".panel, button, li")) {
+  for (const part of all(".panel, .legend, button, li")) {
     if (!part.checkVisibility()) continue;
     const box = part.getBoundingClientRect();
     const report = fault => found.push(`${width} by ${height}: ${nameOf(part)} ${fault}`);

@@ -123,9 +123,9 @@ def check_buttons(browser):
 def allowed_windows():
     """Windows of every shape that README.md allows, and those on each side of a media query."""
     queries = re.findall(r"@media (.*)\{", (HERE / "../style.css").read_text())
-    limits = {int(limit) for query in queries for limit in re.findall(r"(\d+)px", query)} | {399}
+    limits = {int(limit) for query in queries for limit in re.findall(r"(\d+)px", query)} | {400}
     sides = {round(320 * 8 ** (step / STEPS)) for step in range(STEPS + 1)}
-    sides = sorted(sides | limits | {limit + 1 for limit in limits})
+    sides = sorted(sides | limits | {limit + nudge for limit in limits for nudge in [-1, 1]})
     return [
         (width, height) for width in sides for height in [*sides, width + 1]
         if height <= width or height >= 400
