@@ -8,6 +8,14 @@ canvas:focus-visible { outline-offset: -3px; }
 main:not(.using-keys), main:not(.using-keys) canvas { outline: none; }
 main:not(.using-keys) #keys, canvas:not(:focus-visible) ~ footer #keys { display: none; }
 
+/* The bars grow with the browser's font, but only up to `--room`, the largest font that they fit
+   with. Each layout below works that out from the window, and test/bars.py checks its numbers. */
+:root { --room: calc(min(var(--by-width), var(--by-height)) * var(--by-touch, 1)); --by-width: 2.02vw; --by-height: calc(4.4vh - 10px); }
+:root:has(header) { font-size: min(1rem, max(16px, var(--room))); }
+
+/* A tooltip always has room, so it goes by the browser's own font. */
+.floating-panel { font-size: medium; --small: 0.814em; }
+
 .panel { border-radius: 14px; background: rgb(22 20 14 / 0.8); box-shadow: 0 4px 18px rgb(0 0 0 / 0.3); }
 .sorry { position: fixed; margin: 1rem; padding: 1rem; }
 
@@ -51,18 +59,25 @@ button[aria-pressed="true"] { color: #241803; background: #f0b354; }
 .legend .joint::before { background: linear-gradient(white 0 0) center / 3px 100% no-repeat; }
 .legend .crack::before { background: repeating-linear-gradient(#ff3ce0 0 3px, transparent 3px 5px) center / 3px 100% no-repeat; }
 
+@media (aspect-ratio < 1) {
+  :root { --by-height: calc(2.95vh - 10px); }
+}
+
 @media (max-width: 900px) {
+  :root { --by-width: 2.2vw; }
   .tools button { padding-inline: 9px; }
 }
 
 /* The look gives a touch screen larger words and buttons, so there's less room around them. */
 @media (pointer: coarse) {
+  :root { --by-touch: 0.88; }
   footer { bottom: 6px; gap: 3px; }
   .tools { gap: 0; }
 }
 
 /* In a small window the bars shrink, to stay within the margins that framing.stet leaves. */
 @media (max-width: 800px) or (max-height: 620px) or ((aspect-ratio < 1) and (max-height: 920px)) {
+  :root { --by-width: calc(3.65vw - 6px); --by-height: 5.05vh; --by-touch: 1; }
   header, footer { inset-inline: 4px; gap: 2px 4px; font-size: 0.75rem; line-height: 1.15; }
   header { top: 4px; }
   footer { bottom: 4px; flex-flow: row wrap; justify-content: center; row-gap: 1px; }
@@ -84,6 +99,10 @@ button[aria-pressed="true"] { color: #241803; background: #f0b354; }
   .verdict dl { column-gap: 8px; font-size: 0.7rem; line-height: 1.15; }
 }
 
+@media (max-height: 360px) {
+  footer { bottom: 2px; }
+}
+
 @media (max-width: 640px) and (aspect-ratio >= 1) {
   header { flex-wrap: wrap; }
   footer { bottom: 2px; line-height: 1.1; }
@@ -95,6 +114,7 @@ button[aria-pressed="true"] { color: #241803; background: #f0b354; }
 
 /* There's no room for the legend's three rows beside the gauges, or under them, so it's a strip. */
 @media (max-width: 600px) and (aspect-ratio >= 1) {
+  :root { --by-width: 4.3vw; }
   header { top: 2px; }
   .inspector { max-width: 100%; }
   .legend { display: flex; flex-wrap: wrap; }
@@ -111,7 +131,8 @@ button[aria-pressed="true"] { color: #241803; background: #f0b354; }
 
 /* When the path runs down the screen there's little room at its ends, so the buttons go on the lawns. */
 @media (aspect-ratio < 1) and ((max-width: 800px) or (max-height: 920px)) {
-  main { --lawn: calc(50vw - min(13.44vh, 32.15vw)); --button: clamp(48px, var(--lawn) - 30px, 68px); }
+  :root { --lawn: calc(50vw - min(13.44vh, 32.15vw)); --button: clamp(48px, var(--lawn) - 30px, 68px); }
+  :root { --by-width: min(5.3vw, var(--button) * 0.41); --by-height: calc(3.95vh - 2.7px); }
   header { justify-content: center; }
   .panel button { flex-direction: column; gap: 1px; width: var(--button); padding: 7px 0; font-size: 0.7rem; white-space: normal; }
 

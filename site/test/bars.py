@@ -112,12 +112,15 @@ def check_buttons(browser):
                 faults.append(f"{width} by {height}: Undo doesn't take back a handprint")
             yield from (f"font {font}, {fault}" for fault in faults)
 
-    sizes = {}
-    for font in [16, 24]:
-        browser.set_font(font)
-        sizes[font] = browser.run("wordSizes", 1920, 1080)
-    if not all(large > small for small, large in zip(sizes[16], sizes[24])):
-        yield f"1920 by 1080: the words don't grow with the font: {sizes}"
+    for width, height in [*BUTTON_WINDOWS, (320, 320), (390, 844), (844, 390), (1920, 1080)]:
+        sizes = []
+        for font in [16, 24]:
+            browser.set_font(font)
+            sizes.append(browser.run("wordSizes", width, height))
+        growth = min(large / small for small, large in zip(*sizes))
+        least = {1920: 1.49, 320: 1}.get(width, 1.05)  # The narrowest have no room to spare.
+        if growth < least:
+            yield f"{width} by {height}: a font of 24 px makes the words {growth} times as large"
 
 
 def allowed_windows():
