@@ -125,7 +125,7 @@ def check_buttons(browser):
 
 def allowed_windows():
     """Windows of every shape that README.md allows, and those on each side of a media query."""
-    queries = re.findall(r"@media (.*)\{", (HERE / "../style.css").read_text())
+    queries = re.findall(r"@media (.*)\{", (HERE / "../site/style.css").read_text())
     limits = {int(limit) for query in queries for limit in re.findall(r"(\d+)px", query)} | {400}
     sides = {round(320 * 8 ** (step / STEPS)) for step in range(STEPS + 1)}
     sides = sorted(sides | limits | {limit + nudge for limit in limits for nudge in [-1, 1]})
@@ -136,7 +136,7 @@ def allowed_windows():
 
 
 def sentences_in(module):
-    return re.findall(r'"([A-Z][^"{]*)"', (HERE / "../src" / module).read_text())
+    return re.findall(r'"([A-Z][^"{]*)"', (HERE / "../site/src" / module).read_text())
 
 
 def check_every_window(browser, words):
