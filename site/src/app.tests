@@ -976,3 +976,14 @@ test "wherever the focus is, Space presses either the tool or a button, and neve
   expect (is_inspecting, tab.is_visible(hint), is_undo_refused(tab))
     == (is_on_button, not is_on_button, is_on_button)
 }
+
+// The canvas has fewer pixels than so large a window, and rounding makes it square.
+test "in a large window that's only just upright, the tool is drawn at the pointer" {
+  set_time_limit(12m)
+  (tab, window) = (open_path(), vec2(1800, 1801))
+  resize(tab, window)
+  tab.press("2")
+  point_to(tab, place_of(window, 60, 30))
+  draw(tab)
+  expect is_red(color_of(tab, place_of(window, 60, 25.3)))
+}
