@@ -180,7 +180,8 @@ task play {
     canvas = @screen else continue
     if @has_gpu != true { continue }
 
-    framing = Framing(F32(canvas.width), F32(canvas.height))
+    // This goes by the window, as the pointer does, since the canvas's own pixels are rounded.
+    framing = Framing(F32(canvas.client_width), F32(canvas.client_height))
     while unspent >= step_seconds {
       steer(edit world, framing)
       world.step()
@@ -192,6 +193,6 @@ task play {
     }
 
     graphics.resize_to_display(canvas, most_pixels: 2_600_000)
-    scene.draw(world, canvas, @is_inspecting)
+    scene.draw(world, canvas, framing, @is_inspecting)
   }
 }

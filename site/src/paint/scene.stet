@@ -26,9 +26,8 @@ import ./tree
 // The things that are on the ground or over it.
 data Things { fallen: gpu.Buffer<Leaf>, figures: gpu.Buffer<Rod>, flying: gpu.Buffer<Leaf> }
 
-pub fn draw(world: World, canvas: HTMLCanvasElement, is_inspecting: Bool) {
+pub fn draw(world: World, canvas: HTMLCanvasElement, framing: Framing, is_inspecting: Bool) {
   var frame = Frame(canvas)
-  framing = Framing(F32(frame.width), F32(frame.height))
   (width, height) = (max(frame.width, frame.height), min(frame.width, frame.height))
   light = Light(world.sky(), world.time, framing.camera.size.x / F32(width))
   things = Things.of(world)
