@@ -4,17 +4,13 @@ You have one afternoon, a little over three minutes, to finish a freshly poured 
 
     stet run     # serves it at http://127.0.0.1:8080, for a browser that has WebGPU
     stet prove
-    stet test    # takes about ten minutes, since the page's tests draw in software
-
-## A question for the owner
-
-- **Should Undo reach paste that has set?** The ticket says that there's no hurry, but the spec says that a fully set cell never changes height again, and the spec wins. So Undo presses harder than any tool, and works until a cell that it would have to move has fully set. From then on it leaves the whole mark, and not half of it, and the advice says why.
+    stet test --scripts    # takes about a quarter of an hour, since the page's tests draw in software
 
 ## What you can do
 
 | Key | Tool | |
 |-|-|-|
-| 1 | Board | Drag it to shave the heaps and roll their paste into the hollows. It gives up early, as the paste stiffens. |
+| 1 | Board | Drag it to shave the heaps and roll their paste into the hollows. It gives up early, as the paste stiffens. A slanting stroke can leave a small comb. |
 | 2 | Trowel | Rub out prints and sink the gravel. It works almost until the paste has set, and brings up water, which slows the set. |
 | 3 | Stick | Write in the paste. |
 | 4 | Hand | Leave a handprint. |
@@ -26,16 +22,21 @@ You have one afternoon, a little over three minutes, to finish a freshly poured 
 
 Without a mouse, the arrow keys move the tool and Space presses it, just where it's drawn. While a button has the focus, Space presses that button instead. The window's frame and the hint about those keys show once an arrow, Space or Tab is used, until the next click. Any tool shoos a pigeon. **Call it a day** hurries on to the shower. A tool lifts by itself if you leave the window, open the browser's menu or lose the picture. The first afternoon is always the same, and each later pour is different. Nothing outlasts a reload or **Pour another**.
 
+## The window
+
 A window that's taller than it's wide shows the same scene turned a quarter clockwise, with the sunny end at the top and the tree on the right. It's never mirrored, and the pointer and the arrows take a tool where they point on the screen.
+
+The window has to be at least 320 px wide and 320 px high, or 400 px high if it's taller than it's wide. The browser's default font can be from 16 to 24 px. Within those limits, the bars and Inspect's legend stay in the window, clear of the path and of each other, whatever they say. Their words grow with the font as far as there's room, and are never smaller than they are at 16 px.
 
 ## Undo
 
 A **mark** is what the stick, the hand or the jointer does from one press to its lift. A press that changes no height isn't one. Undo puts the paste of the last mark's rims back into its dent.
 
 - **There's no hurry** until the paste sets, but pressing the board or the trowel, even on the lawn, ends the chance. So does **Pour another**. Only the last mark can be undone, just once, and there's no redo.
+- **Undo never reaches paste that has set.** Once a cell that it would move has fully set, the whole mark stays, even if its other end is soft, and the advice says why.
 - **Only heights go back,** and only in cells that the mark changed. Bared gravel and lost grip still need the trowel and the broom. The gauges and Inspect follow the result, and it costs no points.
 - **The afternoon isn't rewound.** Prints that visitors or the ball have left since stay, even on top of the mark, as deep as they were made, though never below the ground.
-- **Slumping within the mark goes back too.** Paste that has slumped across its edge stays there, and the difference is spread evenly over the dent or the rims. So in a very soft pour a trace can remain, as at the end of a groove.
+- **Slumping within the mark goes back too.** Paste that has slumped across its edge stays there, and the difference is spread evenly over the dent or the rims. So in a very soft pour a trace can remain, as at the end of a groove. Undoing a heavy scribble in a fresh pour can leave lumps of several millimeters, which need the trowel.
 - **The tool in hand stays the same,** and while it's pressed, Undo is ignored. Changing tools in the middle of a press doesn't begin a new mark.
 - **If there's no mark that can be taken back,** nothing changes, and the advice says so for three seconds or until the next press. Beside the verdict there's no advice and no Undo button.
 
@@ -76,7 +77,7 @@ Two gaps are shared by all the tools and feet. It's only tested which cells are 
 - Proved: each push of the board or rub of the trowel works every cell under it that yields, just once. That sinks its gravel and brings up its water by a fixed rule. No other cell's gravel, water or grip changes.
 - Proved: they only move paste to or from a cell that's under the tool, or in the roll in front of the board.
 - Proved: the advice to try the trowel is given only when the paste at the tool's middle is too stiff for the board, and soft enough for the trowel.
-- Only tested: the board carries heaps into hollows and leaves no comb above the forms, and the trowel rubs out prints. So are how far they move paste, how hard they work each cell, the streaks, and that the advice is given at all.
+- Only tested: the board carries heaps into hollows, and the trowel rubs out prints. A few long strokes of the board leave no comb along the rows, but a slanting one can leave a small comb. So are how far they move paste, how hard they work each cell, the streaks, and that the advice is given at all.
 
 **Grip**
 - Proved: a fresh pour has none, and time gives none. A cell gains it only from the broom, and only if it's ready. The broom moves no paste or water.
@@ -117,7 +118,8 @@ No proof says that the game never hangs or crashes, and any index or range that 
 - The gauges and the verdict count what they say, including the puddles and their liters.
 - The advice leads to the jointer and then the broom, in time to use each.
 - Inspect marks what it says, and the path and the verdict are the same with it on.
-- The bars fit the window and keep clear of the path, in seventeen sizes from 320 px wide. They need a height of 320 px, or 400 px if the window is taller than it's wide.
+- The path is never mirrored, and Space presses a tool where it's drawn, whatever came before.
+- The bars fit the window and keep clear of the path. test/bars.py tries their longest words in over a thousand windows, with fonts of 16, 20 and 24 px, with a mouse and with a touch screen. That's in Chromium with the Liberation typefaces, and other systems' may be a little wider.
 - Visitors come, leave their tracks and go, and dogs fetch the ball. Only the ball brings anyone out in the rain. Dogs come and go out of sight, in windows up to about twice as long as they're wide.
 - The picture shows the paste, its shadows, water and puddles, the joints, cracks and broom's ridges, the rain, the lawn, the tree, the board, the trowel, the ball and each kind of visitor. The page's text, keys and touch work, puddles wait for the rain, and the path outlasts a lost GPU.
 
