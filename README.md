@@ -4,7 +4,7 @@ You have one afternoon, a little over three minutes, to finish a freshly poured 
 
     stet run     # serves it at http://127.0.0.1:8080, for a browser that has WebGPU
     stet prove
-    stet test --scripts    # takes about a quarter of an hour, since the page's tests draw in software
+    stet test --scripts    # takes about ten minutes, since the page's tests draw in software
 
 ## What you can do
 

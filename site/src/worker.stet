@@ -48,7 +48,9 @@ pub type Worker {
 pub fn Worker.new() -> Worker { Worker {} }
 
 // A tool in the air is drawn just where a press would bring it down.
-pub fn Worker.drawn_at(self) -> Vec2 { if @is_pressing { @at } else { @aim } }
+pub fn Worker.drawn_at(self) -> Vec2 {
+  if @is_pressing { @at } else { @aim }
+}
 
 // Only the broom gives grip, and only to cells that are ready. It moves no paste and no water.
 pub spec fn only_sweeping_gave_grip(
