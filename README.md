@@ -20,7 +20,7 @@ You have one afternoon, a little over three minutes, to finish a freshly poured 
 | I | Inspect | See what's too high, too low or ready for the broom, the joints, and where cracks would come. It changes nothing, and starts off with each pour. |
 | Z or Ctrl+Z | Undo | Take back the last mark of the stick, the hand or the jointer. |
 
-Without a mouse, the arrow keys move the tool and Space presses it, just where it's drawn. While a button has the focus, Space presses that button instead. The window's frame and the hint about those keys show once an arrow, Space or Tab is used, until the next click. Any tool shoos a pigeon. **Call it a day** hurries on to the shower. A tool lifts by itself if you leave the window, open the browser's menu or lose the picture. The first afternoon is always the same, and each later pour is different. Nothing outlasts a reload or **Pour another**.
+Without a mouse, the arrow keys move the tool and Space presses it, just where it's drawn. While a button has the focus, Space presses that button instead. The window's frame and the hint about those keys show once an arrow, Space or Tab is used, until the next click. Any tool shoos a pigeon. **Call it a day** hurries on to the shower, and during that hurry only the ball brings a new visitor. A tool lifts by itself if you leave the window, open the browser's menu or lose the picture. The first afternoon is always the same, and each later pour is different. Nothing outlasts a reload or **Pour another**.
 
 ## The window
 
@@ -44,12 +44,15 @@ A **mark** is what the stick, the hand or the jointer does from one press to its
 
 Stiffness is a percentage of fully set, and a column is the 180 cells across the path.
 
+- **Level** is the percentage of cells that lie within 1.5 mm of the top of the forms.
+- **Smooth** is the percentage of cells that have at most 30% of a fresh pour's gravel showing, and that lie within 0.25 mm of the cells in the next column and the next row.
 - **A groove** from the jointer is 8 to 12 mm deep in level paste of stiffness 20 to 45, and shallower in stiffer paste. With its rims it spans at most 12 columns. One press cuts each row once, so lift the jointer to go deeper. It's a footprint, so it can slump, be trodden shut or be rubbed out.
 - **A joint** is a column with at least 162 cells that lie 5 mm or more below the forms, whatever made them so. A panel is an unbroken run of the other columns.
 - **Cracks** come as the shower begins, evenly spaced in their panel: none up to 200 columns, one up to 400, and two beyond that. They change no height and drain no rain.
 - **A cell is ready** when its stiffness is at least 60 and under 95, and it has at most a tenth of a full film of water. The broom gives a ready cell grip, tears one that's too soft or wet, and leaves a harder one alone. A cell that's both soft and wet counts as too soft.
 - **Grip is lost** when a cell is torn, or yields to the board or trowel working it, or to a sole that covers it. It can be swept again.
 - **Rain runs out at the path's edges,** so a print or a groove that reaches one drains there.
+- **A puddle** is a patch of at least 10 cells, joined side to side, that are each under more than 1 mm of water. The liters leave out the first millimeter of the water's depth in every cell, and count all the rest, even in a patch that's too small to be a puddle.
 - **The score** is the mean of Level, Smooth and Grip, rounded down, less 10 for each crack and 1 for each tenth of a liter that's shown, and never below 0. "Less than 0.1" and "Not a single puddle" cost nothing.
 
 ## The rules
