@@ -1,9 +1,9 @@
 // Undo, as it's played in a world.
 import shading { Vec2, vec2 }
-import ./cement/finish { Finish, whole }
 import ./cement/grid { cell_count, columns }
 import ./cement/joints
 import ./cement/pour
+import ./cement/samples { troweled }
 import ./cement/slab { Height, Slab, fully_set, level }
 import ./visitors/dog { Dog }
 import ./worker { Tool }
@@ -87,18 +87,6 @@ test "a dog's prints stay, beside the mark or on it, and neither the dog nor the
 
   expect (cells_with_both > 0) == is_on_it
   expect world.street.dogs == before.street.dogs and world.sky() == before.sky()
-}
-
-// A dry skin whose gravel has all been sunk.
-fn troweled() -> Finish {
-  var finish = Finish()
-  slab = Slab()
-  for cell in 0..cell_count {
-    finish.work(slab, cell, whole, fully_set)
-    finish.dry(cell, whole)
-  }
-
-  finish
 }
 
 test "bared gravel and lost grip don't go back, and another sweep gives grip" {

@@ -1,5 +1,6 @@
 import ./cement/joints
 import ./cement/pour
+import ./cement/samples { level_paste, lumpy_paste }
 
 // Presses a tool at (100, 90), and lets go at (200, 90) with no moves in between.
 fn stroke(tool: Tool) -> Slab {
@@ -31,8 +32,7 @@ test "a board that's pulled back leads with its other edge at once" {
 
 // Whether a press of a tool changes a lumpy path that's this stiff all over.
 fn can_move(tool: Tool, stiffness: Int) -> Bool {
-  var slab = pour.pour(1), finish = Finish(), worker = Worker { tool }
-  for cell in 0..grid.cell_count { slab.stiffen(cell, i32(stiffness) - slab.stiffness[cell]) }
+  var slab = lumpy_paste(stiffness), finish = Finish(), worker = Worker { tool }
   before = copy slab.heights
   worker.follow(vec2(100, 90), true, edit slab, edit finish)
   slab.heights != before
@@ -85,12 +85,6 @@ test "no tool moves paste that's more than 50 cells from it" (
   for other, height in before {
     expect slab.heights[other] == height or (grid.center(other) - worker.at).length() <= 50
   }
-}
-
-fn level_paste(stiffness: Int) -> Slab {
-  var slab = Slab()
-  for cell in 0..grid.cell_count { slab.stiffen(cell, i32(stiffness) - slab.stiffness[cell]) }
-  slab
 }
 
 // Presses a tool at the first of some points, and lets go at the last.
@@ -197,8 +191,7 @@ test "a groove is deep enough even where one of its rims is off the path" {
 
 test "the broom sweeps all along its stroke, and moves no paste" {
   stiffness = each(30_000, 70_000, 95_000)
-  var slab = pour.pour(1), finish = Finish()
-  for cell in 0..grid.cell_count { slab.stiffen(cell, i32(stiffness) - slab.stiffness[cell]) }
+  var slab = lumpy_paste(stiffness), finish = Finish()
   drag(:broom, [vec2(-10, 44), vec2(500, 44)], edit slab, edit finish)
   expect slab.heights == pour.pour(1).heights
   for cell in 0..grid.cell_count {

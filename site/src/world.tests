@@ -1,6 +1,7 @@
 import random
 import shading { vec2 }
 import ./cement/board
+import ./cement/samples { stiffen_to }
 import ./cement/survey { Survey }
 import ./visitors/dog { Dog }
 
@@ -55,7 +56,7 @@ test "wild work on a half-set path loses no paste, and moves none that has set" 
 
 // A world that begins with this slab, once it has stiffened to the same degree all over.
 fn world_on(take slab: Slab, stiffness: Int) -> World {
-  for cell in 0..grid.cell_count { slab.stiffen(cell, i32(stiffness) - slab.stiffness[cell]) }
+  stiffen_to(edit slab, stiffness)
   World { slab, finish: Finish(), street: Street(1) }
 }
 

@@ -1,27 +1,10 @@
-import ./finish { whole }
 import ./footprint { Foot }
 import ./grid { Cell, cell_count, columns }
-import ./slab { fully_set }
+import ./samples { level_paste, stiffen_to, troweled }
 import ./trowel
 
 const spot = vec2(100, 50)
 const heel = 50 * columns + 96
-
-fn stiffen_to(edit slab: Slab, stiffness: Int) {
-  for cell in 0..cell_count { slab.stiffen(cell, i32(stiffness) - slab.stiffness[cell]) }
-}
-
-// A level path whose gravel has all been sunk, with this much stiffness and water.
-fn troweled(stiffness: Int, water: Int = 0) -> (Slab, Finish) {
-  var slab = Slab(), finish = Finish()
-  for cell in 0..cell_count {
-    finish.work(slab, cell, whole, fully_set)
-    finish.dry(cell, finish.water[cell] - i32(water))
-  }
-
-  stiffen_to(edit slab, stiffness)
-  (slab, finish)
-}
 
 fn sweep_past_spot(slab: Slab, edit finish: Finish) {
   for x in 60..=140 by 2 { _ = sweep(slab, edit finish, vec2(F32(x), 50), vec2(1, 0)) }
@@ -29,7 +12,7 @@ fn sweep_past_spot(slab: Slab, edit finish: Finish) {
 
 // A path that was swept around the spot while it was ready, and has since become this stiff.
 fn swept(stiffness: Int) -> (Slab, Finish) {
-  var (slab, finish) = troweled(60_000)
+  var slab = level_paste(60_000), finish = troweled()
   sweep_past_spot(slab, edit finish)
   stiffen_to(edit slab, stiffness)
   (slab, finish)
@@ -47,7 +30,7 @@ test "the broom gives grip to ready paste, tears soft or wet paste, and leaves h
     (70_000, 1000, true, none),
     (70_000, 1001, false, some(Readiness.too_wet)),
   )
-  var (slab, finish) = troweled(stiffness, water: water)
+  var slab = level_paste(stiffness), finish = troweled(water: water)
   before = copy finish
   expect sweep(slab, edit finish, grid.center(heel), vec2(1, 0)) == tear
   expect finish.has_grip(heel) == has_grip and finish.water == before.water
@@ -56,7 +39,7 @@ test "the broom gives grip to ready paste, tears soft or wet paste, and leaves h
 }
 
 test "the broom is as wide as the board" {
-  var (slab, finish) = troweled(70_000)
+  var slab = level_paste(70_000), finish = troweled()
   _ = sweep(slab, edit finish, vec2(200, 90), vec2(1, 0))
   for cell in 0..cell_count {
     expect finish.has_grip(cell) == (198 <= cell % columns < 202 and 44 <= cell / columns < 136)
@@ -65,7 +48,7 @@ test "the broom is as wide as the board" {
 
 test "a broom that's over both soft and wet paste gives the commoner reason" {
   (soft_rows, tear) = each((80, Readiness.too_wet), (100, Readiness.too_soft))
-  var (slab, finish) = troweled(50_000, water: 2000)
+  var slab = level_paste(50_000), finish = troweled(water: 2000)
   for cell in soft_rows * columns..cell_count { slab.stiffen(cell, 20_000) }
   expect sweep(slab, edit finish, vec2(200, 90), vec2(1, 0)) == tear
 }

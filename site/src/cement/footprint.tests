@@ -1,3 +1,4 @@
+import ./samples { level_paste, troweled }
 import ./slab { freshly_poured, fully_set }
 
 fn paw_at(x: F32, y: F32) -> Foot {
@@ -24,8 +25,7 @@ test "every shape makes a dent, even when it's half off the path" {
 
 test "a paw sinks less as the paste stiffens, and not at all once it matches the pressure" {
   (stiffness, expected) = each((35_000, -8000), (52_500, -4000), (70_000, 0))
-  var slab = Slab()
-  for cell in 0..cell_count { slab.stiffen(cell, i32(stiffness - freshly_poured)) }
+  var slab = level_paste(stiffness)
   paw_at(100, 50).press(edit slab)
   expect excess_at(slab, 96, 50) == expected
 }
@@ -43,8 +43,7 @@ test "wet paste that's walled in by set paste has nowhere to go" {
 
 test "treading leaves the same print as pressing, however stiff the paste is" {
   stiffness = each(8000, 60_000, 70_000, 99_999)
-  var pressed = Slab(), finish = Finish()
-  for cell in 0..cell_count { pressed.stiffen(cell, i32(stiffness - freshly_poured)) }
+  var pressed = level_paste(stiffness), finish = Finish()
   var trodden = copy pressed
   paw_at(100, 50).press(edit pressed)
   paw_at(100, 50).tread(edit trodden, edit finish)
@@ -53,8 +52,7 @@ test "treading leaves the same print as pressing, however stiff the paste is" {
 
 test "a deep tread bares the gravel under it, and a shallow one doesn't" {
   (depth, expected) = each((5000, 6000), (4999, 0))
-  var slab = Slab(), finish = Finish()
-  for cell in 0..cell_count { finish.work(slab, cell, 10_000, fully_set) }
+  var slab = Slab(), finish = troweled()
   Foot { ..paw_at(100, 50), depth: F32(depth) }.tread(edit slab, edit finish)
   expect finish.gravel[50 * grid.columns + 96] == expected
 }

@@ -1,3 +1,5 @@
+import ./samples { stiffen_to }
+
 test "a pour has heaps and hollows, and another seed has others" {
   slab = pour(1)
   expect slab.heights.count(height => height > 44_000) > 8000
@@ -6,16 +8,16 @@ test "a pour has heaps and hollows, and another seed has others" {
 }
 
 // The height of a 12 mm spike once it has had time to slump.
-fn spike_after_slumping(stiffening: i32) -> i32 {
+fn spike_after_slumping(stiffness: Int) -> i32 {
   var slab = Slab()
   slab.shift(0, 1000, 12_000, fully_set)
-  for cell in 0..cell_count { slab.stiffen(cell, stiffening) }
+  stiffen_to(edit slab, stiffness)
   for turn in 0..500 { slump_row(edit slab, turn % 5) }
   slab.excess(1000)
 }
 
-expect 2600 < spike_after_slumping(0) < 5000
-expect spike_after_slumping(28_000) == 12_000
+expect 2600 < spike_after_slumping(8000) < 5000
+expect spike_after_slumping(36_000) == 12_000
 
 test "a spike slumps into each cell beside it and no other, even at the path's edges" {
   (column, row) = (each(0, 1, 478, 479), each(0, 1, 178, 179))

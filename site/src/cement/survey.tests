@@ -1,3 +1,5 @@
+import ./samples { level_paste }
+
 test "each figure counts its own part of the path" {
   var slab = Slab(), finish = Finish()
   expect Survey.of(slab, finish) == Survey { level: 100, smooth: 0, set: 0 }
@@ -11,11 +13,11 @@ test "each figure counts its own part of the path" {
 
 test "the grip is rounded down, and the broom's ridges don't count against the smoothness" {
   (swept, grip) = each((863, 0), (864, 1), (cell_count - 1, 99), (cell_count, 100))
-  var slab = Slab(), finish = Finish()
+  slab = level_paste(68_000)
+  var finish = Finish()
   for cell in 0..cell_count {
     finish.work(slab, cell, 7000, fully_set)
     finish.dry(cell, 7000)
-    slab.stiffen(cell, 60_000)
     if cell < swept { finish.sweep(slab, cell, 0) }
   }
 

@@ -1,12 +1,13 @@
 import ./footprint { Foot }
+import ./samples { stiffen_to }
 
 const middle = 50 * grid.columns + 96
 
-// A paw print that has stiffened by this much, and then had three strokes of the trowel.
-fn troweled_paw(stiffening: i32) -> (Slab, Finish) {
+// A paw print that has become this stiff, and then had three strokes of the trowel.
+fn troweled_paw(stiffness: Int) -> (Slab, Finish) {
   var slab = Slab(), finish = Finish()
   Foot { outline: :paw, at: vec2(100, 50), depth: 8000, pressure: 70_000 }.press(edit slab)
-  for cell in 0..grid.cell_count { slab.stiffen(cell, stiffening) }
+  stiffen_to(edit slab, stiffness)
   for count in 0..60 {
     rub(edit slab, edit finish, vec2(50 + F32(count % 20) * stride, 50), vec2(1, 0))
   }
@@ -15,7 +16,7 @@ fn troweled_paw(stiffening: i32) -> (Slab, Finish) {
 }
 
 test "the trowel rubs out a print, even once the paste is too stiff for the board" {
-  (slab, finish) = troweled_paw(each(0, 70_000))
+  (slab, finish) = troweled_paw(each(8000, 78_000))
   expect slab.heights.all(height => 39_000 < height < 41_000)
   expect finish.gravel[middle] == 0
   expect finish.water[middle] > 4000
