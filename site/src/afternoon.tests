@@ -1,41 +1,29 @@
 // A whole afternoon, played at a pace that a hand can keep.
-import shading { Vec2, vec2 }
+import shading { vec2 }
 import ./cement/grid
 import ./cement/joints
+import ./play { Point, glide, stroke }
 import ./report { Report }
 import ./worker { Tool }
 import ./world { World }
 
-// This is 198 cells a second.
-const cells_a_step: F32 = 3.3
-
-type Player { world: World, pointer: Vec2 }
+type Player { world: World, pointer: Point }
 
 fn Player.wait_until(edit self, second: F32) {
   while @world.time < second { @world.step() }
 }
 
-// Carries a tool to the first of some points, and drags it through the others.
-fn Player.drag(edit self, tool: Tool, points: [(Int, Int)]) {
+// Carries a tool from the end of the last stroke to the start of this one, which takes time too.
+fn Player.work(edit self, tool: Tool, points: [Point]) {
   @world.take_up(tool)
-  for index, (x, y) in points {
-    target = vec2(F32(x), F32(y))
-    @world.point(@pointer, index > 0)
-    while @pointer != target {
-      way = target - @pointer
-      is_near = way.length() <= cells_a_step
-      @pointer = if is_near { target } else { @pointer + way.normalize_or_zero() * cells_a_step }
-      @world.point(@pointer, index > 0)
-      @world.step()
-    }
-  }
-
-  @world.point(@pointer, false)
+  glide(edit @world, @pointer, points[0], false)
+  stroke(edit @world, tool, points)
+  @pointer = points[points.size - 1]
 }
 
 fn Player.trowel(edit self, left: Int, right: Int) {
   for y in [12, 74, 136] {
-    @drag(:trowel, [(left, y), (right, y), (right, y + 31), (left, y + 31)])
+    @work(:trowel, [(left, y), (right, y), (right, y + 31), (left, y + 31)])
   }
 }
 
@@ -44,7 +32,7 @@ fn Player.cut_joints(edit self) {
   for x in [160, 320] {
     for pass in 0..6 {
       if joints.joints_in(@world.slab.heights)[x] { break }
-      @drag(:jointer, if pass % 2 == 0 { [(x, -5), (x, 185)] } else { [(x, 185), (x, -5)] })
+      @work(:jointer, if pass % 2 == 0 { [(x, -5), (x, 185)] } else { [(x, 185), (x, -5)] })
     }
   }
 }
@@ -59,7 +47,7 @@ fn Player.sweep(edit self) {
       if readiness is :too_soft | :too_wet { tears += 1 }
     }
 
-    if gains > 300 and tears < gains / 10 { @drag(:broom, [(x, -40), (x, 190)]) }
+    if gains > 300 and tears < gains / 10 { @work(:broom, [(x, -40), (x, 190)]) }
   }
 }
 
@@ -72,16 +60,16 @@ fn Player.tend_until(edit self, second: F32) {
 }
 
 pub fn well_played() -> World {
-  var player = Player { world: World(1), pointer: vec2(24, 52) }
-  player.drag(:board, [(-10, 44), (470, 44), (470, 136), (-10, 136)])
-  player.drag(:board, [(490, 90), (10, 90)])
-  player.drag(:board, [(-10, 44), (470, 44)])
-  player.drag(:board, [(490, 136), (10, 136)])
+  var player = Player { world: World(1), pointer: (24, 52) }
+  player.work(:board, [(-10, 44), (470, 44), (470, 136), (-10, 136)])
+  player.work(:board, [(490, 90), (10, 90)])
+  player.work(:board, [(-10, 44), (470, 44)])
+  player.work(:board, [(490, 136), (10, 136)])
 
   // The first bicycle has gone by.
   player.wait_until(34)
-  player.drag(:board, [(-10, 136), (470, 136)])
-  player.drag(:board, [(490, 50), (10, 50)])
+  player.work(:board, [(-10, 136), (470, 136)])
+  player.work(:board, [(490, 50), (10, 50)])
   for _ in 0..2 { player.trowel(0, 480) }
   player.cut_joints()
 

@@ -1,4 +1,5 @@
-import shading { Vec2, vec2 }
+import shading { vec2 }
+import ./play { flick, hurried_until, press, wait, waited_until }
 
 expect describe_puddles(0, 0.01) == "Not a single puddle."
 expect describe_puddles(1, 2.34) == "1 puddle, holding 2.3 liters of rain."
@@ -25,9 +26,7 @@ test "the puddles cost a point for each tenth of a liter that's shown" (count: u
 }
 
 test "the player is warned that the sunny end is setting, and told where the board won't work" {
-  var world = World(1)
-  world.call_it_a_day()
-  while world.sky().lateness < 0.5 { world.step() }
+  var world = hurried_until(0.5)
   world.point(vec2(430, 90), true)
   expect Report.on(world).advice == "The sunny end is setting. Finish that first."
   world.point(vec2(80, 90), true)
@@ -35,9 +34,7 @@ test "the player is warned that the sunny end is setting, and told where the boa
 }
 
 test "the trowel isn't suggested for paste that has set" {
-  var world = World(1)
-  world.call_it_a_day()
-  while world.sky().lateness < 0.75 { world.step() }
+  var world = hurried_until(0.75)
   world.point(vec2(80, 90), true)
   expect Report.on(world).advice == "It's too hard here to move."
 }
@@ -48,41 +45,27 @@ test "puddles are said to hold some water, and about as much as they do" (drops:
   expect figures is [_, said] and said > 0 and (said - liters).abs() <= 0.1
 }
 
-fn waited_until(lateness: F32) -> World {
-  var world = World(1)
-  while world.sky().lateness < lateness { world.step() }
-  world
-}
-
-fn sweep(edit world: World, from: Vec2, to: Vec2) {
-  world.take_up(:broom)
-  world.point(from, true)
-  world.point(to, false)
-}
-
 test "the advice says why the broom tore the paste, for long enough to be read" {
   set_time_limit(3m)
   var world = waited_until(0.4)
-  sweep(edit world, vec2(430, 90), vec2(450, 90))
-  for _ in 0..120 { world.step() }
+  flick(edit world, :broom, (430, 90), (450, 90))
+  wait(edit world, 2s)
   expect Report.on(world).advice == "The broom tore paste that's too soft. Let it stiffen."
 
   // Only a small patch is wet, and the broom has left it behind by the end of its stroke.
   world.take_up(:trowel)
   for turn in 0..20 { world.point(vec2(60, 90), turn % 2 == 0) }
-  sweep(edit world, vec2(40, 90), vec2(120, 90))
+  flick(edit world, :broom, (40, 90), (120, 90))
   expect Report.on(world).advice == "The broom tore paste that's too wet. Let it dry."
   var later = copy world
-  for _ in 0..200 { later.step() }
+  wait(edit later, 3.34s)
   expect not Report.on(later).advice.contains("tore")
-  sweep(edit world, vec2(120, 90), vec2(125, 90))
+  flick(edit world, :broom, (120, 90), (125, 90))
   expect not Report.on(world).advice.contains("tore")
 }
 
 test "the player is told where it's too late for the broom" {
-  var world = World(1)
-  world.call_it_a_day()
-  while world.sky().lateness < 0.75 { world.step() }
+  var world = hurried_until(0.75)
   world.take_up(:broom)
   world.point(vec2(60, 90), true)
   expect Report.on(world).advice == "It's too hard here for the broom."
@@ -91,31 +74,26 @@ test "the player is told where it's too late for the broom" {
 test "a newcomer is led to the jointer and then to the broom, in time to use each" {
   set_time_limit(3m)
   var world = World(1)
-  while Report.on(world).advice != try_the_jointer and world.puddles is none { wait(edit world) }
+  while Report.on(world).advice != try_the_jointer and world.puddles is none {
+    wait(edit world, 1s)
+  }
+
   expect world.slab.stiffness.all(stiffness => 20_000 <= stiffness <= 45_000)
   world.take_up(:jointer)
   expect Report.on(world).advice == purpose(:jointer)
-  while Report.on(world).advice != try_the_broom and world.puddles is none { wait(edit world) }
+  while Report.on(world).advice != try_the_broom and world.puddles is none { wait(edit world, 1s) }
   expect world.slab.stiffness.max() is some(stiffest) and 60_000 <= stiffest <= 65_000
   world.take_up(:broom)
   expect Report.on(world).advice == purpose(:broom)
 }
 
-fn wait(edit world: World) {
-  for _ in 0..60 { world.step() }
-}
-
 test "the jointer is no longer suggested once the joints are cut" {
   set_time_limit(3m)
   var world = waited_until(0.2)
-  for x in [F32(160), 320] {
+  for x in [160, 320] {
     world.take_up(:trowel)
     expect Report.on(world).advice == try_the_jointer
-    world.take_up(:jointer)
-    for _ in 0..3 {
-      world.point(vec2(x, -5), true)
-      world.point(vec2(x, 185), false)
-    }
+    for _ in 0..3 { flick(edit world, :jointer, (x, -5), (x, 185)) }
   }
 
   world.take_up(:trowel)
@@ -133,18 +111,13 @@ test "someone who keeps the paste wet hears of the broom too" {
   expect Report.on(world).advice == dry_for_the_broom
 }
 
-fn leave_handprint(edit world: World) {
-  world.take_up(:hand)
-  for is_pressed in [true, false] { world.point(vec2(60, 40), is_pressed) }
-}
-
 test "the advice says for three seconds that there's nothing to undo" {
   var world = World(1)
-  leave_handprint(edit world)
+  press(edit world, :hand, (60, 40))
   world.undo()
   expect Report.on(world).advice == purpose(:hand)
   world.undo()
-  for _ in 0..180 { world.step() }
+  wait(edit world, 3s)
   expect Report.on(world).advice == "There's nothing to undo."
   world.step()
   expect Report.on(world).advice == purpose(:hand)
@@ -161,7 +134,7 @@ test "a new press ends that advice, and an Undo that's ignored doesn't bring it"
 
 test "the advice says when a mark has set, even in the rain" {
   var world = World(1)
-  leave_handprint(edit world)
+  press(edit world, :hand, (60, 40))
   world.call_it_a_day()
   while world.puddles is none { world.step() }
   before = copy world

@@ -1,10 +1,11 @@
 // Undo, as it's played in a world.
-import shading { Vec2, vec2 }
+import shading { vec2 }
 import ./cement/grid { cell_count, columns }
 import ./cement/joints
 import ./cement/pour
 import ./cement/samples { troweled }
 import ./cement/slab { Height, Slab, fully_set, level }
+import ./play { flick, press, stroke, wait }
 import ./visitors/dog { Dog }
 import ./worker { Tool }
 import ./world { World, quiet_world }
@@ -12,27 +13,6 @@ import ./world { World, quiet_world }
 fn level_world(stiffness: Int = 30_000) -> World { quiet_world(Slab(), stiffness) }
 
 fn is_level(world: World) -> Bool { world.slab.heights.all(height => height == level) }
-
-fn wait(edit world: World, steps: Int) {
-  for _ in 0..steps { world.step() }
-}
-
-fn press(edit world: World, tool: Tool, x: F32, y: F32 = 90) {
-  world.take_up(tool)
-  world.point(vec2(x, y), true)
-  world.point(vec2(x, y), false)
-}
-
-// A stroke that takes half a second.
-fn drag(edit world: World, tool: Tool, from: Vec2, to: Vec2) {
-  world.take_up(tool)
-  for step in 0..30 {
-    world.point(from.mix(to, F32(step) / 30), true)
-    world.step()
-  }
-
-  world.point(to, false)
-}
 
 // Returns whether that changed any height.
 fn undo(edit world: World) -> Bool {
@@ -43,15 +23,15 @@ fn undo(edit world: World) -> Bool {
 
 test "a handprint or a stroke of the stick goes back to the micrometer" {
   var world = level_world()
-  press(edit world, :hand, 240)
+  press(edit world, :hand, (240, 90))
   expect undo(edit world) and is_level(world)
-  drag(edit world, :stick, vec2(100, 90), vec2(140, 90))
+  stroke(edit world, :stick, [(100, 90), (140, 90)])
   expect undo(edit world) and is_level(world)
 }
 
 test "an undone joint is gone, its crack is back, and the jointer is still in hand" {
   var world = level_world()
-  drag(edit world, :jointer, vec2(100, -4), vec2(100, 190))
+  stroke(edit world, :jointer, [(100, -4), (100, 190)])
   expect joints.joints_in(world.slab.heights)[100]
   expect joints.cracks_in(world.slab.heights).size == 1
   expect undo(edit world) and is_level(world)
@@ -61,10 +41,10 @@ test "an undone joint is gone, its crack is back, and the jointer is still in ha
 
 test "only the last mark goes back, only once, and a press on the lawn isn't one" {
   var world = level_world()
-  press(edit world, :hand, 100)
+  press(edit world, :hand, (100, 90))
   first = copy world.slab.heights
-  press(edit world, :hand, 300)
-  press(edit world, :hand, 200, y: -60)
+  press(edit world, :hand, (300, 90))
+  press(edit world, :hand, (200, -60))
   expect undo(edit world) and world.slab.heights == first
   expect not undo(edit world)
 }
@@ -72,9 +52,9 @@ test "only the last mark goes back, only once, and a press on the lawn isn't one
 test "a dog's prints stay, beside the mark or on it, and neither the dog nor the clock goes back" {
   (x, is_on_it) = each((F32(400), false), (F32(100), true))
   var world = quiet_world(Slab(), 30_000, dogs: [Dog(:retriever, vec2(x, -40), [vec2(x, 400)])])
-  press(edit world, :hand, 100)
+  press(edit world, :hand, (100, 90))
   handprint = copy world.slab.heights
-  wait(edit world, 180)
+  wait(edit world, 3s)
   world.take_up(:broom)
   before = copy world
   expect undo(edit world) and not is_level(world)
@@ -92,13 +72,13 @@ test "a dog's prints stay, beside the mark or on it, and neither the dog nor the
 test "bared gravel and lost grip don't go back, and another sweep gives grip" {
   var world = quiet_world(Slab(), 70_000, finish: troweled())
   palm = 95 * columns + 240
-  drag(edit world, :broom, vec2(150, 90), vec2(330, 90))
+  stroke(edit world, :broom, [(150, 90), (330, 90)])
   expect world.finish.has_grip(palm)
-  press(edit world, :hand, 240)
+  press(edit world, :hand, (240, 90))
   pressed = copy world.finish
   expect undo(edit world) and is_level(world) and world.finish == pressed
   expect not world.finish.has_grip(palm) and world.finish.gravel[palm] > 0
-  drag(edit world, :broom, vec2(150, 90), vec2(330, 90))
+  stroke(edit world, :broom, [(150, 90), (330, 90)])
   expect world.finish.has_grip(palm)
 }
 
@@ -109,29 +89,29 @@ test "there's nothing to undo on a fresh pour" {
 
 test "pressing the board or the trowel ends the chance, even on the lawn, and nothing else does" {
   (tool, y) = each(
-    (Tool.board, F32(90)),
-    (Tool.board, F32(-90)),
-    (Tool.trowel, F32(90)),
-    (Tool.trowel, F32(-90)),
-    (Tool.broom, F32(90)),
-    (Tool.ball, F32(90)),
-    (Tool.stick, F32(-90)),
-    (Tool.jointer, F32(-90)),
+    (Tool.board, 90),
+    (Tool.board, -90),
+    (Tool.trowel, 90),
+    (Tool.trowel, -90),
+    (Tool.broom, 90),
+    (Tool.ball, 90),
+    (Tool.stick, -90),
+    (Tool.jointer, -90),
   )
   var world = level_world()
-  press(edit world, :hand, 100)
+  press(edit world, :hand, (100, 90))
   world.take_up(:trowel)
   world.point(vec2(120, 90), false)
-  press(edit world, tool, 400, y: y)
-  wait(edit world, 60)
+  press(edit world, tool, (400, y))
+  wait(edit world, 1s)
   expect undo(edit world) == (tool is not :board | :trowel)
 }
 
 test "the ball's dent stays" {
   var world = level_world()
-  press(edit world, :hand, 100)
-  press(edit world, :ball, 400)
-  wait(edit world, 60)
+  press(edit world, :hand, (100, 90))
+  press(edit world, :ball, (400, 90))
+  wait(edit world, 1s)
   expect undo(edit world) and not is_level(world)
   for cell, height in world.slab.heights { expect height == level or cell % columns > 350 }
 }
@@ -159,9 +139,9 @@ test "a press is one mark even if the tool changes, unless it changes to the tro
 test "a mark that has slumped within its own edges leaves no ghost" {
   (tool, top, bottom) = each((Tool.stick, 60, 120), (Tool.hand, 60, 120), (Tool.jointer, -4, 190))
   var world = level_world(8000)
-  drag(edit world, tool, vec2(100, F32(top)), vec2(140, F32(bottom)))
+  stroke(edit world, tool, [(100, top), (140, bottom)])
   made = copy world.slab.heights
-  wait(edit world, 300)
+  wait(edit world, 5s)
   slumps = List.filled_by(cell_count, cell => world.slab.heights[cell] - made[cell])
   expect slumps.any(slump => slump > 1000)
   expect undo(edit world) and is_level(world)
@@ -169,11 +149,9 @@ test "a mark that has slumped within its own edges leaves no ghost" {
 
 test "cells that have slumped into a groove's ends aren't the mark's, so Undo leaves them alone" {
   var world = level_world(8000)
-  world.take_up(:jointer)
-  world.point(vec2(100, 60), true)
-  world.point(vec2(100, 120), false)
+  flick(edit world, :jointer, (100, 60), (100, 120))
   made = copy world.slab.heights
-  wait(edit world, 300)
+  wait(edit world, 5s)
   slumped = copy world.slab.heights
   expect undo(edit world) and world.slab.excess(59 * columns + 100) < -1000
   for cell, height in world.slab.heights {
@@ -184,7 +162,7 @@ test "cells that have slumped into a groove's ends aren't the mark's, so Undo le
 test "a mark goes back after it's too stiff for its tool, but not once any of it has set" {
   set_time_limit(3m)
   var world = level_world(80_000)
-  drag(edit world, :stick, vec2(100, 90), vec2(400, 90))
+  stroke(edit world, :stick, [(100, 90), (400, 90)])
   (sunny, shaded) = (90 * columns + 110, 90 * columns + 390)
   while world.slab.stiffness[sunny] < 99_000 { world.step() }
   var sooner = copy world

@@ -3,19 +3,16 @@ import shading { vec2 }
 import ./cement/board
 import ./cement/samples { stiffen_to }
 import ./cement/survey { Survey }
+import ./play { hurried_until, stroke, wait }
 import ./visitors/dog { Dog }
-
-fn World.wait(edit self, seconds: Int) {
-  for _ in 0..seconds * 60 { @step() }
-}
 
 test "the sunny end sets first, the rest by the shower, and then the puddles are found" {
   set_time_limit(3m)
   var world = World(1)
-  world.wait(147)
+  wait(edit world, 147s)
   expect 40 < Survey.of(world.slab, world.finish).set < 70
   expect world.puddles is none
-  world.wait(51)
+  wait(edit world, 51s)
   expect Survey.of(world.slab, world.finish).set == 100
   expect world.puddles is some(puddles) and puddles.count > 3
 }
@@ -23,19 +20,12 @@ test "the sunny end sets first, the rest by the shower, and then the puddles are
 test "calling it a day brings the shower soon, but doesn't shorten it" {
   var world = World(1)
   world.call_it_a_day()
-  world.wait(13)
+  wait(edit world, 13s)
   expect world.sky().phase == :shower
-  world.wait(13)
+  wait(edit world, 13s)
   expect world.sky().phase == :shower
-  world.wait(3)
+  wait(edit world, 3s)
   expect world.sky().phase == :evening
-}
-
-fn hurried_until(lateness: F32) -> World {
-  var world = World(1)
-  world.call_it_a_day()
-  while world.sky().lateness < lateness { world.step() }
-  world
 }
 
 test "wild work on a half-set path loses no paste, and moves none that has set" {
@@ -74,7 +64,7 @@ test "the first leaf dents soft paste, but not paste that only the dog is heavy 
   (stiffness, leaf_dents, dog_dents) =
     each((8000, true, true), (57_000, true, true), (58_000, false, true), (82_000, false, false))
   var world = world_on(Slab(), stiffness)
-  world.wait(3)
+  wait(edit world, 3s)
   expect (world.slab.excess(44 * grid.columns + 110) < 0) == leaf_dents
   expect world.slab.heights[100 * grid.columns..].any(height => height < 40_000) == dog_dents
 }
@@ -106,7 +96,7 @@ test "the ball is tossed where it's pressed, and not again as the pointer is dra
 test "a tool brushes a leaf away only while it's pressed" {
   is_pressed = each(false, true)
   var world = world_on(Slab(), 8000)
-  world.wait(1)
+  wait(edit world, 1s)
   lying = world.street.leaves.find_where(leaf => (leaf.at - vec2(110, 44)).length() < 5)
     else panic("no leaf")
   world.point(vec2(110, 44), is_pressed)
@@ -118,9 +108,9 @@ test "nobody comes in the rain, and the evening's visitors leave no mark" {
   set_time_limit(3m)
   var world = hurried_until(1)
   before = copy world
-  world.wait(10)
+  wait(edit world, 10s)
   expect world.street.leaves.size == before.street.leaves.size
-  world.wait(40)
+  wait(edit world, 40s)
   expect world.street.leaves.size > before.street.leaves.size
   expect world.slab.heights == before.slab.heights
   expect world.finish.gravel == before.finish.gravel
@@ -151,13 +141,13 @@ test "calling it a day as the rain clears doesn't keep the evening's visitors aw
   while world.day < 215.5 { world.step() }
   leaves = world.street.leaves.size
   world.call_it_a_day()
-  world.wait(6)
+  wait(edit world, 6s)
   expect world.street.leaves.size > leaves
 }
 
 test "a dog comes for the ball even in the rain" {
   var world = hurried_until(1)
-  world.wait(8)
+  wait(edit world, 8s)
   expect world.street.dogs.is_empty() and world.sky().rain == 1
   world.take_up(:ball)
   world.point(vec2(100, 220), true)
@@ -165,23 +155,10 @@ test "a dog comes for the ball even in the rain" {
   expect world.street.dogs.size == 1
 }
 
-// Drags the tool in hand along a line, at just under 200 cells a second.
-fn World.stroke(edit self, from: Vec2, to: Vec2) {
-  @point(from, false)
-  @point(from, true)
-  steps = ((to - from).length() / 3.3).to_int_clamped() + 1
-  for step in 1..=steps {
-    @point(from.mix(to, F32(step) / F32(steps)), true)
-    @step()
-  }
-
-  @point(to, false)
-}
-
 test "on the first afternoon the board's end leaves a plain ridge, and not a comb" {
   var world = World(1)
-  world.stroke(vec2(-10, 44), vec2(490, 44))
-  world.stroke(vec2(490, 136), vec2(-10, 136))
+  stroke(edit world, :board, [(-10, 44), (490, 44)])
+  stroke(edit world, :board, [(490, 136), (-10, 136)])
   for cell in 0..grid.cell_count { expect not board.has_comb(world.slab, cell) }
   expect world.slab.excess(88 * grid.columns + 400) > 2000
 }
@@ -200,11 +177,10 @@ test "the path cracks as the shower begins, which changes no height and no puddl
 test "keeping a mark for Undo changes nothing else in the afternoon" {
   var world = World(1)
   for tool in [Tool.stick, :hand, :jointer] {
-    world.take_up(tool)
-    world.stroke(vec2(200, 100), vec2(300, 70))
+    stroke(edit world, tool, [(200, 100), (300, 70)])
     var unkept = World { ..world, last_mark: LastMark() }
-    world.wait(1)
-    unkept.wait(1)
+    wait(edit world, 1s)
+    wait(edit unkept, 1s)
     expect world.last_mark.mark is not none
     expect world.slab == unkept.slab and world.finish == unkept.finish
     expect world.street.dogs == unkept.street.dogs and world.worker == unkept.worker

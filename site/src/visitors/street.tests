@@ -1,9 +1,9 @@
 import ../cement/slab { Slab }
 
 // Returns the feet that came down in that time.
-fn Street.wait(edit self, seconds: Int) -> List<Foot> {
+fn Street.wait(edit self, time: Duration) -> List<Foot> {
   var footfalls = List<Foot>()
-  for _ in 0..seconds * 60 { footfalls += @step(1.0 / 60.0) }
+  for _ in 0..time.ms() * 60 / 1000 { footfalls += @step(1.0 / 60.0) }
   footfalls
 }
 
@@ -27,24 +27,24 @@ fn paws_on_path(footfalls: [Foot]) -> Int {
 test "a ball on the lawn lures a dog away from the path" {
   var lured = Street(1), left_alone = Street(1)
   lured.toss_ball(vec2(20, 260), vec2(0, 1))
-  expect paws_on_path(left_alone.wait(25)) > 20
-  expect paws_on_path(lured.wait(25)) < 3
+  expect paws_on_path(left_alone.wait(25s)) > 20
+  expect paws_on_path(lured.wait(25s)) < 3
   expect lured.ball is none and lured.dogs.is_empty()
 }
 
 test "some dog fetches a ball, wherever it's tossed" (x: u8, y: u8, seconds: u8) {
   var street = Street(1)
   street.dogs_so_far = Int(x)
-  _ = street.wait(Int(seconds) % 20)
+  _ = street.wait(1s * (Int(seconds) % 20))
   street.toss_ball(vec2(F32(x) * 2, F32(y) - 40), vec2(1, 0))
-  _ = street.wait(40)
+  _ = street.wait(40s)
   expect street.ball is none and street.dogs.is_empty()
 }
 
 test "a ball that no dog is near enough to catch dents the path at each bounce" {
   var street = Street(1)
   street.toss_ball(vec2(400, 90), vec2(1, 0))
-  dents = street.wait(3).filter(foot => foot.outline == :dot)
+  dents = street.wait(3s).filter(foot => foot.outline == :dot)
   expect dents.size >= 3 and dents[0].depth > dents[1].depth > dents[2].depth
 }
 
