@@ -14,6 +14,11 @@ pub fn wait(edit world: World, time: Duration) {
   for _ in 0..time.ms() * 60 / 1000 { world.step() }
 }
 
+// A new world is already 3 seconds into its day.
+pub fn wait_until(edit world: World, second: F32) {
+  while world.time < second { world.step() }
+}
+
 // The first afternoon, left alone until this share of it has passed.
 pub fn waited_until(lateness: F32) -> World {
   var world = World(1)

@@ -64,6 +64,26 @@ test "the advice says why the broom tore the paste, for long enough to be read" 
   expect not Report.on(world).advice.contains("tore")
 }
 
+test "a tear is told for three seconds, whenever the broom is in hand, unless Undo is refused" {
+  var world = World(1)
+  tear = "The broom tore paste that's too soft. Let it stiffen."
+  flick(edit world, :broom, (60, 40), (100, 40))
+  expect Report.on(world).advice == tear
+  var undone = copy world
+  undone.undo()
+  expect Report.on(undone).advice == "There's nothing to undo."
+
+  wait(edit world, 1s)
+  world.take_up(:hand)
+  expect Report.on(world).advice == "Press to leave a handprint. Everybody does."
+  world.take_up(:broom)
+  expect Report.on(world).advice == tear
+  wait(edit world, 2s)
+  expect Report.on(world).advice == tear
+  world.step()
+  expect Report.on(world).advice == purpose(:broom)
+}
+
 test "the player is told where it's too late for the broom" {
   var world = hurried_until(0.75)
   world.take_up(:broom)

@@ -136,6 +136,18 @@ test "a press is one mark even if the tool changes, unless it changes to the tro
   expect undo(edit world) == (tool != :trowel) and is_level(world) == (tool != :trowel)
 }
 
+test "a stick that's changed for the ball before it lifts tosses none, and its mark goes back" {
+  var world = World(1)
+  before = copy world.slab.heights
+  world.take_up(:stick)
+  for x in [F32(300), 340] { world.point(vec2(x, 150), true) }
+  grooved = copy world.slab.heights
+  world.take_up(:ball)
+  for is_pressed in [true, false] { world.point(vec2(400, 150), is_pressed) }
+  expect world.street.ball is none and world.slab.heights == grooved
+  expect undo(edit world) and world.slab.heights == before
+}
+
 test "a mark that has slumped within its own edges leaves no ghost" {
   (tool, top, bottom) = each((Tool.stick, 60, 120), (Tool.hand, 60, 120), (Tool.jointer, -4, 190))
   var world = level_world(8000)

@@ -3,7 +3,7 @@ import shading { vec2 }
 import ./cement/board
 import ./cement/samples { stiffen_to }
 import ./cement/survey { Survey }
-import ./play { hurried_until, stroke, wait }
+import ./play { flick, hurried_until, stroke, wait }
 import ./visitors/dog { Dog }
 
 test "the sunny end sets first, the rest by the shower, and then the puddles are found" {
@@ -161,6 +161,13 @@ test "on the first afternoon the board's end leaves a plain ridge, and not a com
   stroke(edit world, :board, [(490, 136), (-10, 136)])
   for cell in 0..grid.cell_count { expect not board.has_comb(world.slab, cell) }
   expect world.slab.excess(88 * grid.columns + 400) > 2000
+}
+
+test "a slanting flick of the board leaves these heights, to the micrometer" {
+  var world = World(1)
+  flick(edit world, :board, (380, -20), (470, 200))
+  expect List.filled_by(7, step => world.slab.excess((151 + step) * grid.columns + 400))
+    == [121, 11_774, 2714, 2627, 2665, 2737, 2734]
 }
 
 test "the path cracks as the shower begins, which changes no height and no puddle" {
