@@ -1,5 +1,5 @@
-// Measures the bars for bars.py. The game is opened in a frame, since that's quick to resize. This
-// runs in both the frame and the page around it.
+// Measures the bars for bars.py, and is the only check of where they lie. The game is opened in a
+// frame, since that's quick to resize. This runs in both the frame and the page around it.
 
 // The game gets a frame only when `play` gives it one, and nothing is drawn, which would be slow.
 let now = 0;
@@ -16,7 +16,8 @@ if (window !== top) {
 
 let frame;
 const all = selector => [...frame.contentDocument.querySelectorAll(selector)];
-const advice = () => all(".advice[role=status]")[0]?.textContent;
+const textOf = selector => all(selector)[0]?.textContent;
+const advice = () => textOf(".advice[role=status]");
 
 async function play(seconds) {
   for (let frames = 0; frames < seconds * 10; frames++) {
@@ -60,7 +61,7 @@ function wordSizes(width, height) {
   return all("button, h1, h2, p, li, dt").map(words => parseFloat(getComputedStyle(words).fontSize));
 }
 
-// Where framing.stet puts the path's 480 by 180 cells.
+// Where framing.stet should put the path's 480 by 180 cells. It's worked out afresh, as a check.
 function pathIn(width, height) {
   const [across, down, scale] = height > width
     ? [180, 480, Math.min(width / 280, height / 670)]
@@ -68,45 +69,45 @@ function pathIn(width, height) {
   return new DOMRect((width - across * scale) / 2, (height - down * scale) / 2, across * scale, down * scale);
 }
 
-// Layout is rounded to a 64th of a pixel.
-const rounding = 0.02;
+const overlap = (one, other, slack) =>
+  Math.min(one.right, other.right) - Math.max(one.left, other.left) > slack
+  && Math.min(one.bottom, other.bottom) - Math.max(one.top, other.top) > slack;
 
-const overlap = (one, other) =>
-  Math.min(one.right, other.right) - Math.max(one.left, other.left) > rounding
-  && Math.min(one.bottom, other.bottom) - Math.max(one.top, other.top) > rounding;
-
-const holds = (outer, inner) => Math.min(
+const holds = (outer, inner, slack) => Math.min(
   inner.left - outer.left, outer.right - inner.right, inner.top - outer.top, outer.bottom - inner.bottom,
-) > -rounding;
+) >= -slack;
 
-const nameOf = part => part.id || (part.matches("button, li") ? `"${part.textContent}"` : [...part.classList].pop());
+const nameOf = part =>
+  part.id || (part.matches("button, li") ? `"${part.textContent}"` : [...part.classList].pop() ?? part.role);
 
-// Lists each part that overhangs the window, spills its words, or is on the path or another part.
-function misfits(width, height) {
+// Lists each part that overhangs the window, spills its words, or is on the path or another part,
+// by more than `slack` pixels. It also lists each selector in `needed` that shows nothing.
+function misfits(width, height, needed, slack) {
   resize(width, height);
-  const found = [];
+  const found = needed.filter(selector => countShown(selector) == 0).map(selector => `${selector} isn't shown`);
   const taken = [];
-  for (const part of all(".panel, .legend, button, li")) {
+  for (const part of all(".panel, .legend, .verdict > div, button, li")) {
     if (!part.checkVisibility()) continue;
     const box = part.getBoundingClientRect();
-    const report = fault => found.push(`${width} by ${height}: ${nameOf(part)} ${fault}`);
-    if (!holds(new DOMRect(0, 0, width, height), box)) report("overhangs the window");
+    const report = fault => found.push(`${nameOf(part)} ${fault}`);
+    if (!holds(new DOMRect(0, 0, width, height), box, slack)) report("overhangs the window");
     if (part.scrollWidth > part.clientWidth || part.scrollHeight > part.clientHeight + 1) report("spills");
-    if (overlap(box, pathIn(width, height))) report("is on the path");
+    if (overlap(box, pathIn(width, height), slack)) report("is on the path");
     for (const [other, otherBox] of taken) {
-      if (overlap(box, otherBox) && !other.contains(part)) report(`is on ${nameOf(other)}`);
+      if (overlap(box, otherBox, slack) && !other.contains(part)) report(`is on ${nameOf(other)}`);
     }
 
     taken.push([part, box]);
   }
 
-  return found;
+  return found.map(fault => `${width} by ${height}: ${fault}`);
 }
 
-const misfitsIn = windows => windows.flatMap(([width, height]) => misfits(width, height));
+const misfitsIn = (windows, needed, slack) =>
+  windows.flatMap(([width, height]) => misfits(width, height, needed, slack));
 
 // Puts the widest of each selector's choices in its elements, for as long as they're measured.
-function misfitsSaying(words, windows) {
+function misfitsSaying(words, windows, needed, slack) {
   const pen = document.createElement("canvas").getContext("2d");
   const replaced = [];
   for (const [selector, choices] of Object.entries(words)) {
@@ -119,7 +120,7 @@ function misfitsSaying(words, windows) {
     }
   }
 
-  const found = misfitsIn(windows);
+  const found = misfitsIn(windows, needed, slack);
   for (const [element, children] of replaced) element.replaceChildren(...children);
   return found;
 }

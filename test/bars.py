@@ -1,6 +1,7 @@
 #!/usr/bin/env python3
-"""Checks the bars of the built page under each default font, which a page test can't choose.
+"""Checks that the bars of the built page fit the window, clear of the path and of each other.
 
+It's a script because a page test can't choose the browser's default font.
 This file drives Chromium, and bars.js does the measuring in it.
 """
 import functools
@@ -17,6 +18,22 @@ import threading
 
 HERE = pathlib.Path(__file__).parent
 BUTTON_WINDOWS = [(960, 1000), (901, 625), (820, 1106), (667, 375), (320, 568)]
+
+# Common screens, and windows where the bars once didn't fit.
+CHOSEN_WINDOWS = [
+    (320, 320), (320, 400), (320, 480), (320, 568), (320, 800), (390, 664), (536, 400), (568, 320),
+    (601, 320), (641, 320), (641, 360), (844, 390), (801, 621), (810, 900), (810, 930), (810, 630),
+    (1280, 720), (400, 320), (480, 320), (533, 320), (533, 360), (533, 375),
+]
+
+# Layout is rounded to a 64th of a pixel, so the tightest windows need this much slack.
+ROUNDING = 0.02
+
+# The parts that have to show in every window.
+HEADER = [".progress", ".inspector button"]
+WHILE_PLAYING = [*HEADER, ".tools button:first-child", ".advice[role=status]"]
+WITH_HINT_AND_LEGEND = [*WHILE_PLAYING, "#keys", ".legend"]
+WITH_VERDICT = [*HEADER, ".legend", ".verdict > div", ".verdict button"]
 
 # For a closer search, pass the number of sizes from 320 to 2560 px, and then the fonts.
 STEPS, *FONTS = map(int, sys.argv[1:] or [12, 16, 20, 24])
@@ -78,6 +95,9 @@ class Browser:
     def set_font(self, pixels):
         self.call("Page.setFontSizes", fontSizes={"standard": pixels})
 
+    def set_touch(self, has_touch):
+        self.call("Emulation.setTouchEmulationEnabled", enabled=has_touch)
+
     def click(self, x, y):
         for kind in ["mousePressed", "mouseReleased"]:
             self.call("Input.dispatchMouseEvent", type=kind, x=x, y=y, button="left", clickCount=1)
@@ -101,7 +121,7 @@ def check_buttons(browser):
     for font in [20, 24]:
         browser.set_font(font)
         for width, height in BUTTON_WINDOWS:
-            faults = browser.run("misfitsIn", [[width, height]])
+            faults = browser.run("misfitsIn", [[width, height]], WHILE_PLAYING, ROUNDING)
             browser.click_button("Hand")
             browser.click(width / 2, height / 2)
             refusals = []
@@ -139,26 +159,41 @@ def sentences_in(module):
     return re.findall(r'"([A-Z][^"{]*)"', (HERE / "../site/src" / module).read_text())
 
 
-def check_every_window(browser, words):
+def check_chosen_windows(browser, needed):
+    """The bars fit as they stand, with a mouse and the usual font, and without any slack."""
+    browser.set_touch(False)
+    browser.set_font(16)
+    yield from browser.run("misfitsIn", CHOSEN_WINDOWS, needed, 0)
+
+
+def check_every_window(browser, needed, words):
     """The bars fit with their longest words, with a mouse and with a touch screen's larger buttons."""
+    windows = allowed_windows() + CHOSEN_WINDOWS
     for has_touch in [False, True]:
-        browser.call("Emulation.setTouchEmulationEnabled", enabled=has_touch)
+        browser.set_touch(has_touch)
         for font in FONTS:
             browser.set_font(font)
-            faults = browser.run("misfitsSaying", words, allowed_windows())
+            faults = browser.run("misfitsSaying", words, windows, needed, ROUNDING)
             yield from (f"font {font}{', touch' * has_touch}, {fault}" for fault in faults)
 
 
 def check_bars(browser):
+    yield from check_chosen_windows(browser, WHILE_PLAYING)
     yield from check_buttons(browser)
+
     gauges = {".clock": ["6:55 pm"], ".progress b": ["100%"]}
-    for key in ["i", "ArrowLeft"]:
+    for key in ["i", "2", "ArrowLeft"]:
         browser.press(key)
     assert browser.run("countShown", "#keys, .legend li") == 6
-    yield from check_every_window(browser, {**gauges, ".advice[role=status]": sentences_in("report.stet")})
+    yield from check_chosen_windows(browser, WITH_HINT_AND_LEGEND)
+    yield from check_every_window(browser, WITH_HINT_AND_LEGEND, {
+        **gauges,
+        ".advice[role=status]": sentences_in("report.stet"),
+    })
 
     browser.run("playToVerdict")
-    yield from check_every_window(browser, {
+    yield from check_chosen_windows(browser, WITH_VERDICT)
+    yield from check_every_window(browser, WITH_VERDICT, {
         **gauges,
         ".verdict h2": sentences_in("score.stet"),
         ".verdict b": ["100"],

@@ -1,7 +1,6 @@
 import random
 import shading { Vec2, vec2 }
 import test_tabs { BrowserTab, TestColor, css, open_blank_tab, open_tab, role, wait }
-import ./paint/framing { Framing }
 import ./world { World }
 
 with test_tabs
@@ -550,59 +549,6 @@ test "the path and the verdict are the same with Inspect on" {
   expect outcome(true) == outcome(false)
 }
 
-const windows = [
-  (320, 320), (320, 400), (320, 480), (320, 568), (320, 800), (390, 664), (536, 400), (568, 320),
-  (601, 320), (641, 320), (641, 360), (844, 390), (801, 621), (810, 900), (810, 930), (810, 630),
-  (1280, 720), (400, 320), (480, 320), (533, 320), (533, 360), (533, 375),
-]
-
-// Lists each window in which one of these parts overhangs it, or overlaps the path or another part.
-fn misfits(tab: BrowserTab, parts: [Str]) -> List<Text> {
-  var found = List<Text>()
-  for (width, height) in windows {
-    tab.resize(width, height)
-    (window, framing) = (vec2(F32(width), F32(height)), Framing(F32(width), F32(height)))
-    margin = framing.turn(framing.camera.top_left / framing.camera.size).abs() * window
-    var taken: List<(Text, Vec2, Vec2)> = [("the path", margin, window - margin)]
-    for part in parts {
-      box = tab.bounding_box(css(part))
-      from = vec2(F32(box.x), F32(box.y))
-      to = from + vec2(F32(box.width), F32(box.height))
-      if from.min(Vec2.zero()) != Vec2.zero()
-          or to.max(window) != window
-          or tab.overflows_horizontally(css(part)) {
-        found.push("{width} by {height}: {part} overflows")
-      }
-
-      for (other, other_from, other_to) in taken {
-        overlap = to.min(other_to) - from.max(other_from)
-        if overlap.x > 0 and overlap.y > 0 {
-          found.push("{width} by {height}: {part} is on {other}")
-        }
-      }
-
-      taken.push((part, from, to))
-    }
-  }
-
-  tab.resize(536, 400)
-  found
-}
-
-test "the bars fit any window from 320 px wide, clear of the path and of each other" {
-  set_time_limit(12m)
-  tab = open_path()
-  tab.press("i")
-  tab.press("2")  // No advice is longer than the trowel's.
-  hold(tab, "right", 500ms)
-  expect misfits(tab, [".progress", ".inspector", ".tools", "#keys", "[role=status]"]) == []
-  expect misfits(tab, [".progress", ".legend", ".inspector button"]) == []
-  tab.click("Call it a day")
-  wait(30s)
-  expect misfits(tab, [".progress", ".inspector", ".verdict > div", ".verdict button"]) == []
-  expect misfits(tab, [".progress", ".legend", ".inspector button", ".verdict"]) == []
-}
-
 const hint = "The arrows move the tool, and Space presses it."
 
 test "the arrows' hint waits for an arrow, Space or Tab, and a tool's number doesn't bring it" {
@@ -723,7 +669,6 @@ test "on a small phone, either way up, a tap on Undo takes back a handprint" {
   set_time_limit(12m)
   (tab, canvas) = (open_path(), css("canvas"))
   (width, height, at) = each((320, 568, vec2(210, 135)), (568, 320, vec2(100, 100)))
-  expect misfits(tab, [".tools button:first-child"]) == []
   tab.resize(width, height)
   tab.tap("Hand")
   var seen = List<List<Int>>()

@@ -10,6 +10,22 @@ test "the whole path shows in any window, and isn't stretched" (width: u16, heig
   expect (across / down).is_near(1, 0.001)
 }
 
+// test/bars.js keeps the bars clear of a path of this size, in the middle of the window.
+test "the path is as large as its margins allow, and in the middle" (width: u16, height: u16) {
+  window = vec2(F32(width) + 1, F32(height) + 1)
+  framing = Framing(window.x, window.y)
+  pixels_a_cell = if height > width {
+    min(window.x / 280, window.y / 670)
+  } else {
+    min(window.x / 536, window.y / 310)
+  }
+
+  expect (framing.camera.size.x * pixels_a_cell / max(window.x, window.y)).is_near(1, 1e-6)
+  expect (framing.camera.size.y * pixels_a_cell / min(window.x, window.y)).is_near(1, 1e-6)
+  off_middle = framing.point_at(vec2(0.5, 0.5)) - vec2(240, 90)
+  expect off_middle.length() < framing.camera.size.x * 1e-6
+}
+
 test "no window mirrors the path, and its sunny end is at the left or the top" (
   width: u16,
   height: u16,
