@@ -16,8 +16,7 @@ if (window !== top) {
 
 let frame;
 const all = selector => [...frame.contentDocument.querySelectorAll(selector)];
-const textOf = selector => all(selector)[0]?.textContent;
-const advice = () => textOf(".advice[role=status]");
+const advice = () => all(".advice[role=status]")[0]?.textContent;
 
 async function play(seconds) {
   for (let frames = 0; frames < seconds * 10; frames++) {

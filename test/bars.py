@@ -57,9 +57,16 @@ class Browser:
     def __init__(self, profile):
         chromium = os.environ.get("CHROME_PATH") or shutil.which("chromium") or "google-chrome"
         flags = [
-            "--headless", "--no-sandbox", "--remote-debugging-pipe", f"--user-data-dir={profile}",
-            "--enable-unsafe-webgpu", "--use-webgpu-adapter=swiftshader", "--enable-features=Vulkan",
-            "--use-vulkan=swiftshader", "--use-angle=swiftshader", "--window-size=1000,1300",
+            # It needs no screen or port, and leaves no settings behind.
+            "--headless", "--remote-debugging-pipe", f"--user-data-dir={profile}",
+            # Its sandbox won't start as root, as in a container. It only opens this page.
+            "--no-sandbox",
+            # The page has no bars without WebGPU, so that's turned on, with a GPU in software.
+            "--enable-unsafe-webgpu", "--use-webgpu-adapter=swiftshader",
+            # Chromium has to show the canvas with that same software, or the page loses its GPU.
+            "--enable-features=Vulkan", "--use-vulkan=swiftshader", "--use-angle=swiftshader",
+            # A click only lands inside the window, so this holds each of BUTTON_WINDOWS.
+            "--window-size=1000,1300",
         ]
 
         # Chromium reads its commands from descriptor 3, and answers on 4.
@@ -155,8 +162,26 @@ def allowed_windows():
     ]
 
 
-def sentences_in(module):
-    return re.findall(r'"([A-Z][^"{]*)"', (HERE / "../site/src" / module).read_text())
+def sentences_in(code):
+    """The strings that begin with a capital, apart from attributes' values and those with holes."""
+    return re.findall(r'(?<!=)"([A-Z][^"{\n]*)"', code)
+
+
+def whole_program():
+    return "\n".join(file.read_text() for file in sorted((HERE / "../site/src").rglob("*.stet")))
+
+
+def possible_advice():
+    """Any sentence in any file is taken for advice. Only the widest is tried, so others do no harm."""
+    return sentences_in(whole_program())
+
+
+def possible_remarks():
+    """The verdict's headings, from whichever file has their table."""
+    table = re.search(r"table remark\(.*?\n}", whole_program(), re.DOTALL) or sys.exit("no table of remarks")
+    remarks = sentences_in(table[0])
+    assert len(remarks) == table[0].count("=>"), "a remark isn't written out in its table"
+    return remarks
 
 
 def check_chosen_windows(browser, needed):
@@ -185,17 +210,18 @@ def check_bars(browser):
     for key in ["i", "2", "ArrowLeft"]:
         browser.press(key)
     assert browser.run("countShown", "#keys, .legend li") == 6
+    assert browser.run("advice") in possible_advice(), "the advice isn't found in the source"
     yield from check_chosen_windows(browser, WITH_HINT_AND_LEGEND)
     yield from check_every_window(browser, WITH_HINT_AND_LEGEND, {
         **gauges,
-        ".advice[role=status]": sentences_in("report.stet"),
+        ".advice[role=status]": possible_advice(),
     })
 
     browser.run("playToVerdict")
     yield from check_chosen_windows(browser, WITH_VERDICT)
     yield from check_every_window(browser, WITH_VERDICT, {
         **gauges,
-        ".verdict h2": sentences_in("score.stet"),
+        ".verdict h2": possible_remarks(),
         ".verdict b": ["100"],
         ".verdict dt:last-of-type": ["999 puddles, holding less than 0.1 liters of rain."],
         ".verdict dd": ["−999"],
