@@ -1,8 +1,7 @@
 // Keeps the last mark, for as long as there's a chance to undo it.
-import ./cement/footprint { Portion }
 import ./cement/grid { cell_count }
 import ./cement/mark { Mark }
-import ./cement/slab { Height, Slab }
+import ./cement/slab { CellHeight, Height, Slab }
 
 // Why an Undo changed nothing. It's kept for this many steps, so that the advice can be read.
 pub type Refusal = no_mark | has_set
@@ -32,7 +31,7 @@ pub fn LastMark.record(edit self, before: [Height], after: [Height]) {
   if edit @mark is some(mark) { mark.extend(before, after) }
 }
 
-pub fn LastMark.keep_print(edit self, before: [Portion], slab: Slab) {
+pub fn LastMark.keep_print(edit self, before: [CellHeight], slab: Slab) {
   if edit @mark is some(mark) { mark.keep_print(before, slab) }
 }
 

@@ -8,7 +8,8 @@ import ./cement/joints
 import ./cement/pour
 import ./cement/puddles { Puddles }
 import ./cement/slab {
-  Height, Pressure, Slab, fully_set, keeps_what_has_set, moved_only_where_beaten, never_softens,
+  Height, Pressure, Slab, fully_set, greatest_pressure, keeps_what_has_set, moved_only_where_beaten,
+  never_softens,
 }
 import ./last_mark { LastMark }
 import ./sky { Sky }
@@ -109,7 +110,7 @@ pub fn World.point(edit self, at: Vec2, is_pressed: Bool) {
 pub fn World.undo(edit self) {
   // Nothing is rewound but heights, and those only in the mark's own cells.
   claim identical(self, World { ..old self, slab: @slab, last_mark: @last_mark })
-  claim moved_only_where_beaten(old @slab, @slab, fully_set)
+  claim moved_only_where_beaten(old @slab, @slab, greatest_pressure)
   claim every cell in 0..grid.cell_count {
     @slab.heights[cell] == (old @slab.heights)[cell]
       or (old @last_mark.mark is some(mark) and mark.cells[cell])
@@ -194,7 +195,7 @@ fn World.receive_visitors(edit self) {
     invariant every earlier in 0..index { Foot.tread(feet[earlier]) called }
     invariant @last_mark.mark?.cells == old @last_mark.mark?.cells
 
-    before = foot.paste_nearby(@slab)
+    before = foot.heights_nearby(@slab)
     foot.tread(edit @slab, edit @finish)
     @last_mark.keep_print(before, @slab)
   }

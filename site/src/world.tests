@@ -73,7 +73,7 @@ test "every row slumps once in twelve steps" {
   // Each row has a wall near its shaded end, which no visitor reaches this soon.
   var slab = Slab()
   walls: List<Cell> = List.filled_by(grid.rows, row => row * grid.columns + 478)
-  for cell in walls { slab.shift(cell + 1, cell, 2000, fully_set) }
+  for cell in walls { slab.shift(cell + 1, cell, 2000, greatest_pressure) }
   var world = world_on(slab, 8000)
   for _ in 0..12 { world.step() }
   for cell in walls { expect world.slab.excess(cell) == 1900 }

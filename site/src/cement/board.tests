@@ -1,6 +1,6 @@
 import ./pour
 import ./samples { lumpy_paste }
-import ./slab { fully_set }
+import ./slab { greatest_pressure }
 
 fn drag_along(edit slab: Slab, from: Vec2, to: Vec2) {
   var finish = Finish()
@@ -21,7 +21,10 @@ fn dug(hollow: Vec2, heap: Vec2) -> Slab {
   (heading, half) = ((heap - hollow).normalize_or_zero(), vec2(6, half_length))
   from = grid.cells_in_rectangle(hollow, heading, half)
   to = grid.cells_in_rectangle(heap, heading, half)
-  for index in 0..from.size { slab.shift(from[index], to[index], 10_000, fully_set) }
+  for index in 0..from.size {
+    slab.shift(from[index], to[index], 10_000, greatest_pressure)
+  }
+
   slab
 }
 

@@ -1,4 +1,4 @@
-import ./slab { fully_set }
+import ./slab { greatest_pressure }
 
 test "work sinks the gravel and brings up water, and a foot bares the gravel again" {
   var finish = Finish()
@@ -12,9 +12,9 @@ test "nothing marks the skin of a set slab" {
   var slab = Slab(), finish = Finish()
   finish.work(slab, 7, 9000, 50_000)
   slab.set_for_good()
-  finish.work(slab, 7, 500, fully_set)
-  finish.scuff(slab, 7, fully_set)
-  finish.scratch(slab, 7, 1, fully_set)
+  finish.work(slab, 7, 500, greatest_pressure)
+  finish.scuff(slab, 7, greatest_pressure)
+  finish.scratch(slab, 7, 1, greatest_pressure)
   expect (finish.gravel[7], finish.water[7], finish.streaks[7]) == (1000, 3000, 0)
 }
 

@@ -1,9 +1,10 @@
 // Pressing a shape into the slab, which pushes the paste beneath it out into a rim.
 import shading { Vec2, smoothstep, vec2 }
+import ./displacement { Portion, all_yield, are_in_order, displace, moved_evenly, paste_in }
 import ./finish { Finish }
 import ./grid { Cell, cell_count }
 import ./outlines { Outline }
-import ./slab { Height, Pressure, Slab, highest, moved_only_where_beaten, paste }
+import ./slab { CellHeight, Height, Pressure, Slab, highest, moved_only_where_beaten, paste }
 
 // Where little of a rim can yield, this stops all the paste from going into one spike.
 const tallest_rim: F32 = 9000
@@ -37,11 +38,6 @@ pub spec fn gained_only(
     }
   }
 }
-
-// The paste that one cell has to lose or to gain.
-pub data Portion { cell: Cell, amount: Height }
-
-fn paste_in(portions: [Portion]) -> Int { portions.sum(portion => Int(portion.amount)) }
 
 // A footprint displaces exactly as much paste as appears around it.
 spec fn Foot.displaced_into_rim(self, before: Slab, after: Slab) -> Bool {
@@ -108,9 +104,9 @@ pub fn Foot.tread(self, edit slab: Slab, edit finish: Finish) {
   }
 }
 
-// All the paste that's in each cell that this foot can change.
-pub fn Foot.paste_nearby(self, slab: Slab) -> List<Portion> {
-  @nearby_cells().map(cell => Portion { cell, amount: slab.heights[cell] })
+// The height of each cell that this foot can change.
+pub fn Foot.heights_nearby(self, slab: Slab) -> List<CellHeight> {
+  @nearby_cells().map(cell => CellHeight { cell, height: slab.heights[cell] })
 }
 
 fn Foot.nearby_cells(self) -> List<Cell> {
@@ -186,171 +182,6 @@ fn Foot.swelling(self, slab: Slab, cell: Cell) -> F32 {
 
   outward = @distance(cell) / @rim_width
   smoothstep(-0.06, 0.32, outward) * smoothstep(1, 0.25, outward) * slab.give(cell, @pressure)
-}
-
-// Moves paste from a sole to a rim. Where one has more to move than the other, all of its cells are
-// held back alike, so a print whose rim is short of room is shallower and still whole.
-pub fn displace(edit slab: Slab, sole: [Portion], rim: [Portion], pressure: Pressure) {
-  claim only_from_sole_to_rim(old slab, slab, sole, rim)
-  claim moved_only_where_beaten(old slab, slab, pressure)
-  claim if is_free_to_move(old slab, sole, rim, pressure) {
-    moved_evenly(old slab, slab, sole, rim)
-  }
-
-  moved = min(paste_in(sole), paste_in(rim))
-  transfer(edit slab, scaled_down(sole, moved), scaled_down(rim, moved), pressure)
-}
-
-// Shrinks portions so that they add up to `moved`. What's rounded off one is carried to the next.
-fn scaled_down(portions: [Portion], moved: Int) -> List<Portion> {
-  proved require 0 <= moved <= total(portions)
-  claim result.size == portions.size and total(result) == moved
-  claim every index, portion in portions {
-    result[index].cell == portion.cell
-      and is_fair(result[index].amount, portion.amount, moved, total(portions))
-  }
-
-  whole = paste_in(portions)
-  if moved == whole { return portions }
-  var parts = List<Portion>(), carried = 0
-  for index, portion in portions {
-    invariant 0 <= carried < whole
-      and total(parts) * whole + carried == total(portions[..index]) * moved
-
-    due = Int(portion.amount) * moved + carried
-    parts.push(Portion { cell: portion.cell, amount: i32(due / whole) })
-    carried = due % whole
-  }
-
-  parts
-}
-
-// Empties the sole's cells in order, and fills each of the rim's before going on to the next.
-fn transfer(edit slab: Slab, sole: [Portion], rim: [Portion], pressure: Pressure) {
-  proved require total(sole) == total(rim)
-  claim only_from_sole_to_rim(old slab, slab, sole, rim)
-  claim moved_only_where_beaten(old slab, slab, pressure)
-  claim if is_free_to_move(old slab, sole, rim, pressure) {
-    is_emptied(old slab, slab, sole) and is_filled(old slab, slab, rim)
-  }
-
-  var dent: Size = 0, mound: Size = 0, dug: i32 = 0, heaped: i32 = 0
-  while dent < sole.size and mound < rim.size {
-    invariant dent <= sole.size and mound <= rim.size
-    invariant total(sole[dent..]) - dug == total(rim[mound..]) - heaped
-    invariant if is_free_to_move(old slab, sole, rim, pressure) {
-      every index, portion in sole {
-        slab.heights[portion.cell]
-          == (old slab.heights)[portion.cell] - moved_so_far(sole, index, dent, dug)
-      }
-    }
-
-    invariant if is_free_to_move(old slab, sole, rim, pressure) {
-      every index, portion in rim {
-        slab.heights[portion.cell]
-          == (old slab.heights)[portion.cell] + moved_so_far(rim, index, mound, heaped)
-      }
-    }
-
-    amount = min(sole[dent].amount - dug, rim[mound].amount - heaped)
-    slab.shift(sole[dent].cell, rim[mound].cell, amount, pressure)
-    dug += amount
-    heaped += amount
-    if dug == sole[dent].amount { (dent, dug) = (dent + 1, 0) }
-    if heaped == rim[mound].amount { (mound, heaped) = (mound + 1, 0) }
-  }
-
-  proof nothing_is_left(sole, dent, dug)
-  proof nothing_is_left(rim, mound, heaped)
-}
-
-spec fn moved_so_far(portions: [Portion], index: Int, current: Int, part: Int) -> Int {
-  if index < current { portions[index].amount } else if index == current { part } else { 0 }
-}
-
-// Once the total has moved, so has each portion.
-proof fn nothing_is_left(portions: [Portion], current: Int, part: Int) {
-  require 0 <= current <= portions.size and total(portions[current..]) == part
-  require current == portions.size or part <= portions[current].amount
-  claim every index, portion in portions {
-    moved_so_far(portions, index, current, part) == portion.amount
-  }
-
-  decreases portions.size - current
-
-  if current < portions.size { nothing_is_left(portions, current + 1, 0) }
-}
-
-// No cell is named twice, and each one can move its portion.
-spec fn is_free_to_move(slab: Slab, sole: [Portion], rim: [Portion], pressure: Pressure) -> Bool {
-  are_in_order(sole)
-    and are_in_order(rim)
-    and all_yield(slab, sole, pressure)
-    and all_yield(slab, rim, pressure)
-    and has_paste_and_room(slab, sole, rim)
-    and every dent in sole {
-      every mound in rim { dent.cell != mound.cell }
-    }
-}
-
-spec fn all_yield(slab: Slab, portions: [Portion], pressure: Pressure) -> Bool {
-  every portion in portions {
-    portion.amount == 0 or pressure > slab.stiffness[portion.cell]
-  }
-}
-
-spec fn has_paste_and_room(slab: Slab, sole: [Portion], rim: [Portion]) -> Bool {
-  every dent in sole { dent.amount <= slab.heights[dent.cell] }
-    and every mound in rim { mound.amount <= highest - slab.heights[mound.cell] }
-}
-
-pub spec fn are_in_order(portions: [Portion]) -> Bool {
-  every later in 0..portions.size {
-    every earlier in 0..later { portions[earlier].cell < portions[later].cell }
-  }
-}
-
-// As much moves as the sole can lose and the rim can gain, and every cell has its part in that.
-spec fn moved_evenly(before: Slab, after: Slab, sole: [Portion], rim: [Portion]) -> Bool {
-  moved = min(total(sole), total(rim))
-  every dent in sole {
-    is_fair(before.heights[dent.cell] - after.heights[dent.cell], dent.amount, moved, total(sole))
-  }
-    and every mound in rim {
-      is_fair(
-        after.heights[mound.cell] - before.heights[mound.cell],
-        mound.amount,
-        moved,
-        total(rim),
-      )
-    }
-}
-
-// `part` is to `amount` as `moved` is to `whole`, to within a micrometer.
-spec fn is_fair(part: Int, amount: Int, moved: Int, whole: Int) -> Bool {
-  0 <= part <= amount and (whole == 0 or -whole < part * whole - amount * moved < whole)
-}
-
-// Claims use this in place of `paste_in`, since a spec's sum can't overflow.
-pub spec fn total(portions: [Portion]) -> Int { portions.sum(portion => Int(portion.amount)) }
-
-spec fn is_emptied(before: Slab, after: Slab, sole: [Portion]) -> Bool {
-  every dent in sole {
-    after.heights[dent.cell] == before.heights[dent.cell] - dent.amount
-  }
-}
-
-spec fn is_filled(before: Slab, after: Slab, rim: [Portion]) -> Bool {
-  every mound in rim {
-    after.heights[mound.cell] == before.heights[mound.cell] + mound.amount
-  }
-}
-
-spec fn only_from_sole_to_rim(before: Slab, after: Slab, sole: [Portion], rim: [Portion]) -> Bool {
-  every cell in 0..cell_count {
-    (after.heights[cell] >= before.heights[cell] or any dent in sole { dent.cell == cell })
-      and (after.heights[cell] <= before.heights[cell] or any mound in rim { mound.cell == cell })
-  }
 }
 
 // All the paste that's missing from the cells that are lower afterward. With its arguments swapped,

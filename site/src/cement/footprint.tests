@@ -1,5 +1,5 @@
 import ./samples { level_paste, troweled }
-import ./slab { freshly_poured, fully_set }
+import ./slab { freshly_poured, fully_set, greatest_pressure }
 
 fn paw_at(x: F32, y: F32) -> Foot {
   Foot { outline: :paw, at: vec2(x, y), depth: 8000, pressure: 70_000 }
@@ -132,7 +132,7 @@ test "a paw beside a heap that can't rise any higher sinks evenly" {
   paw = paw_at(100, 50)
   for cell in paw.nearby_cells().filter(near => paw.borders(near) and near / grid.columns < 50) {
     for below in [60, 90] {
-      slab.shift(cell + below * grid.columns, cell, 30_000, fully_set)
+      slab.shift(cell + below * grid.columns, cell, 30_000, greatest_pressure)
     }
   }
 

@@ -1,7 +1,9 @@
 // What one press of a tool did to the paste, kept so that it can be taken back.
-import ./footprint { Portion, are_in_order, total }
+import ./displacement { Portion, are_in_order, displace, total }
 import ./grid { cell_count }
-import ./slab { Height, Slab, fully_set, highest, moved_only_where_beaten }
+import ./slab {
+  CellHeight, Height, Slab, fully_set, greatest_pressure, highest, moved_only_where_beaten,
+}
 
 // `cells` says which cells the tool changed, and `heights` where each would stand without it. A
 // soft mark slumps, so making its moves again in reverse would leave a ghost of it.
@@ -40,11 +42,11 @@ pub spec fn Mark.grew_from(self, earlier: Mark?, before: Slab, after: Slab) -> B
 
 // A visitor has trodden on the paste that was there `before`, and its print is to stay. One in a
 // tall rim may be deeper than the paste beneath that, and then it stops at the ground.
-pub fn Mark.keep_print(edit self, before: [Portion], slab: Slab) {
+pub fn Mark.keep_print(edit self, before: [CellHeight], slab: Slab) {
   claim @cells == old @cells
 
   for was in before {
-    rise = slab.heights[was.cell] - was.amount
+    rise = slab.heights[was.cell] - was.height
     @heights[was.cell] = (@heights[was.cell] + rise).clamp(0, highest)
   }
 }
@@ -72,6 +74,8 @@ pub spec fn Mark.went_back(self, before: Slab, after: Slab) -> Bool {
 }
 
 // Moves the paste of the rims back into the dent. Returns false, and moves none, if any has set.
+// It presses harder than any tool, so a mark still goes back once it's too stiff for the one that
+// made it.
 pub fn Mark.take_back(self, edit slab: Slab) -> Bool {
   claim result == not @has_set(old slab)
   claim if result { @went_back(old slab, slab) } else { identical(slab, old slab) }
@@ -79,7 +83,7 @@ pub fn Mark.take_back(self, edit slab: Slab) -> Bool {
     @cells[cell] or slab.heights[cell] == (old slab.heights)[cell]
   }
 
-  claim moved_only_where_beaten(old slab, slab, fully_set)
+  claim moved_only_where_beaten(old slab, slab, greatest_pressure)
 
   var rims = List<Portion>(), dent = List<Portion>()
   for cell in 0..cell_count {
@@ -88,7 +92,7 @@ pub fn Mark.take_back(self, edit slab: Slab) -> Bool {
 
     rise = slab.heights[cell] - @heights[cell]
     if not @cells[cell] or rise == 0 { continue }
-    if not slab.yields(cell, fully_set) { return false }
+    if not slab.yields(cell, greatest_pressure) { return false }
     if rise > 0 {
       rims.push(Portion { cell, amount: rise })
     } else {
@@ -96,7 +100,7 @@ pub fn Mark.take_back(self, edit slab: Slab) -> Bool {
     }
   }
 
-  footprint.displace(edit slab, rims, dent, fully_set)
+  displace(edit slab, rims, dent, greatest_pressure)
   true
 }
 

@@ -5,15 +5,15 @@ import ./slab { level }
 fn marked(edit slab: Slab) -> Mark {
   before = copy slab.heights
   var mark = Mark(before)
-  slab.shift(0, 2, 6000, fully_set)
-  slab.shift(1, 3, 6000, fully_set)
+  slab.shift(0, 2, 6000, greatest_pressure)
+  slab.shift(1, 3, 6000, greatest_pressure)
   mark.extend(before, slab.heights)
   mark
 }
 
 fn tread(edit mark: Mark, edit slab: Slab, from: Cell, to: Cell, amount: Height) {
-  before = [from, to].map(cell => Portion { cell, amount: slab.heights[cell] })
-  slab.shift(from, to, amount, fully_set)
+  before = [from, to].map(cell => CellHeight { cell, height: slab.heights[cell] })
+  slab.shift(from, to, amount, greatest_pressure)
   mark.keep_print(before, slab)
 }
 
@@ -21,9 +21,9 @@ fn first_excesses(slab: Slab) -> List<Int> { slab.heights[..6].map(height => Int
 
 test "a mark goes back to the heights that it was made on, with what has slumped within it" {
   var slab = Slab()
-  slab.shift(0, 5, 700, fully_set)
+  slab.shift(0, 5, 700, greatest_pressure)
   mark = marked(edit slab)
-  slab.shift(2, 1, each(0, 2500), fully_set)
+  slab.shift(2, 1, each(0, 2500), greatest_pressure)
   expect mark.take_back(edit slab)
   expect first_excesses(slab) == [-700, 0, 0, 0, 0, 700]
 }
@@ -32,7 +32,7 @@ test "paste that has slumped across a mark's edge stays, and the difference is s
   (from, to, left) = each((3, 4, [-500, -500, 0, 0, 1000, 0]), (4, 0, [0, 0, 500, 500, -1000, 0]))
   var slab = Slab()
   mark = marked(edit slab)
-  slab.shift(from, to, 1000, fully_set)
+  slab.shift(from, to, 1000, greatest_pressure)
   expect mark.take_back(edit slab)
   expect first_excesses(slab) == left
 }

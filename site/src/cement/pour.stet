@@ -1,8 +1,8 @@
 // The paste as it comes off the truck, and how it slumps under its own weight.
 import shading { Vec2, noise, random, vec2 }
-import ./footprint { Portion }
+import ./displacement { Portion, displace }
 import ./grid { Cell, cell_count, columns, rows }
-import ./slab { Slab, freshly_poured, fully_set, keeps_what_has_set, paste }
+import ./slab { Slab, freshly_poured, fully_set, greatest_pressure, keeps_what_has_set, paste }
 
 // The pressure that each micrometer of a step between two cells puts on them.
 const weight = 3
@@ -22,8 +22,9 @@ pub fn pour(seed: Int) -> Slab {
     if lump < mean { hollows.push(portion) } else { heaps.push(portion) }
   }
 
+  // A slab begins level, so the lumps are pressed into it, with a pressure that none of it resists.
   var slab = Slab()
-  footprint.displace(edit slab, hollows, heaps, fully_set)
+  displace(edit slab, hollows, heaps, greatest_pressure)
   slab
 }
 
@@ -97,6 +98,6 @@ fn slump(edit slab: Slab, one: Cell, other: Cell) {
   }
 
   step = slab.heights[one] - slab.heights[other]
-  pressure = min(max(step, -step) * weight, fully_set)
+  pressure = min(max(step, -step) * weight, greatest_pressure)
   slab.trade(one, other, step / 40, pressure)
 }

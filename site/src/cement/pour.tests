@@ -10,7 +10,7 @@ test "a pour has heaps and hollows, and another seed has others" {
 // The height of a 12 mm spike once it has had time to slump.
 fn spike_after_slumping(stiffness: Int) -> i32 {
   var slab = Slab()
-  slab.shift(0, 1000, 12_000, fully_set)
+  slab.shift(0, 1000, 12_000, greatest_pressure)
   stiffen_to(edit slab, stiffness)
   for turn in 0..500 { slump_row(edit slab, turn % 5) }
   slab.excess(1000)
@@ -23,7 +23,7 @@ test "a spike slumps into each cell beside it and no other, even at the path's e
   (column, row) = (each(0, 1, 478, 479), each(0, 1, 178, 179))
   (spike, pit) = (row * columns + column, 90 * columns + 240)
   var slab = Slab()
-  slab.shift(pit, spike, 12_000, fully_set)
+  slab.shift(pit, spike, 12_000, greatest_pressure)
   slab.stiffen(pit, fully_set)
   for turn in 0..rows { slump_row(edit slab, turn) }
   for cell in 0..cell_count {
@@ -35,14 +35,17 @@ test "a spike slumps into each cell beside it and no other, even at the path's e
 test "fresh paste holds a step of 2666 micrometers, and no more" {
   (height, expected) = each((2666, 2666), (2667, 2601))
   var slab = Slab()
-  slab.shift(9000, 0, i32(height), fully_set)
+  slab.shift(9000, 0, i32(height), greatest_pressure)
   slump_row(edit slab, 0)
   expect slab.excess(0) == expected
 }
 
 test "a ridge slumps along the whole length of the path" {
   var slab = Slab()
-  for column in 0..columns { slab.shift(column, 90 * columns + column, 4000, fully_set) }
+  for column in 0..columns {
+    slab.shift(column, 90 * columns + column, 4000, greatest_pressure)
+  }
+
   slump_row(edit slab, 90)
   for column in 0..columns { expect slab.excess(91 * columns + column) == 100 }
 }

@@ -2,7 +2,7 @@
 import ./finish { Finish, whole }
 import ./grid { cell_count }
 import ./pour
-import ./slab { Slab, fully_set }
+import ./slab { Slab, greatest_pressure }
 
 pub fn stiffen_to(edit slab: Slab, stiffness: Int) {
   for cell in 0..cell_count { slab.stiffen(cell, i32(stiffness) - slab.stiffness[cell]) }
@@ -26,7 +26,7 @@ pub fn troweled(water: Int = 0) -> Finish {
   var finish = Finish()
   slab = Slab()
   for cell in 0..cell_count {
-    finish.work(slab, cell, whole, fully_set)
+    finish.work(slab, cell, whole, greatest_pressure)
     finish.dry(cell, finish.water[cell] - i32(water))
   }
 

@@ -7,11 +7,17 @@ pub const level = 40_000
 pub const highest = 100_000
 pub type Height = i32 where 0 <= it <= highest
 
+// How high one cell stood at some moment.
+pub data CellHeight { cell: Cell, height: Height }
+
 // Stiffness and pressure share a scale, so no pressure can beat a cell that is fully set.
 pub const freshly_poured = 8_000
 pub const fully_set = 100_000
 pub type Stiffness = i32 where 0 <= it <= fully_set
 pub type Pressure = i32 where 0 <= it <= fully_set
+
+// This moves any paste that hasn't fully set, and still none that has.
+pub const greatest_pressure: Pressure = fully_set
 
 pub type Slab { pub readonly heights: List<Height>, pub readonly stiffness: List<Stiffness> }
   where heights.size == cell_count and stiffness.size == cell_count

@@ -16,6 +16,6 @@ test "a set cell neither gives nor takes paste" (pressure: Pressure, amount: Hei
 
 test "a cell can't be dug below the ground" {
   var slab = Slab()
-  slab.shift(0, 1, highest, fully_set)
+  slab.shift(0, 1, highest, greatest_pressure)
   expect slab.heights[..2] == [0, 2 * level]
 }
