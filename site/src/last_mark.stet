@@ -2,23 +2,25 @@
 import ./cement/grid { cell_count }
 import ./cement/mark { Mark }
 import ./cement/slab { CellHeight, Height, Slab }
+import ./notice { Notice }
 
-// Why an Undo changed nothing. It's kept for this many steps, so that the advice can be read.
+// Why an Undo changed nothing.
 pub type Refusal = no_mark | has_set
-const refusal_steps = 180
 
 // `is_growing` says that the mark is from the latest press, which adds to it until it lifts.
 pub type LastMark {
   pub readonly mark: Mark? = none,
   pub readonly is_growing: Bool = false,
-  pub readonly refusal: Refusal? = none,
-  refusal_steps_left: Int = 0,
+  pub readonly refusal: Notice<Refusal> = Notice(),
 }
   claim @mark is not none or not @is_growing
 
 pub fn LastMark.new() -> LastMark { LastMark {} }
 
-pub fn LastMark.begin_press(edit self) { (@is_growing, @refusal) = (false, none) }
+pub fn LastMark.begin_press(edit self) {
+  @is_growing = false
+  @refusal.clear()
+}
 
 pub fn LastMark.forget(edit self) { (@mark, @is_growing) = (none, false) }
 
@@ -36,14 +38,8 @@ pub fn LastMark.keep_print(edit self, before: [CellHeight], slab: Slab) {
 }
 
 pub fn LastMark.take_back(edit self, edit slab: Slab) {
-  mark = @mark else return @refuse(:no_mark)
-  if mark.take_back(edit slab) { @forget() } else { @refuse(:has_set) }
+  mark = @mark else return @refusal.post(:no_mark)
+  if mark.take_back(edit slab) { @forget() } else { @refusal.post(:has_set) }
 }
 
-fn LastMark.refuse(edit self, reason: Refusal) {
-  (@refusal, @refusal_steps_left) = (reason, refusal_steps)
-}
-
-pub fn LastMark.step(edit self) {
-  if @refusal_steps_left > 0 { @refusal_steps_left -= 1 } else { @refusal = none }
-}
+pub fn LastMark.step(edit self) { @refusal.step() }

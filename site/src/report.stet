@@ -54,7 +54,7 @@ fn advice(world: World, survey: Survey) -> Text {
       and Tool.board.pressure <= world.slab.stiffness[cell] < Tool.trowel.pressure
   }
 
-  if world.last_mark.refusal is some(reason) {
+  if world.last_mark.refusal.reason is some(reason) {
     return if reason == :has_set { too_late_to_undo } else { no_mark_to_undo }
   }
 
@@ -63,14 +63,14 @@ fn advice(world: World, survey: Survey) -> Text {
     return "It's set for good. Now to see where the rain stands."
   }
 
-  if tool == :broom and world.worker.tear is some(reason) {
+  if tool == :broom and world.worker.tear.reason is some(reason) {
     return if reason == :too_wet { torn_wet } else { torn_soft }
   }
 
   if world.worker.is_pressing
       and grid.cell_under(world.worker.at) is some(cell)
       and not world.slab.yields(cell, tool.pressure) {
-    return refusal(tool, world.slab.yields(cell, Tool.trowel.pressure))
+    return advice_on_hard_paste(tool, world.slab.yields(cell, Tool.trowel.pressure))
   }
 
   if world.sky().lateness > 0.85 { return "Rain is on the way. Last touches!" }
@@ -116,7 +116,7 @@ pub table purpose(tool: Tool) -> Str {
   :broom   => "Sweep stiff, dry paste for grip. Inspect shows what's ready."
 }
 
-table refusal(tool: Tool, yields_to_trowel: Bool) -> Str {
+table advice_on_hard_paste(tool: Tool, yields_to_trowel: Bool) -> Str {
   :board | true => try_the_trowel
   :broom | _    => "It's too hard here for the broom."
   else          => "It's too hard here to move."

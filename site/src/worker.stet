@@ -8,6 +8,7 @@ import ./cement/grid
 import ./cement/jointer { Groove }
 import ./cement/slab { Pressure, Slab, moved_only_where_beaten }
 import ./cement/trowel
+import ./notice { Notice }
 import ./visitors/ball
 
 // A tool acts once for each `stride` that it's dragged.
@@ -26,9 +27,6 @@ const slack: F32 = 3
 
 pub const hand_scale: F32 = 1.3
 
-// A quick stroke is over before the advice can be read, so a tear is kept for this many steps.
-const tear_steps = 180
-
 const start: Vec2 = vec2(24, 52)
 
 // `aim` is where the tool was last sent, and `at` trails it. `lift` eases from 0, on the paste, to
@@ -40,8 +38,7 @@ pub type Worker {
   pub readonly heading: Vec2 = direction(-0.2),
   pub readonly is_pressing: Bool = false,
   pub readonly lift: F32 = 1,
-  pub readonly tear: Readiness? = none,
-  tear_steps_left: Int = 0,
+  pub readonly tear: Notice<Readiness> = Notice(),
   groove: Groove? = none,
 }
 
@@ -103,7 +100,8 @@ pub fn Worker.follow(
   }
 
   if is_pressed and not @is_pressing {
-    (@at, @tear) = (pointer, none)
+    @at = pointer
+    @tear.clear()
     @apply(edit slab, edit finish)
   }
 
@@ -127,9 +125,7 @@ fn Worker.apply(edit self, edit slab: Slab, edit finish: Finish) {
     :hand => @palm().tread(edit slab, edit finish)
     :ball => {}  // It leaves the hand, and the street takes it from there.
     :jointer => @cut_to(@at.y, edit slab, edit finish)
-    :broom => if broom.sweep(slab, edit finish, @at, @heading) is some(reason) {
-      (@tear, @tear_steps_left) = (reason, tear_steps)
-    }
+    :broom => if broom.sweep(slab, edit finish, @at, @heading) is some(reason) { @tear.post(reason) }
   }
 }
 
@@ -162,5 +158,5 @@ pub fn Worker.reach(self) -> Vec2 { direction(-1.57 + (@at.x / grid.size.x - 0.5
 
 pub fn Worker.step(edit self) {
   @lift += ((if @is_pressing { 0 } else { 1 }) - @lift) * 0.3
-  if @tear_steps_left > 0 { @tear_steps_left -= 1 } else { @tear = none }
+  @tear.step()
 }

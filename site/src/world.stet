@@ -124,7 +124,7 @@ pub fn World.undo(edit self) {
   } else if old @last_mark.mark is some(mark) and not mark.has_set(old @slab) {
     mark.went_back(old @slab, @slab) and @last_mark.mark is none
   } else {
-    identical(@slab, old @slab) and @last_mark.refusal is not none
+    identical(@slab, old @slab) and @last_mark.refusal.reason is not none
   }
 
   if not @worker.is_pressing { @last_mark.take_back(edit @slab) }
