@@ -4,6 +4,9 @@ import ./cement/mark { Mark }
 import ./cement/slab { CellHeight, Height, Slab }
 import ./notice { Notice }
 
+// What pressing a tool means for Undo. It may make a mark, or end the chance to undo the last one.
+pub type UndoRule = marks | ends_chance | neither
+
 // Why an Undo changed nothing.
 pub type Refusal = no_mark | has_set
 
@@ -17,12 +20,19 @@ pub type LastMark {
 
 pub fn LastMark.new() -> LastMark { LastMark {} }
 
-pub fn LastMark.begin_press(edit self) {
-  @is_growing = false
-  @refusal.clear()
+// A tool is about to work the paste. If it can make a mark, this returns the heights for `record`
+// to compare with afterward. They aren't copied for any other tool.
+pub fn LastMark.prepare(edit self, rule: UndoRule, is_new_press: Bool, slab: Slab) -> List<Height>? {
+  if is_new_press {
+    @is_growing = false
+    @refusal.clear()
+  }
+
+  if rule == :ends_chance { @forget() }
+  if rule == :marks { slab.heights } else { none }
 }
 
-pub fn LastMark.forget(edit self) { (@mark, @is_growing) = (none, false) }
+fn LastMark.forget(edit self) { (@mark, @is_growing) = (none, false) }
 
 // A press only takes the last mark's place once it has changed a height.
 pub fn LastMark.record(edit self, before: [Height], after: [Height]) {

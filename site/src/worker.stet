@@ -8,18 +8,23 @@ import ./cement/grid
 import ./cement/jointer { Groove }
 import ./cement/slab { Pressure, Slab, moved_only_where_beaten }
 import ./cement/trowel
+import ./last_mark { UndoRule }
 import ./notice { Notice }
 import ./visitors/ball
 
-// A tool acts once for each `stride` that it's dragged.
-pub table Tool | label: Str | pressure: Pressure | stride: F32 {
-  board        | "Board"    | board.pressure     | board.stride
-  trowel       | "Trowel"   | trowel.pressure    | trowel.stride
-  stick        | "Stick"    | 94_000             | 1
-  hand         | "Hand"     | 86_000             | 1
-  ball         | "Ball"     | ball.pressure      | 1
-  jointer      | "Jointer"  | jointer.pressure   | 1
-  broom        | "Broom"    | broom_pressure     | broom.stride
+// Every tool acts once as it's pressed. As it's dragged, it then acts again at each stride, or does
+// no more, or cuts on down the column where it was pressed.
+pub type Dragging = repeats | idles | cuts_down
+
+// A tool follows the pointer a `stride` at a time.
+pub table Tool | label: Str | pressure: Pressure | stride: F32   | drag: Dragging | undo: UndoRule {
+  board        | "Board"    | board.pressure     | board.stride  | :repeats       | :ends_chance
+  trowel       | "Trowel"   | trowel.pressure    | trowel.stride | :repeats       | :ends_chance
+  stick        | "Stick"    | 94_000             | 1             | :repeats       | :marks
+  hand         | "Hand"     | 86_000             | 1             | :idles         | :marks
+  ball         | "Ball"     | ball.pressure      | 1             | :idles         | :neither
+  jointer      | "Jointer"  | jointer.pressure   | 1             | :cuts_down     | :marks
+  broom        | "Broom"    | broom_pressure     | broom.stride  | :repeats       | :neither
 }
 
 // A tool trails the pointer by this much, so that a shaky hand doesn't swing it about.
@@ -85,7 +90,7 @@ pub fn Worker.follow(
     identical(slab, old slab) and identical(finish, old finish)
   }
 
-  if @is_pressing and @tool == :jointer {
+  if @is_pressing and @tool.drag == :cuts_down {
     @cut_to(pointer.y, edit slab, edit finish)
   } else {
     (@aim, @groove) = (pointer, none)
@@ -95,7 +100,7 @@ pub fn Worker.follow(
       way = (pointer - @at).normalize_or_zero()
       @at += way * @tool.stride
       @turn_toward(way)
-      if @is_pressing and @tool != :hand { @apply(edit slab, edit finish) }
+      if @is_pressing and @tool.drag == :repeats { @apply(edit slab, edit finish) }
     }
   }
 
@@ -125,7 +130,9 @@ fn Worker.apply(edit self, edit slab: Slab, edit finish: Finish) {
     :hand => @palm().tread(edit slab, edit finish)
     :ball => {}  // It leaves the hand, and the street takes it from there.
     :jointer => @cut_to(@at.y, edit slab, edit finish)
-    :broom => if broom.sweep(slab, edit finish, @at, @heading) is some(reason) { @tear.post(reason) }
+    :broom => if broom.sweep(slab, edit finish, @at, @heading) is some(reason) {
+      @tear.post(reason)
+    }
   }
 }
 

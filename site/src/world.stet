@@ -96,14 +96,9 @@ pub fn World.point(edit self, at: Vec2, is_pressed: Bool) {
 
   is_new_press = is_pressed and not @worker.is_pressing
   is_down = is_pressed or @worker.is_pressing
-  if is_new_press { @last_mark.begin_press() }
-  if is_down and @worker.tool is :board | :trowel { @last_mark.forget() }
-
-  // The heights are only copied for a tool that can leave a mark.
-  is_marking = is_down and @worker.tool is :stick | :hand | :jointer
-  heights: List<Height>? = if is_marking { @slab.heights } else { none }
+  before = if is_down { @last_mark.prepare(@worker.tool.undo, is_new_press, @slab) } else { none }
   @worker.follow(at, is_pressed, edit @slab, edit @finish)
-  if heights is some(before) { @last_mark.record(before, @slab.heights) }
+  if before is some(heights) { @last_mark.record(heights, @slab.heights) }
   if is_new_press and @worker.tool == :ball { @street.toss_ball(at, @worker.heading) }
 }
 
