@@ -84,7 +84,7 @@ pub fn move(event: PointerEvent) {
 
 // A canceled touch has no place of its own, so the tool is lifted where it is.
 pub fn cancel(event: PointerEvent) {
-  if @presser == presser_of(event) { lift() }
+  if @presser == presser_of(event) { let_go() }
 }
 
 // Returns whether the key is an arrow that now moves the tool.
@@ -102,7 +102,7 @@ pub fn hold_space_bar() {
 
 pub fn release_key(event: KeyEvent) {
   _ = @held_arrows.swap_remove(event.key)
-  if event.key == " " and @presser == Presser.space_bar { lift() }
+  if event.key == " " and @presser == Presser.space_bar { let_go() }
 }
 
 // Moves the tool by one step's worth of the arrows that are held.
@@ -119,7 +119,8 @@ fn bear_down(by: Presser) {
   if @presser is none and @has_gpu == true { @presser = by }
 }
 
-fn lift() {
+// Ends whatever press there is, and has the tool lifted where it stands.
+fn let_go() {
   @presser = none
   @orders.push(:lift)
 }
@@ -127,14 +128,14 @@ fn lift() {
 // A release over the browser's menu is never reported. A finger's long press asks for the menu too,
 // but if one opens, the touch is canceled.
 pub fn lift_for_menu() {
-  if @presser is not some(:pointer(_, true)) { lift() }
+  if @presser is not some(:pointer(_, true)) { let_go() }
 }
 
 // A release in another window is never reported either.
 task lift_on_leaving {
   loop {
     await Window.wait_for(["blur"])
-    lift()
+    let_go()
     @held_arrows = Map()
   }
 }
@@ -157,7 +158,7 @@ task find_gpu {
     if @has_gpu == true {
       await gpu.lost()
       @has_gpu = none
-      lift()
+      let_go()
     }
 
     await sleep(2s)

@@ -34,15 +34,15 @@ pub const hand_scale: F32 = 1.3
 
 const start: Vec2 = vec2(24, 52)
 
-// `aim` is where the tool was last sent, and `at` trails it. `lift` eases from 0, on the paste, to
-// 1, in the air. `tear` is why the broom has just torn it.
+// `aim` is where the tool was last sent, and `at` trails it. `raised` eases from 0, on the paste,
+// to 1, in the air. `tear` is why the broom has just torn it.
 pub type Worker {
   pub tool: Tool = :board,
   pub readonly aim: Vec2 = start,
   pub readonly at: Vec2 = start,
   pub readonly heading: Vec2 = direction(-0.2),
   pub readonly is_pressing: Bool = false,
-  pub readonly lift: F32 = 1,
+  pub readonly raised: F32 = 1,
   pub readonly tear: Notice<Readiness> = Notice(),
   groove: Groove? = none,
 }
@@ -164,6 +164,6 @@ fn Worker.palm(self) -> Foot {
 pub fn Worker.reach(self) -> Vec2 { direction(-1.57 + (@at.x / grid.size.x - 0.5) * 0.9) }
 
 pub fn Worker.step(edit self) {
-  @lift += ((if @is_pressing { 0 } else { 1 }) - @lift) * 0.3
+  @raised += ((if @is_pressing { 0 } else { 1 }) - @raised) * 0.3
   @tear.step()
 }

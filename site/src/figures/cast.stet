@@ -18,7 +18,7 @@ pub fn rods(world: World) -> List<Rod> {
 }
 
 fn ball_rods(loose: Ball) -> List<Rod> {
-  var figure = Figure { at: loose.at, facing: vec2(1, 0), lift: loose.altitude }
+  var figure = Figure { at: loose.at, facing: vec2(1, 0), altitude: loose.altitude }
   tools.add_ball(edit figure, vec3(0, 0, ball.radius))
   figure.rods
 }

@@ -52,7 +52,7 @@ pub fn rods(dog: Dog, time: F32) -> List<Rod> {
 // The knee bends backward, and the paws are gray with cement.
 fn add_leg(edit body: Figure, paw: Paw, spine: F32, looks: Looks) {
   offset = (paw.at - body.at) / body.scale
-  foot = vec3(offset.dot(body.facing), body.facing.cross(offset), paw.lift + 2)
+  foot = vec3(offset.dot(body.facing), body.facing.cross(offset), paw.altitude + 2)
   top = vec3(paw.hip.x, paw.hip.y * 0.65, spine - 4)
   knee = top.mix(foot, 0.55) - vec3(if paw.hip.x < 0 { 7 } else { 2 }, 0, 0)
   body.taper(foot - vec3(2, 0, 0), foot + vec3(2, 0, 0), 4.2, 5.2, fur(0.17, 0.16, 0.145))
@@ -71,7 +71,7 @@ fn add_tail(edit body: Figure, hips: Vec3, time: F32, looks: Looks) {
 
 fn head(dog: Dog, nape: Vec3, time: F32, looks: Looks) -> List<Rod> {
   facing = dog.gaze.rotate(direction(sin(time * 6) * 0.22 * dog.stoop))
-  var figure = Figure { at: nape.xy(), facing, scale: dog.breed.scale, lift: nape.z }
+  var figure = Figure { at: nape.xy(), facing, scale: dog.breed.scale, altitude: nape.z }
   nose = vec3(21, 0, -4 - dog.stoop * 9)
   flop = sin(dog.cycles * 12.57 + 1) * 1.3
   figure.rod(

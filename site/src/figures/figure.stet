@@ -17,7 +17,7 @@ pub data Paint {
 pub data Rod { from: Vec3, to: Vec3, from_radius: F32, to_radius: F32, paint: Paint }
 
 // A figure is described facing along x, with z up. Later rods are drawn over earlier ones.
-pub data Figure { at: Vec2, facing: Vec2, scale: F32 = 1, lift: F32 = 0, rods: List<Rod> = [] }
+pub data Figure { at: Vec2, facing: Vec2, scale: F32 = 1, altitude: F32 = 0, rods: List<Rod> = [] }
 
 pub fn Figure.taper(
   edit self,
@@ -43,7 +43,7 @@ pub fn Figure.rod(edit self, from: Vec3, to: Vec3, radius: F32, paint: Paint) {
 pub fn Figure.ball(edit self, at: Vec3, radius: F32, paint: Paint) { @rod(at, at, radius, paint) }
 
 pub fn Figure.place(self, point: Vec3) -> Vec3 {
-  Vec3.of(@at + point.xy().rotate(@facing) * @scale, point.z * @scale + @lift)
+  Vec3.of(@at + point.xy().rotate(@facing) * @scale, point.z * @scale + @altitude)
 }
 
 // Multiplying a point by each of these gives it and its mirror image.

@@ -8,7 +8,13 @@ const slate = matte(rgb(0.045, 0.06, 0.11))
 const shimmer = glossy(rgb(0.02, 0.15, 0.11))
 
 pub fn rods(pigeon: Pigeon, time: F32) -> List<Rod> {
-  var figure = Figure { at: pigeon.at, facing: pigeon.heading, scale: 1.25, lift: pigeon.altitude }
+  var figure = Figure {
+    at: pigeon.at,
+    facing: pigeon.heading,
+    scale: 1.25,
+    altitude: pigeon.altitude,
+  }
+
   for side in sides {
     figure.rod(vec3(0, 3, 0) * side, vec3(-1, 2, 7) * side, 0.7, matte(rgb(0.5, 0.08, 0.07)))
   }

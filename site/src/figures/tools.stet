@@ -48,7 +48,7 @@ pub fn rods(worker: Worker) -> List<Rod> {
     else => worker.reach()
   }
 
-  var figure = Figure { at: worker.drawn_at(), facing, lift: worker.lift * 7 }
+  var figure = Figure { at: worker.drawn_at(), facing, altitude: worker.raised * 7 }
   match worker.tool {
     :board => add_board(edit figure)
     :trowel => add_trowel(edit figure)

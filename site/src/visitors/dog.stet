@@ -19,7 +19,7 @@ pub table Breed | scale: F32 | back: F32 | stride: F32 | speed: F32 | pressure: 
 const swing_share: F32 = 0.45
 
 // `hip` is where the leg joins the body, in the dog's own coordinates.
-pub data Paw { hip: Vec2, at: Vec2, planted_at: Vec2, lift: F32 = 0, is_down: Bool = true }
+pub data Paw { hip: Vec2, at: Vec2, planted_at: Vec2, altitude: F32 = 0, is_down: Bool = true }
 
 // `sniffing` is how many more seconds it will stand still, and `stoop` is how low its nose is.
 pub type Dog {
@@ -96,7 +96,7 @@ fn Dog.move_paw(edit self, index: Int, edit footfalls: List<Foot>) {
   landing = @at + (paw.hip + reach).rotate(@heading) * @breed.scale
   if phase < swing_share {
     paw.at = paw.planted_at.mix(landing, smoothstep(0, swing_share, phase))
-    paw.lift = sin(phase / swing_share * 3.1416) * 7
+    paw.altitude = sin(phase / swing_share * 3.1416) * 7
     paw.is_down = false
   } else if not paw.is_down {
     paw = Paw { hip: paw.hip, at: landing, planted_at: landing }
