@@ -8,21 +8,15 @@ canvas:focus-visible { outline-offset: -3px; }
 main:not(.using-keys), main:not(.using-keys) canvas { outline: none; }
 main:not(.using-keys) #keys, canvas:not(:focus-visible) ~ footer #keys { display: none; }
 
-/* The bars grow with the browser's font, but only up to `--room`, the largest font that they fit
-   with. Each layout below works that out from the window, and test/bars.py checks its numbers. */
-:root { --room: calc(min(var(--by-width), var(--by-height)) * var(--by-touch, 1)); --by-width: 2.02vw; --by-height: calc(4.4vh - 10px); }
-:root:has(header) { font-size: min(1rem, max(16px, var(--room))); }
-
-/* A tooltip always has room, so it goes by the browser's own font. */
-.floating-panel { font-size: medium; --small: 0.814em; }
+/* The parts, at their full size. Where they go in each window is under "The layouts". */
 
 .panel { border-radius: 14px; background: rgb(22 20 14 / 0.8); box-shadow: 0 4px 18px rgb(0 0 0 / 0.3); }
 .sorry { position: fixed; margin: 1rem; padding: 1rem; }
 
 /* The bars span the window, so the pointer has to pass through all but their buttons. */
 header, footer { position: fixed; inset-inline: 12px; display: flex; gap: 6px; pointer-events: none; user-select: none; }
-header { top: 12px; align-items: start; justify-content: space-between; }
-footer { bottom: 12px; flex-direction: column; align-items: center; }
+header { top: var(--top); align-items: start; justify-content: space-between; }
+footer { bottom: var(--bottom); flex-direction: column; align-items: center; }
 button { pointer-events: auto; }
 
 h1, h2, p, ul { margin: 0; }
@@ -48,6 +42,11 @@ h1, h2 { font: italic 400 1.35rem/1.2 var(--font-heading); color: #fbe9c8; }
 .tools { display: flex; gap: 2px; padding: 5px; }
 button[aria-pressed="true"] { color: #241803; background: #f0b354; }
 
+/* The look gives a touch screen larger words and buttons, so there's less room between them. */
+@media (pointer: coarse) {
+  .tools { gap: 0; }
+}
+
 /* Its button stays put as the legend comes and goes. */
 .inspector { flex: none; display: flex; flex-direction: row-reverse; align-items: start; padding: 5px; }
 .legend { display: grid; grid-auto-flow: column; grid-template-rows: repeat(3, auto); gap: 0 12px; padding: 0 10px 0 6px; list-style: none; font-size: 0.8rem; }
@@ -59,35 +58,67 @@ button[aria-pressed="true"] { color: #241803; background: #f0b354; }
 .legend .joint::before { background: linear-gradient(white 0 0) center / 3px 100% no-repeat; }
 .legend .crack::before { background: repeating-linear-gradient(#ff3ce0 0 3px, transparent 3px 5px) center / 3px 100% no-repeat; }
 
-@media (aspect-ratio < 1) {
-  :root { --by-height: calc(2.95vh - 10px); }
+/* The layouts
+
+   Each window has just one of four. An upright window is one that's taller than it's wide.
+
+     Roomy    over 800 px wide, and over 620 px high, or 920 if upright   bars above and below the path
+     Low      not upright or roomy, and over 640 px wide                  the same bars, made small
+     Narrow   not upright, and up to 640 px wide                          a tool's word goes under its icon
+     Upright  upright, and not roomy                                      the buttons go on the lawns
+
+   A window gets the parts above, then the small parts unless it's roomy, and then its own layout,
+   which holds all of its exceptions. Each layout begins by giving these:
+
+     --top, --bottom           how far the header and the footer are from the window's edges
+     --by-width, --by-height   the largest font that the window's width, or its height, has room for
+
+   The numbers that are marked as derived follow from the margins in src/paint/framing.stet. All the
+   other limits on windows and fonts were measured, in Chromium with the Liberation typefaces, and
+   gaps and padding were then trimmed to fit. After a change, test/bars.py says whether they hold. */
+
+/* The bars grow with the browser's font as far as there's room, and never shrink below 16 px. */
+:root:has(header) { font-size: min(1rem, max(16px, min(var(--by-width), var(--by-height)) * var(--by-touch, 1))); }
+
+/* A tooltip always has room, so it goes by the browser's own font. */
+.floating-panel { font-size: medium; --small: 0.814em; }
+
+/* Roomy */
+@media (width > 800px) and (((aspect-ratio >= 1) and (height > 620px)) or (height > 920px)) {
+  :root {
+    --top: 12px;
+    --bottom: 12px;
+    --by-width: 2.02vw; /* Measured: the toolbar and its margins are about 49.5 rem wide. */
+    --by-height: calc(4.4vh - 10px); /* Measured: each bar has to fit beside the path. */
+  }
+
+  /* The path runs down the screen, and leaves less room at its ends than at its sides. */
+  @media (aspect-ratio < 1) {
+    :root { --by-height: calc(2.95vh - 10px); } /* Measured. */
+  }
+
+  @media (width <= 900px) {
+    :root { --by-width: 2.2vw; } /* Measured: with less padding, the toolbar is about 45 rem. */
+    .tools button { padding-inline: 9px; }
+  }
+
+  @media (pointer: coarse) {
+    :root { --bottom: 6px; --by-touch: 0.88; } /* Measured: the toolbar is an eighth wider. */
+    footer { gap: 3px; }
+  }
 }
 
-@media (max-width: 900px) {
-  :root { --by-width: 2.2vw; }
-  .tools button { padding-inline: 9px; }
-}
-
-/* The look gives a touch screen larger words and buttons, so there's less room around them. */
-@media (pointer: coarse) {
-  :root { --by-touch: 0.88; }
-  footer { bottom: 6px; gap: 3px; }
-  .tools { gap: 0; }
-}
-
-/* In a small window the bars shrink, to stay within the margins that framing.stet leaves. */
-@media (max-width: 800px) or (max-height: 620px) or ((aspect-ratio < 1) and (max-height: 920px)) {
-  :root { --by-width: calc(3.65vw - 6px); --by-height: 5.05vh; --by-touch: 1; }
+/* The small parts, for every window that isn't roomy. */
+@media (width <= 800px) or (height <= 620px) or ((aspect-ratio < 1) and (height <= 920px)) {
   header, footer { inset-inline: 4px; gap: 2px 4px; font-size: 0.75rem; line-height: 1.15; }
-  header { top: 4px; }
-  footer { bottom: 4px; flex-flow: row wrap; justify-content: center; row-gap: 1px; }
+  footer { flex-flow: row wrap; justify-content: center; row-gap: 1px; }
   h1, h2 { font-size: 1rem; line-height: 1.1; white-space: nowrap; }
   .panel { border-radius: 10px; }
   .panel button { gap: 4px; height: auto; min-height: 0; padding: 6px 7px; border-radius: 8px; font-size: 0.75rem; line-height: 1.1; }
 
   .progress { gap: 2px 10px; padding: 3px 10px 6px; }
   .progress ul { grid-template-columns: repeat(4, auto); gap: 8px; font-size: 0.7rem; white-space: nowrap; }
-  .progress b { display: inline-block; min-width: 2.7em; }
+  .progress b { display: inline-block; min-width: 2.7em; } /* Measured: this holds "100%". */
   .advice { padding: 1px 8px; }
 
   /* The tools have a row to themselves, so that they stay put as the advice changes. */
@@ -99,55 +130,90 @@ button[aria-pressed="true"] { color: #241803; background: #f0b354; }
   .verdict dl { column-gap: 8px; font-size: 0.7rem; line-height: 1.15; }
 }
 
-@media (max-height: 360px) {
-  footer { bottom: 2px; }
+/* Low */
+@media (aspect-ratio >= 1) and (width > 640px) and ((width <= 800px) or (height <= 620px)) {
+  :root {
+    --top: 4px;
+    --bottom: 4px;
+    --by-width: calc(3.65vw - 6px); /* Measured. */
+    --by-height: 5.05vh; /* Measured. */
+  }
+
+  /* This leaves room for the hint, when it needs a row of its own. */
+  @media (height <= 360px) {
+    :root { --bottom: 2px; }
+  }
 }
 
-@media (max-width: 640px) and (aspect-ratio >= 1) {
+/* Narrow */
+@media (aspect-ratio >= 1) and (width <= 640px) {
+  :root {
+    --top: 4px;
+    --bottom: 2px;
+    --by-width: calc(3.65vw - 6px); /* Measured. */
+    --by-height: 5.05vh; /* Measured. */
+  }
+
   header { flex-wrap: wrap; }
-  footer { bottom: 2px; line-height: 1.1; }
+  footer { line-height: 1.1; }
   .advice { padding-block: 0; }
   .inspector { margin-inline-start: auto; }
   .tools { flex: 1 0 100%; box-sizing: border-box; gap: 0; }
-  .tools button { flex: auto; min-height: 26px; flex-direction: column; gap: 0; padding: 0; font-size: min(0.68rem, 3.1vw); }
+  .tools button { flex: auto; min-height: 26px; flex-direction: column; gap: 0; padding: 0; }
+  .tools button { font-size: min(0.68rem, 3.1vw); } /* Measured: all nine words fit in one row. */
+
+  /* There's no room for the legend's three rows beside the gauges, or under them, so it's a strip. */
+  @media (width <= 600px) {
+    :root { --top: 2px; --by-width: 4.3vw; } /* Measured. */
+    .inspector { max-width: 100%; }
+    .legend { display: flex; flex-wrap: wrap; }
+  }
+
+  /* Here its button still fits beside the gauges, so the strip hangs below on its own. */
+  @media (400px <= width <= 600px) {
+    .legend { position: absolute; top: calc(100% + 1px); right: 0; padding-block: 1px; border-radius: 8px; background: inherit; }
+  }
+
+  /* The longest verdict would overhang the window. */
+  @media (width <= 360px) {
+    .verdict { gap: 6px; padding-inline: 6px; }
+    .verdict hgroup { gap: 8px; }
+  }
 }
 
-/* There's no room for the legend's three rows beside the gauges, or under them, so it's a strip. */
-@media (max-width: 600px) and (aspect-ratio >= 1) {
-  :root { --by-width: 4.3vw; }
-  header { top: 2px; }
-  .inspector { max-width: 100%; }
-  .legend { display: flex; flex-wrap: wrap; }
-}
+/* Upright */
+@media (aspect-ratio < 1) and ((width <= 800px) or (height <= 920px)) {
+  :root {
+    --top: 4px;
+    --bottom: 4px;
+    --by-width: min(5.3vw, var(--button) * 0.41); /* Measured: a button's longest word needs 1 / 0.41 rem. */
+    --by-height: calc(3.95vh - 2.7px); /* Measured. */
 
-@media (400px <= width <= 600px) and (aspect-ratio >= 1) {
-  .legend { position: absolute; top: calc(100% + 1px); right: 0; padding-block: 1px; border-radius: 8px; background: inherit; }
-}
+    /* Derived: the window shows at least 280 by 670 cells, and the path is 180 by 480. So half its
+       width is 90 / 670 of the window's height or 90 / 280 of its width, whichever is less. And the
+       least room at each of its ends is 95 / 670 of the height. All three are rounded up. */
+    --lawn: calc(50vw - min(13.44vh, 32.15vw));
+    --end: 15vh;
 
-@media (max-width: 360px) and (aspect-ratio >= 1) {
-  .verdict { gap: 6px; padding-inline: 6px; }
-  .verdict hgroup { gap: 8px; }
-}
+    --button: clamp(48px, var(--lawn) - 30px, 68px); /* Measured. */
+  }
 
-/* When the path runs down the screen there's little room at its ends, so the buttons go on the lawns. */
-@media (aspect-ratio < 1) and ((max-width: 800px) or (max-height: 920px)) {
-  :root { --lawn: calc(50vw - min(13.44vh, 32.15vw)); --button: clamp(48px, var(--lawn) - 30px, 68px); }
-  :root { --by-width: min(5.3vw, var(--button) * 0.41); --by-height: calc(3.95vh - 2.7px); }
   header { justify-content: center; }
   .panel button { flex-direction: column; gap: 1px; width: var(--button); padding: 7px 0; font-size: 0.7rem; white-space: normal; }
 
-  .tools { position: fixed; top: 50%; right: 3px; translate: 0 -50%; flex-direction: column; gap: 0; max-height: 70vh; }
-  .tools button { flex: 0 1 auto; padding-block: min(7px, 1.6vh - 5px); }
-  .inspector { position: fixed; top: 15vh; left: 3px; flex-direction: column; max-width: calc(var(--lawn) - 5px); }
+  .tools { position: fixed; top: 50%; right: 3px; translate: 0 -50%; flex-direction: column; gap: 0; max-height: calc(100vh - 2 * var(--end)); }
+  .tools button { flex: 0 1 auto; padding-block: min(7px, 1.6vh - 5px); } /* Measured: all nine fit that height. */
+  .inspector { position: fixed; top: var(--end); left: 3px; flex-direction: column; max-width: calc(var(--lawn) - 5px); }
   .legend { grid-auto-flow: row; gap: 4px; padding: 5px 3px; }
   .legend li { display: block; }
   .legend li::before { display: inline-block; margin-right: 4px; vertical-align: -1px; }
-  .verdict button { position: fixed; bottom: 15vh; left: 5px; }
-}
+  .verdict button { position: fixed; bottom: var(--end); left: 5px; }
 
-@media (aspect-ratio < 1) and (max-height: 470px) {
-  footer { bottom: 1px; }
-  .verdict { padding-block: 1px; }
-  .verdict h2 { font-size: 0.85rem; }
-  .verdict dl { line-height: 1.05; }
+  /* The verdict would reach the path's end. */
+  @media (height <= 470px) {
+    :root { --bottom: 1px; }
+    .verdict { padding-block: 1px; }
+    .verdict h2 { font-size: 0.85rem; }
+    .verdict dl { line-height: 1.05; }
+  }
 }

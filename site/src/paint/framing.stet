@@ -2,7 +2,8 @@
 import shading { Camera2d, Vec2, vec2 }
 import ../cement/grid
 
-// The least that's shown around the path, which leaves room for the controls.
+// The least that's shown around the path, which leaves room for the controls. style.css fits the
+// bars into these margins, and marks the numbers that it derives from them.
 const wide_margins: Vec2 = vec2(56, 130)
 const upright_margins: Vec2 = vec2(190, 100)
 
