@@ -1,33 +1,19 @@
 import random
 import shading { Vec2, vec2 }
-import test_tabs { BrowserTab, TestColor, css, open_blank_tab, open_tab, role, wait }
+import test_tabs { BrowserTab, TestColor, css, open_tab, role, wait }
+import ./page/driving {
+  drag, gauge, hold, is_undo_refused, nothing_to_undo, open_path, place_of, play_to_verdict, point,
+  pour_another, resize, swipe, upright_phone, usual_window, wait_for_verdict, wide_phone,
+}
+import ./page/seeing {
+  color, difference, draw, is_autumnal, is_blue, is_golden, is_green, is_lime, is_magenta, is_red,
+  is_sky_blue, is_teal, is_white, is_yellow, lifted_handle, patch, patches, pressed_handle,
+  shows_groove, which_changed,
+}
+import ./play { Point }
 import ./world { World }
 
 with test_tabs
-
-// In a window of this size a pixel is a cell, and the path's top left corner is at (28, 110).
-fn open_path() -> BrowserTab {
-  tab = open_blank_tab()
-  tab.add_gpu()
-  tab.resize(536, 400)
-  tab.set_frame_rate(10)
-  tab.visit("/")
-  tab.set_gpu_drawing(false)
-  wait(200ms)
-  tab
-}
-
-// Drawing in software is slow, so it's only done for the frames that a test looks at.
-fn draw(tab: BrowserTab) {
-  tab.set_gpu_drawing(true)
-  wait(100ms)
-  tab.set_gpu_drawing(false)
-}
-
-// The color at a point of the world.
-fn color(tab: BrowserTab, x: Int, y: Int) -> TestColor {
-  tab.color_at(css("canvas"), F64(x + 28), F64(y + 110))
-}
 
 // Averages a few pixels, so that one stone or fleck of sun doesn't decide it.
 fn brightness(tab: BrowserTab, x: Int, y: Int) -> Int {
@@ -46,32 +32,6 @@ fn contrast(tab: BrowserTab, x: Int, y: Int) -> Int {
 // Whether a color shows anywhere on a line across the path.
 fn is_across(tab: BrowserTab, x: Int, matches: fn(TestColor) -> Bool) -> Bool {
   List.filled_by(20, step => step * 10 - 20).any(y => matches(color(tab, x, y)))
-}
-
-fn point(tab: BrowserTab, x: Int, y: Int) { tab.point_at(css("canvas"), F64(x + 28), F64(y + 110)) }
-
-// Drags the tool through some points, and then takes it off the path.
-fn drag(tab: BrowserTab, points: [(Int, Int)]) {
-  for index, (x, y) in points {
-    point(tab, x, y)
-    if index == 0 { tab.pointer_down() }
-  }
-
-  tab.pointer_up()
-  point(tab, 500, 220)
-}
-
-fn is_golden(seen: TestColor) -> Bool { seen.r > seen.b + 80 and seen.g > seen.b + 40 }
-fn is_teal(seen: TestColor) -> Bool { seen.g > seen.r + 60 and seen.b > seen.r + 60 }
-fn is_autumnal(seen: TestColor) -> Bool { seen.r > seen.g and seen.r > seen.b + 70 }
-fn is_sky_blue(seen: TestColor) -> Bool { seen.b > 140 and seen.b > seen.r + 30 }
-fn is_lime(seen: TestColor) -> Bool { seen.g > seen.r and seen.g > seen.b + 70 }
-fn is_red(seen: TestColor) -> Bool { seen.r > seen.g + 70 and seen.r > seen.b + 70 }
-
-// The number on the gauge with this label.
-fn gauge(tab: BrowserTab, label: Str) -> Int {
-  text = tab.texts(css("li", showing: label))[0]
-  text.strip_prefix("{label} ")?.strip_suffix("%")?.to_int() else panic("not a percentage")
 }
 
 test "a browser with no GPU is told so" {
@@ -121,7 +81,7 @@ test "the stick cuts a groove, whose wall on the sun's side is in shadow" {
   tab.click("Stick")
   drag(tab, [(20, 20), (100, 20)])
   draw(tab)
-  for x in [30, 60, 90] { expect color(tab, x, 18).r + 80 < color(tab, x, 22).r }
+  for x in [30, 60, 90] { expect shows_groove(tab, x, 20) }
 }
 
 test "a retriever crosses the first picture with its shadow, and leaves its prints behind" {
@@ -194,8 +154,7 @@ test "the day ends with a verdict, and another path can be poured" {
   set_time_limit(12m)
   tab = open_path()
   tab.click("Stick")
-  tab.click("Call it a day")
-  wait(30s)
+  play_to_verdict(tab)
   expect tab.is_visible("7:00 pm") and gauge(tab, "Set") == 100
   expect tab.is_visible("The dogs have won")
   expect tab.has_text(role(:status), "puddles, holding")
@@ -204,8 +163,7 @@ test "the day ends with a verdict, and another path can be poured" {
   mean = (gauge(tab, "Level") + gauge(tab, "Smooth") + gauge(tab, "Grip")) / 3
   expect tab.texts(css("dd")) == ["{mean}", "−20", "−{liters.replace(".", "")}"]
   tab.click("Inspect")
-  tab.click("Pour another")
-  wait(300ms)
+  pour_another(tab)
   expect tab.is_visible("3:00 pm") and gauge(tab, "Set") == 0
   expect tab.texts(css("[aria-pressed=true]")) == ["Board"]
 }
@@ -218,7 +176,7 @@ test "the work is still there after the GPU has been lost" {
   tab.lose_gpu(missing_for: 1s)
   wait(3s)
   draw(tab)
-  expect color(tab, 60, 18).r + 80 < color(tab, 60, 22).r
+  expect shows_groove(tab, 60, 20)
 }
 
 test "a pigeon is drawn where it struts, until the pointer shoos it away" {
@@ -302,10 +260,10 @@ test "pressing again where Call it a day was doesn't throw the finished path awa
   set_time_limit(12m)
   tab = open_path()
   tab.point_at("Call it a day", 20, 10)
-  for pause in [30s, 500ms] {
+  for is_second in [false, true] {
     tab.pointer_down()
     tab.pointer_up()
-    wait(pause)
+    if is_second { wait(500ms) } else { wait_for_verdict() }
     expect tab.is_visible("The dogs have won")
   }
 }
@@ -318,7 +276,7 @@ fn edges(tab: BrowserTab, label: Str) -> List<(F64, F64)> {
     (box.x, box.x + box.width)
   })
 
-  tab.resize(536, 400)
+  tab.resize(usual_window.0, usual_window.1)
   found
 }
 
@@ -326,8 +284,7 @@ test "the two buttons that can't be undone never take each other's place" {
   set_time_limit(12m)
   tab = open_path()
   ending = edges(tab, "Call it a day")
-  tab.click("Call it a day")
-  wait(30s)
+  play_to_verdict(tab)
   for index, (left, right) in edges(tab, "Pour another") {
     expect right < ending[index].0 or left > ending[index].1
   }
@@ -381,12 +338,6 @@ test "a drag does nothing while there's no picture" {
   expect gauge(tab, "Level") <= level + 5
 }
 
-fn hold(tab: BrowserTab, key: Str, time: Duration) {
-  tab.key_down(key)
-  wait(time)
-  tab.key_up(key)
-}
-
 test "the board can be dragged with the keyboard alone" {
   set_time_limit(12m)
   tab = open_path()
@@ -423,9 +374,10 @@ test "a finger that rests before it drags keeps hold of the tool" {
   set_time_limit(12m)
   (tab, canvas) = (open_path(), css("canvas"))
   level = gauge(tab, "Level")
-  tab.finger_down(canvas, 18, 155)
+  (start, end) = (place_of(-10, 45), place_of(470, 45))
+  tab.finger_down(canvas, start.0, start.1)
   tab.fire_event(canvas, "contextmenu")  // A phone reports a long press in this way.
-  for x in [498.0, 18.0] { tab.finger_move(canvas, x, 155) }
+  for (x, y) in [end, start] { tab.finger_move(canvas, x, y) }
   wait(500ms)
   expect gauge(tab, "Level") > level + 15
 }
@@ -457,8 +409,7 @@ test "the last picture shows a joint, and the broom's ridges along its stroke" {
   drag(tab, [(60, -60), (60, 190)])
   wait(500ms)
   expect 15 <= gauge(tab, "Grip") <= 19
-  tab.click("Call it a day")
-  wait(30s)
+  play_to_verdict(tab)
   draw(tab)
   expect tab.is_visible("1 crack.")
   expect roughness(tab, 50, 12, 1, 0) > 3 * roughness(tab, 60, 4, 0, 1)
@@ -475,7 +426,7 @@ test "cracks appear with the shower, and wander across the path" {
   wait(5s)
   draw(tab)
   expect [10, 30, 140, 160].all(y => darkest(tab, 160, y).0 + 40 > brightness(tab, 130, y))
-  wait(30s)
+  wait_for_verdict()
   draw(tab)
   expect [10, 30, 140, 160].all(y => darkest(tab, 160, y).0 + 40 < brightness(tab, 130, y))
   places = [10, 30, 140, 160].map(y => darkest(tab, 160, y).1).sorted()
@@ -494,15 +445,15 @@ test "Inspect starts off, and its key or its button turns it and its legend on a
   expect tab.texts(css("[aria-pressed=true]")) == ["Board"] and tab.count(css(".legend")) == 0
 }
 
-// How many of 20 pixels in a row have a color.
-fn count_along(tab: BrowserTab, x: Int, y: Int, matches: fn(TestColor) -> Bool) -> Int {
-  List.filled_by(20, step => color(tab, x + step, y)).count(seen => matches(seen))
+// Whether any of 20 pixels in a row has a color.
+fn is_along(tab: BrowserTab, x: Int, y: Int, matches: fn(TestColor) -> Bool) -> Bool {
+  List.filled_by(20, step => color(tab, x + step, y)).any(seen => matches(seen))
 }
 
-fn is_green(seen: TestColor) -> Bool { seen.g > seen.r + 50 and seen.g > seen.b + 40 }
-fn is_blue(seen: TestColor) -> Bool { seen.b > seen.r + 50 and seen.b > seen.g + 40 }
-fn is_magenta(seen: TestColor) -> Bool { seen.r > seen.g + 100 and seen.b > seen.g + 100 }
-fn is_white(seen: TestColor) -> Bool { min(seen.r, min(seen.g, seen.b)) > 235 }
+// Whether a crack is chalked within 10 cells of a column. It's dashed, so this tries three rows.
+fn shows_crack(tab: BrowserTab, x: Int) -> Bool {
+  [153, 155, 157].any(y => is_along(tab, x - 10, y, is_magenta))
+}
 
 test "Inspect shows what's high, low and ready, the joints, and where a crack would come" {
   set_time_limit(12m)
@@ -512,17 +463,16 @@ test "Inspect shows what's high, low and ready, the joints, and where a crack wo
   heights = World(1).slab.heights
   by_height = List.filled_by(130, step => 345 + step).sorted_by(x => heights[70 * 480 + x])
   expect is_blue(color(tab, by_height[0], 70)) and is_red(color(tab, by_height[129], 70))
-  expect count_along(tab, 20, 170, is_green) == 0
-  expect [153, 155, 157].any(y => count_along(tab, 150, y, is_magenta) > 0)
+  expect not is_along(tab, 20, 170, is_green)
+  expect shows_crack(tab, 160)
 
   wait(74s)
   tab.press("6")
   for _ in 0..5 { drag(tab, [(160, -5), (160, 185)]) }
   draw(tab)
-  expect count_along(tab, 20, 170, is_green) > 0 and count_along(tab, 390, 170, is_green) == 0
+  expect is_along(tab, 20, 170, is_green) and not is_along(tab, 390, 170, is_green)
   expect is_white(color(tab, 160, 155))
-  expect [153, 155, 157].all(y => count_along(tab, 150, y, is_magenta) == 0)
-  expect [153, 155, 157].any(y => count_along(tab, 310, y, is_magenta) > 0)
+  expect not shows_crack(tab, 160) and shows_crack(tab, 320)
 }
 
 // The verdict on a short afternoon, and a line of its last picture.
@@ -535,8 +485,7 @@ fn outcome(is_inspecting: Bool) -> (Text, List<Int>) {
     wait(1s)
   }
 
-  tab.click("Call it a day")
-  wait(30s)
+  play_to_verdict(tab)
   if is_inspecting { tab.press("i") }
   draw(tab)
   seen = (tab.screen(), List.filled_by(40, step => color(tab, 90 + step * 5, step * 4).g))
@@ -565,7 +514,7 @@ test "the arrows' hint waits for an arrow, Space or Tab, and a tool's number doe
 
 test "a joint can be cut with the keyboard alone, or with a finger" {
   set_time_limit(12m)
-  (tab, canvas) = (open_path(), css("canvas"))
+  tab = open_path()
   for y in [44, 136] { drag(tab, [(-10, y), (490, y)]) }
   wait(37s)
   point(tab, 160, -10)
@@ -574,15 +523,10 @@ test "a joint can be cut with the keyboard alone, or with a finger" {
   hold(tab, "down", 2s)
   hold(tab, "right", 300ms)
   tab.key_up("space")
-  tab.finger_down(canvas, 348, 300)
-  tab.finger_move(canvas, 380, 100)
-  tab.finger_up()
-  tab.click("Call it a day")
-  wait(30s)
+  swipe(tab, [(320, 190), (352, -10)])
+  play_to_verdict(tab)
   expect tab.is_visible("No cracks.")
 }
-
-const nothing_to_undo = "There's nothing to undo."
 
 test "Z, Ctrl+Z or the button takes a groove out of the picture, just once" {
   set_time_limit(12m)
@@ -591,7 +535,7 @@ test "Z, Ctrl+Z or the button takes a groove out of the picture, just once" {
   for way in ["z", "ctrl+z", "button"] {
     drag(tab, [(20, 20), (100, 20)])
     draw(tab)
-    expect [30, 60, 90].all(x => color(tab, x, 18).r + 80 < color(tab, x, 22).r)
+    expect [30, 60, 90].all(x => shows_groove(tab, x, 20))
     for is_second in [false, true] {
       if way == "button" { tab.click("Undo") } else { tab.press(way) }
       wait(500ms)
@@ -599,19 +543,12 @@ test "Z, Ctrl+Z or the button takes a groove out of the picture, just once" {
     }
 
     draw(tab)
-    expect not [30, 60, 90].any(x => color(tab, x, 18).r + 80 < color(tab, x, 22).r)
+    expect not [30, 60, 90].any(x => shows_groove(tab, x, 20))
     expect tab.texts(css("[aria-pressed=true]")) == ["Stick"]
   }
 
   wait(3s)
   expect not tab.is_visible(nothing_to_undo)
-}
-
-// Presses Z, and returns whether the advice then says that there was nothing to undo.
-fn is_undo_refused(tab: BrowserTab) -> Bool {
-  tab.press("z")
-  wait(500ms)
-  tab.is_visible(nothing_to_undo)
 }
 
 test "Z waits for the lift even if it's held, and Pour another ends the chance" {
@@ -629,10 +566,8 @@ test "Z waits for the lift even if it's held, and Pour another ends the chance" 
   expect not is_undo_refused(tab) and is_undo_refused(tab)
 
   drag(tab, [(20, 20), (100, 20)])
-  tab.click("Call it a day")
-  wait(30s)
-  tab.click("Pour another")
-  wait(300ms)
+  play_to_verdict(tab)
+  pour_another(tab)
   expect is_undo_refused(tab)
 }
 
@@ -647,84 +582,28 @@ test "Inspect loses an undone joint, and shows two cracks again" {
     if is_undone { tab.press("z") }
     draw(tab)
     expect is_white(color(tab, 100, 155)) == not is_undone
-    cracks =
-      [150, 280, 310].map(x => [153, 155, 157].any(y => count_along(tab, x, y, is_magenta) > 0))
+    cracks = [160, 290, 320].map(x => shows_crack(tab, x))
     expect cracks == [is_undone, not is_undone, is_undone]
   }
 }
 
-// The greens of the pixels around a place in the window.
-fn patch(tab: BrowserTab, at: Vec2) -> List<Int> {
-  List.filled_by(49, step => {
-    (right, down) = (F64(step % 7 * 2 - 6), F64(step / 7 * 2 - 6))
-    tab.color_at(css("canvas"), F64(at.x) + right, F64(at.y) + down).g
-  })
-}
-
-fn difference(one: [Int], other: [Int]) -> Int {
-  List.filled_by(one.size, index => (one[index] - other[index]).abs()).sum() / one.size
-}
-
 test "on a small phone, either way up, a tap on Undo takes back a handprint" {
   set_time_limit(12m)
-  (tab, canvas) = (open_path(), css("canvas"))
-  (width, height, at) = each((320, 568, vec2(210, 135)), (568, 320, vec2(100, 100)))
-  tab.resize(width, height)
+  (tab, window) = (open_path(), each((320, 568), (568, 320)))
+  at = (63, 31)
+  resize(tab, window)
   tab.tap("Hand")
   var seen = List<List<Int>>()
   for step in 0..3 {
-    if step == 1 {
-      tab.finger_down(canvas, F64(at.x), F64(at.y))
-      tab.finger_up()
-    }
-
+    if step == 1 { swipe(tab, [at], window: window) }
     if step == 2 { tab.tap("Undo") }
-    tab.point_at(canvas, 10, 250)
+    point(tab, 0, 200, window: window)
     wait(200ms)
     draw(tab)
-    seen.push(patch(tab, at))
+    seen.push(patch(tab, at, window: window))
   }
 
   expect difference(seen[0], seen[1]) > 15 and difference(seen[0], seen[2]) < 3
-}
-
-const test_window: Vec2 = vec2(536, 400)
-const wide_phone: Vec2 = vec2(844, 390)
-const upright_phone: Vec2 = vec2(390, 844)
-
-fn resize(tab: BrowserTab, window: Vec2) {
-  tab.resize(window.x.to_int_clamped(), window.y.to_int_clamped())
-  wait(100ms)
-}
-
-// Where a window should show a point of the world. A tall one is turned a quarter clockwise.
-fn place_of(window: Vec2, x: F32, y: F32) -> Vec2 {
-  offset = if window.y > window.x {
-    vec2(90 - y, x - 240) * min(window.y / 670, window.x / 280)
-  } else {
-    vec2(x - 240, y - 90) * min(window.x / 536, window.y / 310)
-  }
-
-  window / 2 + offset
-}
-
-fn point_to(tab: BrowserTab, place: Vec2) {
-  tab.point_at(css("canvas"), F64(place.x), F64(place.y))
-}
-
-fn color_of(tab: BrowserTab, place: Vec2) -> TestColor {
-  tab.color_at(css("canvas"), F64(place.x), F64(place.y))
-}
-
-// Draws the world in a window, and returns the patch around each of some of its points.
-fn patches(tab: BrowserTab, window: Vec2, points: [Vec2]) -> List<List<Int>> {
-  resize(tab, window)
-  draw(tab)
-  points.map(at => patch(tab, place_of(window, at.x, at.y)))
-}
-
-fn which_changed(before: [List<Int>], after: [List<Int>]) -> List<Bool> {
-  List.filled_by(before.size, index => difference(before[index], after[index]) > 7)
 }
 
 test "turning a phone turns an L and the tree a quarter clockwise, and turning it back undoes that" {
@@ -734,53 +613,42 @@ test "turning a phone turns an L and the tree a quarter clockwise, and turning i
   wait(8s)  // The retriever is as golden as a leaf, so it has to leave first.
 
   // These are on the long stroke, on the short one, and where a mirror would show the short one.
-  points = [vec2(200, 50), vec2(200, 125), vec2(230, 140), vec2(230, 40), vec2(170, 140)]
+  points = [(200, 50), (200, 125), (230, 140), (230, 40), (170, 140)]
   blank = [upright_phone, wide_phone].map(window => patches(tab, window, points))
-  for index, corner in [vec2(200, 40), vec2(200, 140), vec2(260, 140)] {
-    point_to(tab, place_of(wide_phone, corner.x, corner.y))
-    if index == 0 { tab.pointer_down() }
-  }
-
-  tab.pointer_up()
-  point_to(tab, place_of(wide_phone, 500, 90))
+  drag(tab, [(200, 40), (200, 140), (260, 140)], window: wide_phone)
+  point(tab, 500, 90, window: wide_phone)
   for index, window in [upright_phone, wide_phone] {
     written = patches(tab, window, points)
     expect which_changed(blank[index], written) == [true, true, true, false, false]
-    leaves = [-55, 235].map(
-      y => List
-        .filled_by(20, step => 340 + step * 5)
-        .count(x => is_autumnal(color_of(tab, place_of(window, F32(x), F32(y)))))
-    )
+    columns = List.filled_by(20, step => 340 + step * 5)
+    leaves = [-55, 235].map(y => columns.count(x => is_autumnal(color(tab, x, y, window: window))))
     expect leaves[0] >= 8 and leaves[1] <= 2
   }
 }
 
-fn touch(tab: BrowserTab, places: [Vec2]) {
-  tab.finger_down(css("canvas"), F64(places[0].x), F64(places[0].y))
-  for place in places[1..] { tab.finger_move(css("canvas"), F64(place.x), F64(place.y)) }
-  tab.finger_up()
-}
-
 test "on an upright phone, the path's top right corner is its first cell, and a joint runs across" {
   set_time_limit(12m)
-  tab = open_path()
+  (tab, canvas) = (open_path(), css("canvas"))
   tab.press("4")
   point(tab, 500, 90)
-  points = [vec2(14, 16), vec2(14, 164), vec2(70, 25), vec2(70, 165)]
+  points = [(14, 16), (14, 164), (70, 25), (70, 165)]
   blank = patches(tab, wide_phone, points)
 
-  // The path's corners are at (82, 120) and (308, 724).
+  // These places are worked out by hand. The path's corners are at (82, 120) and (308, 724).
   resize(tab, upright_phone)
-  touch(tab, [vec2(290, 138)])
+  tab.finger_down(canvas, 290, 138)
+  tab.finger_up()
   tab.press("6")
-  touch(tab, [vec2(310, 208), vec2(230, 208)])
-  point_to(tab, vec2(195, 740))
+  tab.finger_down(canvas, 310, 208)
+  tab.finger_move(canvas, 230, 208)
+  tab.finger_up()
+  tab.point_at(canvas, 195, 740)
   expect which_changed(blank, patches(tab, wide_phone, points)) == [true, false, true, false]
 }
 
 fn pour_another_by_keys(tab: BrowserTab) {
   tab.press_in("Call it a day", "enter")
-  wait(30s)
+  wait_for_verdict()
   tab.press_in("Pour another", "enter")
   wait(300ms)
 }
@@ -791,8 +659,7 @@ fn glove(tab: BrowserTab) -> Vec2 {
   var sum = Vec2.zero(), count: F32 = 0
   for x in 4..48 by 2 {
     for y in 20..100 by 2 {
-      seen = color(tab, x, y)
-      if seen.r > seen.b + 110 { (sum, count) = (sum + vec2(F32(x), F32(y)), count + 1) }
+      if is_yellow(color(tab, x, y)) { (sum, count) = (sum + vec2(F32(x), F32(y)), count + 1) }
     }
   }
 
@@ -801,16 +668,16 @@ fn glove(tab: BrowserTab) -> Vec2 {
 }
 
 // Moves the hand aside, and returns whether Z then changes the picture at a point of the world.
-fn does_undo_change(tab: BrowserTab, at: Vec2) -> Bool {
+fn does_undo_change(tab: BrowserTab, at: Point) -> Bool {
   hold(tab, "right", 1s)
-  before = patches(tab, test_window, [at])
+  before = patches(tab, usual_window, [at])
   tab.press("z")
-  which_changed(before, patches(tab, test_window, [at]))[0]
+  which_changed(before, patches(tab, usual_window, [at]))[0]
 }
 
 test "after Pour another, Space presses the hand where it's drawn, and the arrows go on from there" {
   set_time_limit(12m)
-  (tab, rows) = (open_path(), each(0.0, 12.0))
+  (tab, rows) = (open_path(), each(0, 12))
   hold(tab, "right", 3s)
   pour_another_by_keys(tab)
   tab.press("4")
@@ -821,19 +688,19 @@ test "after Pour another, Space presses the hand where it's drawn, and the arrow
   tab.press("space")
   wait(500ms)
   expect (glove(tab) - start - vec2(0, F32(rows))).length() < 2
-  expect does_undo_change(tab, vec2(24, 52 + F32(rows)))
+  expect does_undo_change(tab, (24, 52 + rows))
 }
 
 // The things that move a tool, or that might make the page lose track of it.
 type Move = by_pointer | by_finger | by_arrow | stroke | wandering_groove | away | turn | new_pour
 
 // Makes a move with the trowel, and returns where it leaves a tool that was `at` a point.
-fn make(tab: BrowserTab, move: Move, at: Vec2, edit rng: random.Rng) -> Vec2 {
-  target = vec2(F32(20 + rng.below(100)), F32(10 + rng.below(40)))
-  (key, way) = if at.x < 80 { ("right", vec2(1, 0)) } else { ("left", vec2(-1, 0)) }
+fn make(tab: BrowserTab, move: Move, at: Point, edit rng: random.Rng) -> Point {
+  target = (20 + rng.below(100), 10 + rng.below(40))
+  (key, way) = if at.0 < 80 { ("right", 1) } else { ("left", -1) }
   match move {
-    :by_pointer => point_to(tab, place_of(test_window, target.x, target.y))
-    :by_finger => touch(tab, [at, target].map(end => place_of(test_window, end.x, end.y)))
+    :by_pointer => point(tab, target.0, target.1)
+    :by_finger => swipe(tab, [at, target])
     :by_arrow => hold(tab, key, 300ms)
     :stroke | :wandering_groove => {
       if move == :wandering_groove { tab.press("6") }
@@ -845,34 +712,30 @@ fn make(tab: BrowserTab, move: Move, at: Vec2, edit rng: random.Rng) -> Vec2 {
       tab.hide()
       tab.show()
     }
-    :turn => for size in [upright_phone, test_window] { resize(tab, size) }
+    :turn => for size in [upright_phone, usual_window] { resize(tab, size) }
     :new_pour => pour_another_by_keys(tab)
   }
 
   tab.press("2")
   match move {
     :by_pointer | :by_finger => target
-    :by_arrow | :stroke => at + way * 36
+    :by_arrow | :stroke => (at.0 + way * 36, at.1)
     :wandering_groove | :away | :turn => at
-    :new_pour => vec2(24, 52)
+    :new_pour => (24, 52)
   }
 }
 
 test "whatever came before, Space brings a tool down just where it's drawn" {
   set_time_limit(12m)
   tab = open_path()
-  var rng = random.new(1), at = vec2(24, 52), strays = List<Text>()
+  var rng = random.new(1), at = (24, 52), strays = List<Text>()
   for last in Move.all {
     for move in [Move.all[rng.below(4)], last] { at = make(tab, move, at, edit rng) }
-
-    // The trowel's handle is seen farther up the picture while it's in the air.
-    for (state, rise) in [("lifted", F32(4.7)), ("pressed", F32(2.2))] {
+    for (state, rise) in [("lifted", lifted_handle), ("pressed", pressed_handle)] {
       if state == "pressed" { tab.key_down("space") }
       wait(300ms)
       draw(tab)
-      if not is_red(color_of(tab, place_of(test_window, at.x, at.y - rise))) {
-        strays.push("{state} after {last.name}")
-      }
+      if not is_red(color(tab, at.0, at.1, rise: rise)) { strays.push("{state} after {last.name}") }
     }
 
     tab.key_up("space")
@@ -886,7 +749,7 @@ test "on a fresh page Space presses the tool and shows the hint, but on a button
   tab = open_path()
   for key in ["4", "space"] { tab.press(key) }
   expect tab.is_visible(hint)
-  expect does_undo_change(tab, vec2(24, 52))
+  expect does_undo_change(tab, (24, 52))
 
   // A press of the trowel would end the chance to undo this print.
   tab.press("space")
@@ -908,10 +771,8 @@ test "wherever the focus is, Space presses either the tool or a button, and neve
     :button => tab.focus("Inspect")
     :button_gone_by_key => pour_another_by_keys(tab)
     :button_gone_by_click => {
-      tab.click("Call it a day")
-      wait(30s)
-      tab.click("Pour another")
-      wait(300ms)
+      play_to_verdict(tab)
+      pour_another(tab)
     }
   }
 
@@ -925,10 +786,11 @@ test "wherever the focus is, Space presses either the tool or a button, and neve
 // The canvas has fewer pixels than so large a window, and rounding makes it square.
 test "in a large window that's only just upright, the tool is drawn at the pointer" {
   set_time_limit(12m)
-  (tab, window) = (open_path(), vec2(1800, 1801))
+  tab = open_path()
+  window = (1800, 1801)
   resize(tab, window)
   tab.press("2")
-  point_to(tab, place_of(window, 60, 30))
+  point(tab, 60, 30, window: window)
   draw(tab)
-  expect is_red(color_of(tab, place_of(window, 60, 25.3)))
+  expect is_red(color(tab, 60, 30, window: window, rise: lifted_handle))
 }
