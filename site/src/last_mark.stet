@@ -22,7 +22,12 @@ pub fn LastMark.new() -> LastMark { LastMark {} }
 
 // A tool is about to work the paste. If it can make a mark, this returns the heights for `record`
 // to compare with afterward. They aren't copied for any other tool.
-pub fn LastMark.prepare(edit self, rule: UndoRule, is_new_press: Bool, slab: Slab) -> List<Height>? {
+pub fn LastMark.prepare(
+  edit self,
+  rule: UndoRule,
+  is_new_press: Bool,
+  slab: Slab,
+) -> List<Height>? {
   if is_new_press {
     @is_growing = false
     @refusal.clear()
