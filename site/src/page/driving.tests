@@ -3,9 +3,8 @@
 import test_tabs { BrowserTab, css, open_blank_tab, wait }
 import ../play { Point }
 
-// These are both in pixels.
+// This is in pixels.
 pub type WindowSize = (Int, Int)
-pub type Place = (F64, F64)
 
 // In a window of this size a pixel is a cell, and the path's top left corner is at (28, 110).
 pub const usual_window: WindowSize = (536, 400)
@@ -33,7 +32,7 @@ pub fn resize(tab: BrowserTab, window: WindowSize) {
 
 // Where a window should show a point of the world. A tall one is turned a quarter clockwise. This
 // checks framing.stet, so it doesn't use it.
-pub fn place_of(x: F64, y: F64, window: WindowSize = usual_window) -> Place {
+pub fn place_of(x: F64, y: F64, window: WindowSize = usual_window) -> (F64, F64) {
   (width, height) = (F64(window.0), F64(window.1))
   (right, down, pixels_a_cell) = if height > width {
     (90.0 - y, x - 240.0, min(height / 670.0, width / 280.0))

@@ -38,6 +38,14 @@ pub fn is_teal(seen: TestColor) -> Bool { seen.g > seen.r + 60 and seen.b > seen
 pub fn is_white(seen: TestColor) -> Bool { min(seen.r, min(seen.g, seen.b)) > 235 }
 pub fn is_yellow(seen: TestColor) -> Bool { seen.r > seen.b + 110 }
 
+// Averages a few pixels, so that one stone or fleck of sun doesn't decide it.
+pub fn brightness(tab: BrowserTab, x: Int, y: Int) -> Int {
+  samples = [(0, 0), (-2, -1), (2, 1), (1, -2), (-1, 2)].map(
+    ((right, down)) => color(tab, x + right, y + down)
+  )
+  samples.sum(sample => sample.r + sample.g + sample.b) / 15
+}
+
 // Whether a groove of the stick runs along a row here, with its wall on the sun's side in shadow.
 pub fn shows_groove(tab: BrowserTab, x: Int, y: Int) -> Bool {
   color(tab, x, y - 2).r + 80 < color(tab, x, y + 2).r
