@@ -1,7 +1,7 @@
 // Working with the arrows and Space.
 import random
 import shading { Vec2, vec2 }
-import test_tabs { BrowserTab, css, wait }
+import test_tabs { BrowserTab, TestColor, css, wait }
 import ../play { Point }
 import ./driving {
   drag, gauge, hold, is_undo_refused, open_path, play_to_verdict, point, pour_another, resize,
@@ -22,19 +22,30 @@ fn pour_another_by_keys(tab: BrowserTab) {
   wait(300ms)
 }
 
-// The middle of the glove that's drawn near the sunny end.
-fn glove(tab: BrowserTab) -> Vec2 {
+// Draws the picture, and returns the middle of what has a color between two corners. Over `least`
+// of the points that it tries must have it.
+fn middle_of(
+  tab: BrowserTab,
+  from: Point,
+  to: Point,
+  least: Int,
+  matches: fn(TestColor) -> Bool,
+) -> Vec2 {
   draw(tab)
-  var sum = Vec2.zero(), count: F32 = 0
-  for x in 4..48 by 2 {
-    for y in 20..100 by 2 {
-      if is_yellow(color(tab, x, y)) { (sum, count) = (sum + vec2(F32(x), F32(y)), count + 1) }
+  var sum = Vec2.zero(), count = 0
+  for x in from.0..to.0 by 2 {
+    for y in from.1..to.1 by 2 {
+      if matches(color(tab, x, y)) { (sum, count) = (sum + vec2(F32(x), F32(y)), count + 1) }
     }
   }
 
-  expect count > 50
-  sum / count
+  expect count > least
+  sum / F32(count)
 }
+
+// These are for tools that are near the sunny end.
+fn glove(tab: BrowserTab) -> Vec2 { middle_of(tab, (4, 20), (48, 100), 50, is_yellow) }
+fn trowel_handle(tab: BrowserTab) -> Vec2 { middle_of(tab, (20, 0), (52, 26), 10, is_red) }
 
 // Moves the hand aside, and returns whether Z then changes the picture at a point of the world.
 fn does_undo_change(tab: BrowserTab, at: Point) -> Bool {
@@ -92,6 +103,22 @@ test "the arrows take a tool wherever they point on the screen, whichever way th
   }
 }
 
+test "the arrows take a tool only so far, and not at all with Ctrl or against each other" {
+  set_time_limit(12m)
+  tab = open_path()
+  tab.press("2")
+  for key in ["left", "up"] { hold(tab, key, 2s) }
+  for key in ["right", "down"] { hold(tab, key, 500ms) }
+  handle = trowel_handle(tab)
+  expect (handle - vec2(36, 15 - F32(lifted_handle))).length() < 2
+  for other in ["ctrl", "left"] {
+    tab.key_down(other)
+    hold(tab, "right", 500ms)
+    tab.key_up(other)
+    expect (trowel_handle(tab) - handle).length() < 0.5
+  }
+}
+
 test "the arrows' hint waits for an arrow, Space or Tab, and a tool's number doesn't bring it" {
   set_time_limit(12m)
   tab = open_path()
@@ -141,6 +168,17 @@ test "wherever the focus is, Space presses either the tool or a button, and neve
   (is_on_button, is_inspecting) = (focus == :button, tab.count(css(".legend")) == 1)
   expect (is_inspecting, tab.is_visible(hint), is_undo_refused(tab))
     == (is_on_button, not is_on_button, is_on_button)
+}
+
+test "with Shift held, Space presses the tool on a fresh page, but not once the path has the focus" {
+  set_time_limit(12m)
+  tab = open_path()
+  tab.press("4")
+  for has_focus in [false, true] {
+    expect tab.is_focused(css("canvas")) == has_focus
+    tab.press("shift+space")
+    expect is_undo_refused(tab) == has_focus
+  }
 }
 
 test "after Pour another, Space presses the hand where it's drawn, and the arrows go on from there" {

@@ -1,7 +1,7 @@
 // Working with a mouse or a finger, and what ends a stroke.
 import test_tabs { BrowserTab, css, wait }
-import ./driving { drag, gauge, open_path, place_of, point }
-import ./seeing { color, draw, is_red }
+import ./driving { drag, gauge, is_undo_refused, open_path, place_of, point }
+import ./seeing { color, difference, draw, is_red, patch }
 
 with test_tabs
 
@@ -31,7 +31,7 @@ test "a key or a button chooses a tool, which is drawn at the pointer" {
   expect is_red(color(tab, 155, 4)) and not is_red(color(tab, 155, 28))
 }
 
-test "the board raises the level gauge, and the trowel the smooth one" {
+test "the board raises the level gauge, is_undo_refused, and the trowel the smooth one" {
   set_time_limit(12m)
   tab = open_path()
   level = gauge(tab, "Level")
@@ -43,6 +43,24 @@ test "the board raises the level gauge, and the trowel the smooth one" {
   drag(tab, [(0, 30), (480, 30), (0, 30)])
   wait(500ms)
   expect 15 < gauge(tab, "Smooth") < 28 and gauge(tab, "Set") == 0
+}
+
+test "the right mouse button leaves no handprint, where the left one does" {
+  set_time_limit(12m)
+  tab = open_path()
+  tab.press("4")
+  point(tab, 500, 220)
+  draw(tab)
+  blank = patch(tab, (60, 40))
+  for is_right in [true, false] {
+    point(tab, 60, 40)
+    if is_right { tab.right_click(css("canvas")) } else { drag(tab, [(60, 40)]) }
+    point(tab, 500, 220)
+    draw(tab)
+    change = difference(blank, patch(tab, (60, 40)))
+    if is_right { expect change < 3 } else { expect change > 15 }
+    expect is_undo_refused(tab) == is_right
+  }
 }
 
 test "a finger that rests before it drags keeps hold of the tool" {
