@@ -6,6 +6,12 @@ import ./game
 import ./panels { Progress, Verdict }
 import ./toolbar { Inspector, Toolbar }
 
+// Space is for the tool if the path has the focus and Shift isn't held, or if nothing has the
+// focus. That's so on a fresh page, and once the button that had it has gone.
+fn is_space_for_the_tool(event: KeyEvent) -> Bool {
+  event.target_is_self or (document.active_element?.id == "path" and not event.shift)
+}
+
 view Page() {
   var listener = shortcuts.Listener()
 
@@ -21,12 +27,11 @@ view Page() {
       else => {}
     }
 
-    // Neither the path nor a button has the focus on a fresh page, or once that button has gone.
-    is_stray_space = event.key == " " and event.target_is_self
-    if is_stray_space { game.hold_space_bar() }
+    presses_tool = event.key == " " and is_space_for_the_tool(event)
+    if presses_tool { game.hold_space_bar() }
 
     // The path takes the focus, so that Space presses the tool and not a button.
-    if is_stray_space or game.hold_arrow(event) {
+    if presses_tool or game.hold_arrow(event) {
       @is_using_keys = true
       event.prevent_default()
       Window.focus("path")
@@ -52,7 +57,6 @@ view Page() {
       role="application"
       aria-label="A freshly poured path in low sunlight. Drag a tool over it to level and smooth it."
       aria-describedby="keys"
-      on.keydown.space.prevent={game.hold_space_bar()}
       on.mount={game.show_on(element)}
       on.pointerdown={game.press(event)}
       on.pointermove={game.move(event)}
