@@ -1,143 +1,135 @@
 # Paws in Wet Cement
 
-You have one afternoon, a little over three minutes, to finish a freshly poured path in low autumn light. Dogs, bicycles, pigeons and falling leaves keep pressing their shapes into it. The sunny end sets first, and the end under the tree last. Level it, smooth it, cut its joints and sweep it, each while the paste allows. Then a shower shows where it cracks and where the puddles lie.
+This is a game for the browser. You have one afternoon, a little over three minutes, to finish a freshly poured path in low autumn light. Dogs, bicycles, pigeons and falling leaves keep pressing their shapes into it while it sets. Then a shower shows where it cracks and where the puddles lie, and the path gets its score.
 
-    stet run     # serves it at http://127.0.0.1:8080, for a browser that has WebGPU
-    stet prove
-    stet test --scripts    # takes about ten minutes, since the page's tests draw in software
+## Start it
 
-## What you can do
+Run this in the project's folder, and open http://127.0.0.1:8080 in a browser that has WebGPU.
 
-| Key | Tool | |
+    stet run
+
+## Play a first afternoon
+
+The clock runs from 3:00 pm to 7:00 pm. The sunny end sets first, and the end under the tree last. A line of advice says what the paste needs next.
+
+1. **Level the path.** The board is already in your hand. Drag it from end to end a few times, and watch Level rise.
+2. **Smooth it.** A bicycle comes by at about 3:35. Take the trowel and rub the whole path, tracks and all.
+3. **Cut two joints.** Take the jointer, and drag it right across the path a third of the way along, and again at two thirds. Press I to see whether a crack would still come, and cut again if it would.
+4. **Sweep it.** From about 4:30, Inspect shows in green where the paste is stiff and dry enough. Take the broom and sweep what's green, following it toward the tree.
+5. **Wait for the shower,** or choose **Call it a day** to hurry on to it. During that hurry, only the ball brings a new visitor.
+
+**Pour another** then begins a new path. The first afternoon is always the same, and each later one is different. Nothing outlasts a reload or a new pour, not even the chance to undo.
+
+## The controls
+
+| Key | Button | What it does |
 |-|-|-|
-| 1 | Board | Drag it to shave the heaps and roll their paste into the hollows. It gives up early, as the paste stiffens. A slanting stroke can leave a small comb. |
-| 2 | Trowel | Rub out prints and sink the gravel. It works almost until the paste has set, and brings up water, which slows the set. |
-| 3 | Stick | Write in the paste. |
-| 4 | Hand | Leave a handprint. |
-| 5 | Ball | Toss it on the lawn to lure a dog away, or on the path to see what happens. |
-| 6 | Jointer | Drag it across the path to cut a straight groove down the column where you pressed it. Two joints, well placed, keep the path from cracking. |
-| 7 | Broom | Sweep paste that's stiff and dry to give it grip. Any sooner, and it tears. |
-| I | Inspect | See what's too high, too low or ready for the broom, the joints, and where cracks would come. It changes nothing, and starts off with each pour. |
-| Z or Ctrl+Z | Undo | Take back the last mark of the stick, the hand or the jointer. |
+| 1 | Board | It shaves the heaps and rolls their paste into the hollows. It gives up early, as the paste stiffens. |
+| 2 | Trowel | It rubs out prints and sinks the gravel, almost until the paste has set. It brings up water, which slows the set. |
+| 3 | Stick | It writes in the paste. |
+| 4 | Hand | It leaves a handprint. |
+| 5 | Ball | It lures a dog away if you toss it on the lawn, and dents the path if you toss it there. |
+| 6 | Jointer | It cuts a straight groove across the path, down the column where you pressed it. |
+| 7 | Broom | It gives grip to paste that's ready. |
+| I | Inspect | It shows what's too high, too low or ready for the broom, the joints, and where cracks would come. It changes nothing, and starts off with each pour. |
+| Z or Ctrl+Z | Undo | It takes back the last mark. |
 
-Without a mouse, the arrow keys move the tool and Space presses it, just where it's drawn. While a button has the focus, Space presses that button instead. The window's frame and the hint about those keys show once an arrow, Space or Tab is used, until the next click. Any tool shoos a pigeon. **Call it a day** hurries on to the shower, and during that hurry only the ball brings a new visitor. A tool lifts by itself if you leave the window, open the browser's menu or lose the picture. The first afternoon is always the same, and each later pour is different. Nothing outlasts a reload or **Pour another**.
+Drag a tool with the mouse or a finger. Any tool shoos a pigeon. A tool lifts by itself if you leave the window, open the browser's menu or lose the picture.
 
-## The window
-
-A window that's taller than it's wide shows the same scene turned a quarter clockwise, with the sunny end at the top and the tree on the right. It's never mirrored, and the pointer and the arrows take a tool where they point on the screen.
-
-The window has to be at least 320 px wide and 320 px high, or 400 px high if it's taller than it's wide. The browser's default font can be from 16 to 24 px. Within those limits, the bars and Inspect's legend stay in the window, clear of the path and of each other, whatever they say. Their words grow with the font as far as there's room, and are never smaller than they are at 16 px.
-
-## Undo
-
-A **mark** is what the stick, the hand or the jointer does from one press to its lift. A press that changes no height isn't one. Undo puts the paste of the last mark's rims back into its dent.
-
-- **There's no hurry** until the paste sets, but pressing the board or the trowel, even on the lawn, ends the chance. So does **Pour another**. Only the last mark can be undone, just once, and there's no redo.
-- **Undo never reaches paste that has set.** Once a cell that it would move has fully set, the whole mark stays, even if its other end is soft, and the advice says why.
-- **Only heights go back,** and only in cells that the mark changed. Bared gravel and lost grip still need the trowel and the broom. The gauges and Inspect follow the result, and it costs no points.
-- **The afternoon isn't rewound.** Prints that visitors or the ball have left since stay, even on top of the mark, as deep as they were made, though never below the ground.
-- **Slumping within the mark goes back too.** Paste that has slumped across its edge stays there, and the difference is spread evenly over the dent or the rims. So in a very soft pour a trace can remain, as at the end of a groove. Undoing a heavy scribble in a fresh pour can leave lumps of several millimeters, which need the trowel.
-- **The tool in hand stays the same,** and while it's pressed, Undo is ignored. Changing tools in the middle of a press doesn't begin a new mark.
-- **If there's no mark that can be taken back,** nothing changes, and the advice says so for three seconds or until the next press. Beside the verdict there's no advice and no Undo button.
+You can also move the tool with the arrow keys, and Space presses it just where it's drawn. While a button has the focus, Space presses that button instead. A frame around the window and a hint about these keys show once you use an arrow, Space or Tab, until the next click.
 
 ## How a path is judged
 
-Stiffness is a percentage of fully set, and a column is the 180 cells across the path.
+**The score** is the mean of Level, Smooth and Grip, rounded down. It loses 10 for each crack and 1 for each tenth of a liter of rain that's shown, and is never below 0. "Less than 0.1" and "Not a single puddle" cost nothing.
 
-- **Level** is the percentage of cells that lie within 1.5 mm of the top of the forms.
-- **Smooth** is the percentage of cells that have at most 30% of a fresh pour's gravel showing, and that lie within 0.25 mm of the cells in the next column and the next row.
-- **A groove** from the jointer is 8 to 12 mm deep in level paste of stiffness 20 to 45, and shallower in stiffer paste. With its rims it spans at most 12 columns. One press cuts each row once, so lift the jointer to go deeper. It's a footprint, so it can slump, be trodden shut or be rubbed out.
-- **A joint** is a column with at least 162 cells that lie 5 mm or more below the forms, whatever made them so. A panel is an unbroken run of the other columns.
-- **Cracks** come as the shower begins, evenly spaced in their panel: none up to 200 columns, one up to 400, and two beyond that. They change no height and drain no rain.
-- **A cell is ready** when its stiffness is at least 60 and under 95, and it has at most a tenth of a full film of water. The broom gives a ready cell grip, tears one that's too soft or wet, and leaves a harder one alone. A cell that's both soft and wet counts as too soft.
-- **Grip is lost** when a cell is torn, or yields to the board or trowel working it, or to a sole that covers it. It can be swept again.
-- **Rain runs out at the path's edges,** so a print or a groove that reaches one drains there.
-- **A puddle** is a patch of at least 10 cells, joined side to side, that are each under more than 1 mm of water. The liters leave out the first millimeter of the water's depth in every cell, and count all the rest, even in a patch that's too small to be a puddle.
-- **The score** is the mean of Level, Smooth and Grip, rounded down, less 10 for each crack and 1 for each tenth of a liter that's shown, and never below 0. "Less than 0.1" and "Not a single puddle" cost nothing.
+The path is a grid of 8 mm cells, 480 columns long and 180 rows across, between wooden forms. Each gauge is a percentage of those cells, rounded down. A cell's stiffness is a percentage of fully set.
 
-## The rules
+- **Level** counts the cells that lie within 1.5 mm of the top of the forms.
+- **Smooth** counts the cells that show at most 30% of a fresh pour's gravel, and also lie within 0.25 mm of their neighbors in the next column and the next row.
+- **Grip** counts the cells that the broom has swept while they were ready. A cell is ready when its stiffness is at least 60 and under 95, and it has at most a tenth of a full film of water. The broom leaves a harder cell alone, and tears one that's too soft or too wet. One that's both counts as too soft. A cell loses its grip when it's torn, or yields to the board or the trowel over it, or to a sole that covers it, however lightly. It can be swept again.
+- **A joint** is a column with at least 162 cells that lie 5 mm or more below the forms, whatever made them so. The jointer's groove is 8 to 12 mm deep in level paste of stiffness 20 to 45, and shallower in stiffer paste. With its rims it spans at most 12 columns. One press cuts each row once, so lift the jointer to go deeper. Like any print, a groove can slump, be trodden shut or be rubbed out.
+- **Cracks** come as the shower begins, evenly spaced in each panel, which is an unbroken run of columns that aren't joints. A panel has none up to 200 columns, one up to 400, and two beyond that. They change no height and drain no rain.
+- **A puddle** is a patch of at least 10 cells, joined side to side, that are each under more than 1 mm of water. Rain runs out at the path's edges, so a print or a groove that reaches one drains there.
+- **The liters** leave out the first millimeter of the water's depth in every cell. They count all the rest, even in a patch that's too small to be a puddle.
 
-Each rule has what's **proved** of it, and then where that proof stops and it's **only tested**.
+The first afternoon can be played without a browser too. This calls it a day at once, and the first line of its answer ends with "94 puddles, holding 1.6 liters of rain."
 
-Two gaps are shared by all the tools and feet. It's only tested which cells are under each one. It's also only tested that the tool in hand does its own job, all along its stroke: what one rub of the trowel does is proved, for example, but not that dragging the trowel rubs.
+```sh
+stet eval site/src/report.stet <<'END'
+var world = World(1); world.call_it_a_day(); while world.puddles is none { world.step() }; Report.on(world).puddles
+END
+```
 
-**The paste**
-- Proved: none is ever made or lost, and there's always exactly enough to fill the forms. It's poured fresh and never softens. A fully set cell never changes height again, whatever the player or a visitor does.
-- Only tested: a pour has heaps and hollows.
+## Undo
 
-**Footprints,** which include those of tires, leaves, the ball, the stick, the hand and the jointer
-- Proved: a footprint displaces exactly as much paste as appears around it. Only cells under the foot sink, and only cells in its rim rise. It bares gravel only where it covers paste that yields to it.
-- Proved: a print whose rim is short of room is made shallower all over, and isn't cut off. If the rim has room, the print gets all the depth that was worked out for it.
-- Only tested: the shapes, and working out that depth. So it's only tested that a foot leaves any dent, that it sinks less in stiffer paste, and that a deep print does bare gravel.
+A **mark** is what the stick, the hand or the jointer does from one press to its lift, even if you change tools on the way. A press that changes no height isn't one. Undo puts the paste of the last mark's rims back into its dent, and costs no points.
 
-**Pressure and stiffness**
-- Proved: paste moves between two cells only if the pressure beats the present stiffness of both. If it does, all that was pushed moves, up to what one cell has and the other has room for.
-- Proved: a tool changes no height unless its pressure beats that cell's stiffness. A tool that stays in the air doesn't change the paste, and nor does choosing one. Undo presses harder than any tool.
-- Proved: left alone, paste moves in just two ways. A visitor's foot pushes it into a rim, with that visitor's pressure. Or it slumps down to the next cell under its own weight, and never overshoots.
-- Only tested: the numbers, such as how hard a leaf presses and how steep a wall fresh paste holds.
+- **You have one chance.** Only the last mark can be undone, just once, and there's no redo. There's no hurry until the paste sets, but pressing the board or the trowel ends the chance, even on the lawn.
+- **Undo never reaches paste that has set.** Once a cell that it would move has fully set, the whole mark stays, even if its other end is soft.
+- **Only heights go back,** and only in cells that the mark changed. The gauges and Inspect follow them. Bared gravel and lost grip still need the trowel and the broom.
+- **The afternoon isn't rewound.** Prints that visitors or the ball have left since stay, even on top of the mark, as deep as they were made, though never below the ground.
+- **Slumping within the mark goes back too.** Paste that has slumped across its edge stays there, and the difference is spread evenly over the dent or the rims. So in a very soft pour a trace can remain, as at the end of a groove, and a heavy scribble can leave lumps of several millimeters for the trowel.
+- **The tool in hand stays the same,** and while it's pressed, Undo is ignored.
+- **If no mark can be taken back,** nothing changes, and the advice says why for three seconds or until the next press. Beside the verdict there's no advice and no Undo button.
 
-**Working the surface**
-- Proved: each push of the board or rub of the trowel works every cell under it that yields, just once. That sinks its gravel and brings up its water by a fixed rule. No other cell's gravel, water or grip changes.
-- Proved: they only move paste to or from a cell that's under the tool, or in the roll in front of the board.
-- Proved: the advice to try the trowel is given only when the paste at the tool's middle is too stiff for the board, and soft enough for the trowel.
-- Only tested: the board carries heaps into hollows, and the trowel rubs out prints. A few long strokes of the board leave no comb along the rows, but a slanting one can leave a small comb. So are how far they move paste, how hard they work each cell, the streaks, and that the advice is given at all.
+## The window
 
-**Grip**
-- Proved: a fresh pour has none, and time gives none. A cell gains it only from the broom, and only if it's ready. The broom moves no paste or water.
-- Proved: under the broom, every ready cell gains grip, every one that's too soft or wet loses it, and a hard one keeps its grip and gravel as they are.
-- Proved: a cell loses its grip if it yields to the board or trowel over it, or to a sole that covers it, however lightly. They take it from no other cell, not even in a rim.
-- Proved: if the broom tears any cell, its reason is true of one of them.
-- Only tested: that the reason reaches the advice, and that a tear bares gravel.
+A window that's taller than it's wide shows the scene turned a quarter clockwise, with the sunny end at the top and the tree on the right. It's never mirrored, and the pointer and the arrows take a tool where they point on the screen.
 
-**Joints and cracks**
-- Proved: the jointer only pushes paste from under its keel to its rims, and only where the paste yields to it.
-- Proved: a column is a joint just when at least 162 of its cells lie 5 mm or more below the forms. The number of cracks is what the panels' lengths call for, none is in a joint, and another joint never adds one.
-- Proved: there's no crack before the shower. From then on, the cracks are worked out from the finished heights alone.
-- Only tested: a groove's depth and width, that it keeps to its column, and that cracks are evenly spaced in their panel.
+The window has to be at least 320 px wide and 320 px high, or 400 px high if it's taller than it's wide. The browser's default font can be from 16 to 24 px. Within those limits, the bars and Inspect's legend stay in the window, clear of the path and of each other, whatever they say. Their words grow with the font as far as there's room, and are never smaller than they are at 16 px.
 
-**Undo**
-- Proved: it changes nothing in the afternoon but heights, and only in cells that the mark changed. A mark is taken back once at most. While a tool is pressed, Undo changes nothing.
-- Proved: pressing the board or the trowel ends the chance. Waiting doesn't, and nor does choosing a tool, or any other press that changes no height.
-- Proved: Undo refuses a mark only if a cell that it would have to move has fully set, and then it moves none.
-- Proved: Undo remembers each cell's height from before the mark, and never moves a cell away from its remembered height or past it. If the rims hold just what the dent lacks, every cell goes exactly there.
-- Only tested: a mark is one whole press, so Undo takes back all of the last stroke and none of the one before.
-- Only tested: the remembered heights stay right as time passes, so that the mark goes and visitors' prints stay. So is how much goes back once paste has slumped across a mark's edge.
-- Only tested: the advice, that **Pour another** ends the chance, and that remembering a mark changes nothing else in the afternoon.
+## What is proved
 
-**The score**
-- Proved: the sum is the one in "How a path is judged". A path whose Grip is 0 can't reach 85.
-- Only tested: that the sum is given the gauges, cracks and liters that the page shows. So are the remarks, and that a whole afternoon at 200 cells a second can end with no crack and 65 or more.
+Run `stet prove`, and the compiler proves these rules for every game that could be played.
 
-**Time**
-- Proved: no visitor's step is skipped, and no row of cells misses its turn to slump or to cure. Curing a row changes no height or gravel, adds no water, and leaves the other rows alone.
-- Proved: once the shower has begun, **Call it a day** hurries nothing. Even in a hurry, a row cures by less than a second at a time.
-- Only tested: that every cell does stiffen in its row's turn, sooner in the sun than in the shade, and more slowly under water. At any hour, a hurried path is as stiff as one that was waited for.
+**The paste.** None is ever made or lost, and there's always exactly enough to fill the forms. It's poured fresh and never softens. A fully set cell never changes height again, whatever the player or a visitor does.
 
-**The shower**
-- Proved: the puddles are found as soon as the afternoon is over, and no sooner. By then every cell has set, and they're worked out from the finished heights. No puddle's surface is below the path's.
-- Only tested: when the afternoon ends, and that each hollow fills to where it would spill, which is compared with a slow model.
+**Pressure.** Paste moves between two cells only if the pressure beats the present stiffness of both. Then all that was pushed moves, up to what one cell has and the other has room for. A tool changes no height unless its own pressure beats that cell's stiffness, and Undo presses harder than any tool. Choosing a tool, or moving it in the air, doesn't change the paste. Left alone, paste moves in just two ways. A visitor's foot pushes it into a rim, with that visitor's pressure, or it slumps down to the next cell under its own weight, and never overshoots.
 
-No proof says that the game never hangs or crashes, and any index or range that the compiler can't prove is **checked at run time**. Nor do the proofs reach the picture or the controls. All of these are **only tested**:
-- The gauges and the verdict count what they say, including the puddles and their liters.
-- The advice leads to the jointer and then the broom, in time to use each.
-- Inspect marks what it says, and the path and the verdict are the same with it on.
-- The path is never mirrored, and Space presses a tool where it's drawn, whatever came before.
-- The bars fit the window and keep clear of the path. test/bars.py tries their longest words in over a thousand windows, with fonts of 16, 20 and 24 px, with a mouse and with a touch screen. That's in Chromium with the Liberation typefaces, and other systems' may be a little wider.
-- Visitors come, leave their tracks and go, and dogs fetch the ball. Only the ball brings anyone out in the rain. Dogs come and go out of sight, in windows up to about twice as long as they're wide.
-- The picture shows the paste, its shadows, water and puddles, the joints, cracks and broom's ridges, the rain, the lawn, the tree, the board, the trowel, the ball and each kind of visitor. The page's text, keys and touch work, puddles wait for the rain, and the path outlasts a lost GPU.
+**Footprints.** These include the prints of tires, leaves, the ball, the stick, the hand and the jointer. A footprint displaces exactly as much paste as appears around it. Only cells under the foot sink, and only cells in its rim rise. It bares gravel only where it covers paste that yields to it. If the rim has room, the print gets all the depth that was worked out for it, and if not, it's made shallower all over and isn't cut off.
 
-The jointer and broom themselves, the frame around the window, the ripples, the gravel and other fine details of the picture have only been looked at. It has only been run on a software GPU.
+**The board and the trowel.** Each push or rub works every cell under the tool that yields, just once, which sinks its gravel and brings up its water by a fixed rule. No other cell's gravel, water or grip changes. They only move paste to or from a cell that's under the tool, or in the roll in front of the board. The advice to try the trowel is given only when the paste at the tool's middle is too stiff for the board, and soft enough for the trowel.
+
+**Grip.** The broom, the board, the trowel and each sole follow the rules for grip above, and take it from no other cell, not even in a rim. Nothing but the broom gives grip, so a fresh pour has none. The broom moves no paste or water, and if it tears any cell, its reason is true of one of them.
+
+**Joints and cracks.** Which columns are joints, and how many cracks there are, follow the rules above. No crack is in a joint, and another joint never adds one. There's none before the shower, and from then on they're worked out from the finished heights alone.
+
+**Undo.** It changes nothing in the afternoon but the heights of the mark's cells, once at most, and nothing while a tool is pressed. The board and the trowel end the chance, while waiting, choosing a tool and any other press that changes no height don't. It refuses a mark only if a cell that it would move has set, and then moves none. It remembers each cell's height from before the mark, and never moves a cell away from that height or past it. If the rims hold just what the dent lacks, every cell goes exactly there.
+
+**The score.** The sum is the one above, and a path whose Grip is 0 can't reach 85.
+
+**Time.** No visitor's step is skipped, and no row of cells misses its turn to slump or to cure. Curing a row changes no height or gravel, adds no water, and leaves the other rows alone. Even in a hurry, a row cures by less than a second at a time. Once the shower has begun, **Call it a day** hurries nothing.
+
+**The shower.** The puddles are found as soon as the afternoon is over, and no sooner. By then every cell has set, and they're worked out from the finished heights. No puddle's surface is below the path's.
+
+## What is only tested
+
+The tests take about ten minutes, since the page's are drawn in software. They need Chromium and Python.
+
+    stet test --scripts
+
+No proof says that the game never hangs or crashes, and any index or range that the compiler can't prove is checked at run time. No proof reaches the picture or the controls. Every rule above that isn't listed as proved is only tested, and so are these.
+
+- **The tools.** Only tests check which cells are under each tool and foot, and that the tool in hand does its own job all along its stroke. What one rub of the trowel does is proved, for example, but not that dragging the trowel rubs. Nor is how far the board and the trowel move paste, how hard they work it, or their streaks. A few long strokes of the board leave no comb of ridges along the rows, but a slanting one can leave a small comb.
+- **The paste.** A pour has heaps and hollows. A foot leaves a dent of its own shape, and sinks less in stiffer paste. A deep print or a tear bares gravel. Numbers such as a leaf's pressure, or the steepest wall that fresh paste holds, are only tested too.
+- **Undo.** The proofs leave out that a mark is one whole press, that its remembered heights stay right as time passes, and that remembering them changes nothing else.
+- **Time.** Every cell does stiffen in its row's turn, and at any hour a hurried path is as stiff as one that was waited for.
+- **The verdict.** Each hollow fills to where it would spill, as in a slow model. The score is given the figures that the page shows, and has a remark to suit. A whole afternoon at 200 cells a second can end with no crack and a score of 84.
+- **The advice.** It leads to the jointer and then the broom in time to use each. It does suggest the trowel, and says why the broom tore the paste.
+- **The visitors.** They come, leave their tracks and go, and dogs fetch the ball. Only the ball brings anyone out in the rain. Dogs come and go out of sight, in windows up to about twice as long as they're wide.
+- **The picture.** It shows the paste with its shadows, water, joints, cracks and ridges, the lawn, the tree, the rain, the board, the trowel, the ball and each visitor. Puddles wait for the rain, and the path outlasts a lost GPU. The other tools, the window's frame and fine details such as ripples and gravel have only been looked at. It has only been run on a software GPU.
+- **The bars.** test/bars.py tries their longest words in over a thousand windows, with fonts of 16, 20 and 24 px, with a mouse and with a touch screen. It uses the Liberation typefaces, and others may be a little wider.
 
 ## The code
 
-It's all in site/src. Start with cement/slab.stet, the only module that can change a height, and then world.stet.
+The program is in site/src. Start with cement/slab.stet, the only module that can change a height, and then world.stet.
 
-- **cement/** has the rules, on 480 by 180 cells of whole micrometers. They run on the CPU, where they can be proved.
+- **cement/** has the rules of the paste, in whole micrometers. They run on the CPU, where they can be proved.
 - **visitors/** moves the dogs and the rest. They never touch the slab, and only report where their feet came down.
 - **figures/** builds each visitor and tool from rods, which give both its picture and its long shadow.
 - **paint/** has the shaders. There are no images or meshes. Slopes are drawn steeper, and figures' shadows shorter, than they really would be.
-- last_mark.stet keeps the mark that Undo can take back, and undo.tests plays it in a world.
-- score.stet and report.stet have the score and the advice, and afternoon.tests plays a whole game.
-- game.stet runs the world and passes it the pointer and the keys, and app.stet, toolbar.stet and panels.stet are the page.
+- worker.stet has the table of tools, last_mark.stet keeps the mark for Undo, and score.stet and report.stet have the score and the advice.
+- game.stet runs the world and passes it the pointer and the keys. The page is app.stet, toolbar.stet and panels.stet, and site/style.css describes its four layouts.
+- A module's tests are beside it. They share the helpers in cement/samples.tests and play.tests, and afternoon.tests plays whole games. **page/** has the tests that open the page.
 
 The page uses Stet's look, icons, tooltips and shortcuts. It leaves out the dialog, since a modal verdict would cover the puddles that it's about, and toasts, since the advice is one standing line that follows the state of the work. The verdict's three lines are a sum with nothing to sort or select, so they're a plain list and not a data table.
