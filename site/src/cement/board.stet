@@ -19,12 +19,11 @@ const roll_reach: Vec2 = vec2(7, half_length)
 const blade_to_roll: F32 = blade_reach.x + roll_reach.x
 
 // How far ahead of a cell its shavings land. The least just clears the blade, and the rest were
-// chosen by eye, for a round roll. They're in order, so that a hollow takes the nearest paste
-// first.
+// chosen by eye, for a round roll. A hollow is filled in this order, nearest first.
 const shaving_distances: [F32] = [4, 5, 6, 7, 9, 10]
 
-// A pass of the back edge only moves a third of each step. This many were found by trial, and with
-// one fewer, board.tests finds a comb.
+// A pass of the back edge only moves a third of each step, so it makes several. With one fewer than
+// this, board.tests finds a comb.
 const wiping_passes = 4
 
 data Offset { right: i32, down: i32 }
@@ -35,6 +34,7 @@ const next_column = Offset { right: 1, down: 0 }
 const next_row = Offset { right: 0, down: 1 }
 
 pub fn drag(edit slab: Slab, edit finish: Finish, at: Vec2, heading: Vec2) {
+  // The claims write out their own rectangles, so that they check those above.
   spec under = grid.cells_in_rectangle(at, heading, vec2(stride, half_length))
   spec rolling = grid.cells_in_rectangle(at + heading * 9, heading, vec2(7, half_length))
   claim moved_only_where_beaten(old slab, slab, pressure)
