@@ -130,6 +130,6 @@ The program is in site/src. Start with cement/slab.stet, the only module that ca
 - **paint/** has the shaders. There are no images or meshes. Slopes are drawn steeper, and figures' shadows shorter, than they really would be.
 - worker.stet has the table of tools, last_mark.stet keeps the mark for Undo, and score.stet and report.stet have the score and the advice.
 - game.stet runs the world and passes it the pointer and the keys. The page is app.stet, toolbar.stet and panels.stet, and site/style.css describes its four layouts.
-- A module's tests are beside it. They share the helpers in cement/samples.tests and play.tests, and afternoon.tests plays whole games. **page/** has the tests that open the page.
+- A module's tests are beside it. They share the helpers in cement/samples.tests and play.tests, and afternoon.tests plays whole games. **page/** has the tests that play the page.
 
 The page uses Stet's look, icons, tooltips and shortcuts. It leaves out the dialog, since a modal verdict would cover the puddles that it's about, and toasts, since the advice is one standing line that follows the state of the work. The verdict's three lines are a sum with nothing to sort or select, so they're a plain list and not a data table.

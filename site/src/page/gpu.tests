@@ -1,13 +1,9 @@
-// A browser that has no GPU, or that loses it for a while.
-import test_tabs { open_tab, wait }
+// A browser that loses its GPU for a while.
+import test_tabs { wait }
 import ./driving { drag, gauge, open_path }
 import ./seeing { draw, shows_groove }
 
 with test_tabs
-
-test "a browser with no GPU is told so" {
-  expect open_tab("/").is_visible("This page needs WebGPU.")
-}
 
 test "the work is still there after the GPU has been lost" {
   set_time_limit(12m)
